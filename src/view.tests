@@ -1,0 +1,36 @@
+fn view_with_spares(spares: [Spare]) -> View {
+  var view = View.new(0, Limits { active: 2, passive: 3 }), rng = random.new(1)
+  for spare in spares { view.queue(spare, :back, edit rng) }
+  view
+}
+
+fn View.spare_peers(self) -> List<Peer> { @passive.map(spare => spare.peer) }
+
+test "a spare that becomes a neighbor leaves the passive list" {
+  var view = view_with_spares([Spare { peer: 1 }, Spare { peer: 2 }])
+  view.link(1, Link { generation: 1, heard_at: 0 })
+  expect view.active.keys() == [1] and view.spare_peers() == [2]
+}
+
+test "the owner and its neighbors aren't kept as spares" {
+  var view = view_with_spares([]), rng = random.new(1)
+  view.link(1, Link { generation: 1, heard_at: 0 })
+  for peer in 0..3 { view.learn(peer, edit rng) }
+  expect view.spare_peers() == [2]
+}
+
+test "a full passive list gives up a suspect first" (seed: Int) {
+  var rng = random.new(seed)
+  var view =
+    view_with_spares([Spare { peer: 1 }, Spare { peer: 2, is_suspect: true }, Spare { peer: 3 }])
+  view.learn(4, edit rng)
+  expect view.spare_peers() == [1, 3, 4]
+}
+
+test "queueing moves a spare, and hearsay leaves it as it is" {
+  var rng = random.new(1)
+  var view = view_with_spares([Spare { peer: 1, is_suspect: true }, Spare { peer: 2 }])
+  view.queue(Spare { peer: 2 }, :front, edit rng)
+  view.learn(1, edit rng)
+  expect view.passive == [Spare { peer: 2 }, Spare { peer: 1, is_suspect: true }]
+}
