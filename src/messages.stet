@@ -1,0 +1,22 @@
+// What nodes say to each other. Any message may be lost, delayed or repeated.
+import ./view { Generation, Peer }
+
+// How badly a node needs the link that it's asking for.
+pub table Need | makes_room: Bool {
+  joining      | true   // It has no neighbors.
+  urgent       | true   // It has room for this link and for the neighbor that's dropped.
+  polite       | false  // It has one free slot.
+}
+
+pub type Message =
+  // Asks for a link whose generation is later than `after`.
+  | request(after: Generation, need: Need)
+  // Turns down the request that had this `after`.
+  | refuse(after: Generation)
+  // Says that the sender holds a link to the receiver, with this generation.
+  | linked(generation: Generation)
+  // Says that the sender doesn't hold this generation or an earlier one, and never will. If it was
+  // making room, `newcomer` took the slot, and probably has one free for the receiver.
+  | disconnect(generation: Generation, newcomer: Peer?)
+
+pub data Envelope { to: Peer, message: Message }

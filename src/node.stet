@@ -1,0 +1,172 @@
+// The rules that each node follows. A node is a plain value that takes one event at a time and
+// returns the messages to send, so it knows nothing of the network that carries them.
+import random { Rng }
+import ./messages { Envelope, Message, Need }
+import ./view { Generation, Limits, Link, Peer, Spare, View }
+
+pub type Event =
+  | introduce(contact: Peer)  // The operator names a member to join through.
+  | tick                      // The node's timer fires, once in each round.
+  | receive(from: Peer, message: Message)
+
+// A request for a link that hasn't been answered yet.
+data Request { peer: Peer, after: Generation }
+
+pub type Node {
+  pub readonly view: View,
+
+  // A Lamport clock, which is at least every generation that this node has held or asked about.
+  // The host has to save it after each event, before it sends that event's messages.
+  pub readonly counter: Generation,
+
+  request: Request? = none,
+  ticks: Size = 0,
+  rng: Rng,
+}
+
+// Starts a node with empty lists. `saved` is the counter from before its crash, or 0 if it's new.
+pub fn Node.start(id: Peer, limits: Limits, saved: Generation, rng: Rng) -> Node {
+  Node { view: View.new(id, limits), counter: saved, rng }
+}
+
+pub fn Node.handle(edit self, event: Event) -> List<Envelope> {
+  var outbox = List<Envelope>()
+  match event {
+    :introduce(contact) => @view.queue(Spare { peer: contact }, :front, edit @rng)
+    :tick => @on_tick(edit outbox)
+    :receive(from, message) => if from != @view.owner { @on_message(from, message, edit outbox) }
+  }
+
+  outbox
+}
+
+fn Node.on_message(edit self, from: Peer, message: Message, edit outbox: List<Envelope>) {
+  match message {
+    :request(after, need) => @on_request(from, after, need, edit outbox)
+    :refuse(after) => @on_refuse(from, after)
+    :linked(generation) => @on_linked(from, generation, edit outbox)
+    :disconnect(generation, newcomer) => @on_disconnect(from, generation, newcomer)
+  }
+}
+
+fn Node.on_tick(edit self, edit outbox: List<Envelope>) {
+  @ticks += 1
+  @seek_neighbor(edit outbox)
+}
+
+// Asks one spare at a time for a link, and repeats the request at each tick until it's answered.
+fn Node.seek_neighbor(edit self, edit outbox: List<Envelope>) {
+  if @request is none and @view.free_slots() > 0 and @view.passive.first() is some(spare) {
+    @counter += 1
+    @request = Request { peer: spare.peer, after: @counter }
+  }
+
+  if @request is some(request) {
+    outbox.push(Envelope { to: request.peer, message: :request(request.after, @need()) })
+  }
+}
+
+// A node with one free slot doesn't insist, as that would only pass the gap to another node.
+fn Node.need(self) -> Need {
+  if @view.active.is_empty() {
+    :joining
+  } else if @view.free_slots() >= 2 {
+    :urgent
+  } else {
+    :polite
+  }
+}
+
+fn Node.on_request(
+  edit self,
+  from: Peer,
+  after: Generation,
+  need: Need,
+  edit outbox: List<Envelope>,
+) {
+  // The present link already answers a request that's repeated, or that crossed one of ours.
+  if @view.active.get(from) is some(link) and link.generation > after {
+    outbox.push(Envelope { to: from, message: :linked(link.generation) })
+    return
+  }
+
+  if not @view.has_room_for(from) and not need.makes_room {
+    outbox.push(Envelope { to: from, message: :refuse(after) })
+    return
+  }
+
+  // Each end's counter covers its own past, so this is later than any link that either has had.
+  generation = max(@counter, after) + 1
+  @open_link(from, generation, edit outbox)
+  outbox.push(Envelope { to: from, message: :linked(generation) })
+}
+
+fn Node.on_refuse(edit self, from: Peer, after: Generation) {
+  if @request is some(request) and request.peer == from and request.after == after {
+    @request = none
+    @view.queue(Spare { peer: from }, :back, edit @rng)
+  }
+}
+
+fn Node.on_linked(edit self, from: Peer, generation: Generation, edit outbox: List<Envelope>) {
+  if @view.active.get(from) is some(link) {
+    // When two requests cross, each end grants a link, and both keep the later one.
+    if generation >= link.generation { @open_link(from, generation, edit outbox) }
+  } else if @is_answer(from, generation) {
+    @open_link(from, generation, edit outbox)
+  } else {
+    @counter = max(@counter, generation)
+    outbox.push(Envelope { to: from, message: :disconnect(generation, none) })
+  }
+}
+
+fn Node.on_disconnect(edit self, from: Peer, generation: Generation, newcomer: Peer?) {
+  @counter = max(@counter, generation)
+
+  // A disconnect can overtake the message that granted its link, which mustn't then be taken up.
+  is_current = if @view.active.get(from) is some(link) {
+    generation >= link.generation
+  } else {
+    @is_answer(from, generation)
+  }
+
+  if not is_current { return }
+
+  @forget_request_to(from)
+  @view.unlink(from)
+  @view.queue(Spare { peer: from }, :back, edit @rng)
+
+  // Linking to the newcomer replaces the lost link by a path of two, so the network stays whole.
+  if newcomer is some(peer) { @view.queue(Spare { peer }, :front, edit @rng) }
+}
+
+// Whether a link of this generation would satisfy the request that's waiting.
+fn Node.is_answer(self, from: Peer, generation: Generation) -> Bool {
+  @request is some(request) and request.peer == from and generation > request.after
+}
+
+fn Node.forget_request_to(edit self, peer: Peer) {
+  if @request is some(request) and request.peer == peer { @request = none }
+}
+
+// A full node first drops a neighbor, which it picks at random.
+fn Node.open_link(edit self, peer: Peer, generation: Generation, edit outbox: List<Envelope>) {
+  var dropped: Peer? = none
+  if not @view.has_room_for(peer) {
+    victim = @view.active.keys()[@rng.below(@view.active.size)]
+    outbox.push(Envelope {
+      to: victim,
+      message: :disconnect(@view.active[victim].generation, peer),
+    })
+
+    @view.unlink(victim)
+    dropped = victim
+  }
+
+  @counter = max(@counter, generation)
+  @forget_request_to(peer)
+  @view.link(peer, Link { generation, heard_at: @ticks })
+
+  // This comes last, so that it can use the place that the new neighbor had among the spares.
+  if dropped is some(victim) { @view.queue(Spare { peer: victim }, :back, edit @rng) }
+}

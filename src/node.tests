@@ -1,0 +1,119 @@
+const limits = Limits { active: 2, passive: 4 }
+
+fn new_node(id: Peer, saved: Generation = 0) -> Node {
+  Node.start(id, limits, saved, random.new(id))
+}
+
+fn Node.hear(edit self, from: Peer, message: Message) -> List<Envelope> {
+  @handle(:receive(from, message))
+}
+
+fn Node.generation_with(self, peer: Peer) -> Generation? { @view.active.get(peer)?.generation }
+
+fn Node.spare_peers(self) -> List<Peer> { @view.passive.map(spare => spare.peer) }
+
+// Introduces a contact, and returns the request that the node sends it at its next tick.
+fn Node.ask(edit self, contact: Peer) -> Message {
+  _ = @handle(:introduce(contact))
+  sent = @handle(:tick).first_where(envelope => envelope.message is :request(_, _))
+  (sent else panic("the node should ask its contact")).message
+}
+
+// Runs a handshake in which nothing is lost, and returns the new link's generation.
+fn connect(edit asker: Node, edit contact: Node) -> Generation {
+  for envelope in contact.hear(asker.view.owner, asker.ask(contact.view.owner)) {
+    if envelope.to == asker.view.owner { _ = asker.hear(contact.view.owner, envelope.message) }
+  }
+
+  generation = asker.generation_with(contact.view.owner) else panic("the asker has no link")
+  expect contact.generation_with(asker.view.owner) == generation
+  generation
+}
+
+// Node 0, linked to node 1 at generation 2 and to node 2 at generation 3.
+fn full_node() -> Node {
+  var node = new_node(0)
+  for peer in 1..=2 { _ = node.hear(peer, :request(1, :polite)) }
+  node
+}
+
+test "a link's generation is later than both ends' counters" {
+  (first, second) = each((40, 7), (7, 40))
+  var a = new_node(0, first), b = new_node(1, second)
+  expect connect(edit a, edit b) > 40
+}
+
+test "a full node that makes room tells the neighbor that it drops, and keeps it as a spare" {
+  var node = full_node()
+  sent = node.hear(3, :request(1, each(Need.joining, Need.urgent)))
+  dropped = if node.view.active.has(1) { 2 } else { 1 }
+  expect sent.has(Envelope { to: dropped, message: :disconnect(dropped + 1, 3) })
+  expect sent.has(Envelope { to: 3, message: :linked(4) })
+  expect node.view.active.size == 2 and node.spare_peers() == [dropped]
+}
+
+test "a dropped neighbor asks the newcomer that took its place" {
+  var node = full_node()
+  _ = node.handle(:introduce(5))
+  _ = node.hear(1, :disconnect(2, 7))
+  expect node.handle(:tick).has(Envelope { to: 7, message: :request(4, :polite) })
+}
+
+test "a full node refuses a polite request, and the asker tries its next spare" {
+  var full = full_node(), asker = new_node(3)
+  expect full.hear(3, :request(1, :polite)) == [Envelope { to: 3, message: :refuse(1) }]
+
+  _ = asker.handle(:introduce(4))
+  expect asker.ask(0) == :request(1, :joining)
+  _ = asker.hear(0, :refuse(1))
+  expect asker.handle(:tick) == [Envelope { to: 4, message: :request(2, :joining) }]
+}
+
+test "a repeated request gets the same link" {
+  var node = full_node()
+  expect node.hear(1, :request(1, :urgent)) == [Envelope { to: 1, message: :linked(2) }]
+  expect node.generation_with(1) == 2 and node.generation_with(2) == 3
+}
+
+test "requests that cross end in one link" {
+  var a = new_node(0), b = new_node(1, 10)
+  from_a = a.ask(1)
+  from_b = b.ask(0)
+  _ = a.hear(2, :disconnect(50, none))  // This puts the two grants at different generations.
+  grant_of_a = a.hear(1, from_b)[0].message
+  grant_of_b = b.hear(0, from_a)[0].message
+  _ = a.hear(1, grant_of_b)
+  _ = b.hear(0, grant_of_a)
+  expect a.generation_with(1) == 51 and b.generation_with(0) == 51
+}
+
+test "a disconnect from before a restart doesn't cut the new link" {
+  var a = new_node(0), b = new_node(1)
+  first = connect(edit a, edit b)
+  a = new_node(0, a.counter)
+  if each(false, true) { b = new_node(1, b.counter) }
+  second = connect(edit a, edit b)
+  expect second > first
+
+  _ = a.hear(1, :disconnect(first, none))
+  _ = b.hear(0, :disconnect(first, none))
+  expect a.generation_with(1) == second and b.generation_with(0) == second
+
+  _ = a.hear(1, :disconnect(second, none))
+  expect a.generation_with(1) is none and a.spare_peers() == [1]
+}
+
+test "a grant is turned down if it's from an earlier request, or its disconnect came first" {
+  var node = new_node(0, 10)
+  expect node.ask(1) == :request(11, :joining)
+  expect node.hear(1, :linked(11)) == [Envelope { to: 1, message: :disconnect(11, none) }]
+
+  _ = node.hear(1, :disconnect(12, none))
+  expect node.hear(1, :linked(12)) == [Envelope { to: 1, message: :disconnect(12, none) }]
+  expect node.view.active.is_empty()
+}
+
+test "a node doesn't link to itself" {
+  var node = new_node(0)
+  expect node.hear(0, :request(1, :joining)) == [] and node.view.active.is_empty()
+}
