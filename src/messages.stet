@@ -13,7 +13,8 @@ pub type Message =
   | request(after: Generation, need: Need)
   // Turns down the request that had this `after`.
   | refuse(after: Generation)
-  // Says that the sender holds a link to the receiver, with this generation.
+  // Says that the sender holds a link to the receiver, with this generation. It grants a request,
+  // and is then repeated at every tick as a heartbeat.
   | linked(generation: Generation)
   // Says that the sender doesn't hold this generation or an earlier one, and never will. If it was
   // making room, `newcomer` took the slot, and probably has one free for the receiver.

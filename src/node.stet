@@ -4,13 +4,16 @@ import random { Rng }
 import ./messages { Envelope, Message, Need }
 import ./view { Generation, Limits, Link, Peer, Spare, View }
 
+// How many ticks a node waits for a word from a neighbor, or for the answer to a request.
+pub type Patience = Int where 1 <= it <= 65_535
+
 pub type Event =
   | introduce(contact: Peer)  // The operator names a member to join through.
   | tick                      // The node's timer fires, once in each round.
   | receive(from: Peer, message: Message)
 
 // A request for a link that hasn't been answered yet.
-data Request { peer: Peer, after: Generation }
+data Request { peer: Peer, after: Generation, made_at: Size }
 
 pub type Node {
   pub readonly view: View,
@@ -19,14 +22,21 @@ pub type Node {
   // The host has to save it after each event, before it sends that event's messages.
   pub readonly counter: Generation,
 
+  pub readonly patience: Patience,
   request: Request? = none,
   ticks: Size = 0,
   rng: Rng,
 }
 
 // Starts a node with empty lists. `saved` is the counter from before its crash, or 0 if it's new.
-pub fn Node.start(id: Peer, limits: Limits, saved: Generation, rng: Rng) -> Node {
-  Node { view: View.new(id, limits), counter: saved, rng }
+pub fn Node.start(
+  id: Peer,
+  limits: Limits,
+  patience: Patience,
+  saved: Generation,
+  rng: Rng,
+) -> Node {
+  Node { view: View.new(id, limits), counter: saved, patience, rng }
 }
 
 pub fn Node.handle(edit self, event: Event) -> List<Envelope> {
@@ -51,14 +61,37 @@ fn Node.on_message(edit self, from: Peer, message: Message, edit outbox: List<En
 
 fn Node.on_tick(edit self, edit outbox: List<Envelope>) {
   @ticks += 1
+  @check_neighbors(edit outbox)
+  @expire_request()
   @seek_neighbor(edit outbox)
+}
+
+// Drops the neighbors that have gone silent, and sends the others a heartbeat. A heartbeat is the
+// same message as a grant, so it also makes up for a lost grant, and draws out a lost disconnect.
+fn Node.check_neighbors(edit self, edit outbox: List<Envelope>) {
+  for peer, link in copy @view.active {
+    if @ticks - link.heard_at <= @patience {
+      outbox.push(Envelope { to: peer, message: :linked(link.generation) })
+    } else {
+      outbox.push(Envelope { to: peer, message: :disconnect(link.generation, none) })
+      @view.unlink(peer)
+      @view.queue(Spare { peer, is_suspect: true }, :back, edit @rng)
+    }
+  }
+}
+
+fn Node.expire_request(edit self) {
+  if @request is some(request) and @ticks - request.made_at >= @patience {
+    @view.queue(Spare { peer: request.peer, is_suspect: true }, :back, edit @rng)
+    @request = none
+  }
 }
 
 // Asks one spare at a time for a link, and repeats the request at each tick until it's answered.
 fn Node.seek_neighbor(edit self, edit outbox: List<Envelope>) {
   if @request is none and @view.free_slots() > 0 and @view.passive.first() is some(spare) {
     @counter += 1
-    @request = Request { peer: spare.peer, after: @counter }
+    @request = Request { peer: spare.peer, after: @counter, made_at: @ticks }
   }
 
   if @request is some(request) {
@@ -110,7 +143,8 @@ fn Node.on_refuse(edit self, from: Peer, after: Generation) {
 
 fn Node.on_linked(edit self, from: Peer, generation: Generation, edit outbox: List<Envelope>) {
   if @view.active.get(from) is some(link) {
-    // When two requests cross, each end grants a link, and both keep the later one.
+    // The same generation is a heartbeat, and renews the link. A later one means that two requests
+    // crossed and each end granted a link, so both keep the later one.
     if generation >= link.generation { @open_link(from, generation, edit outbox) }
   } else if @is_answer(from, generation) {
     @open_link(from, generation, edit outbox)

@@ -1,7 +1,8 @@
 const limits = Limits { active: 2, passive: 4 }
+const patience = 3
 
 fn new_node(id: Peer, saved: Generation = 0) -> Node {
-  Node.start(id, limits, saved, random.new(id))
+  Node.start(id, limits, patience, saved, random.new(id))
 }
 
 fn Node.hear(edit self, from: Peer, message: Message) -> List<Envelope> {
@@ -116,4 +117,47 @@ test "a grant is turned down if it's from an earlier request, or its disconnect 
 test "a node doesn't link to itself" {
   var node = new_node(0)
   expect node.hear(0, :request(1, :joining)) == [] and node.view.active.is_empty()
+}
+
+test "a silent neighbor is dropped and told, and a spare is asked to replace it" {
+  var node = full_node()
+  _ = node.handle(:introduce(5))
+  for _ in 0..patience {
+    expect node.handle(:tick)
+      == [Envelope { to: 1, message: :linked(2) }, Envelope { to: 2, message: :linked(3) }]
+    _ = node.hear(2, :linked(3))
+    _ = node.hear(1, :linked(1))  // A heartbeat from an older generation doesn't count.
+  }
+
+  expect node.handle(:tick) == [
+    Envelope { to: 1, message: :disconnect(2, none) },
+    Envelope { to: 2, message: :linked(3) },
+    Envelope { to: 5, message: :request(4, :polite) },
+  ]
+  expect node.view.passive == [Spare { peer: 5 }, Spare { peer: 1, is_suspect: true }]
+}
+
+test "a node that's cut off keeps asking each of its spares in turn" {
+  var node = new_node(0), asked = List<Peer>()
+  for contact in [2, 1] { _ = node.handle(:introduce(contact)) }
+  for _ in 0..3 * patience {
+    asked.extend(node.handle(:tick).map(envelope => envelope.to))
+  }
+
+  expect asked == [1, 1, 1, 2, 2, 2, 1, 1, 1]
+}
+
+test "a heartbeat makes up for a lost grant" {
+  var a = new_node(0), b = new_node(1)
+  _ = b.hear(0, a.ask(1))
+  _ = a.hear(1, b.handle(:tick)[0].message)
+  expect a.generation_with(1) == 2 and b.generation_with(0) == 2
+}
+
+test "a heartbeat to a restarted node ends the link that it has forgotten" {
+  var a = new_node(0), b = new_node(1)
+  _ = connect(edit a, edit b)
+  b = new_node(1, b.counter)
+  _ = a.hear(1, b.hear(0, a.handle(:tick)[0].message)[0].message)
+  expect a.view.active.is_empty() and b.view.active.is_empty()
 }
