@@ -19,5 +19,9 @@ pub type Message =
   // Says that the sender doesn't hold this generation or an earlier one, and never will. If it was
   // making room, `newcomer` took the slot, and probably has one free for the receiver.
   | disconnect(generation: Generation, newcomer: Peer?)
+  // Walks `hops` more links. The node where it ends keeps `origin` and the sample as spares.
+  | shuffle(origin: Peer, sample: List<Peer>, hops: u8)
+  // Gives a sample of the sender's contacts, in return for a shuffle or to welcome a newcomer.
+  | contacts(sample: List<Peer>)
 
 pub data Envelope { to: Peer, message: Message }

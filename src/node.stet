@@ -4,6 +4,9 @@ import random { Rng }
 import ./messages { Envelope, Message, Need }
 import ./view { Generation, Limits, Link, Peer, Spare, View }
 
+const ticks_between_shuffles = 5
+const shuffle_hops = 4  // A shuffle is passed on this many times after it reaches a neighbor.
+
 // How many ticks a node waits for a word from a neighbor, or for the answer to a request.
 pub type Patience = Int where 1 <= it <= 65_535
 
@@ -56,6 +59,8 @@ fn Node.on_message(edit self, from: Peer, message: Message, edit outbox: List<En
     :refuse(after) => @on_refuse(from, after)
     :linked(generation) => @on_linked(from, generation, edit outbox)
     :disconnect(generation, newcomer) => @on_disconnect(from, generation, newcomer)
+    :shuffle(origin, sample, hops) => @on_shuffle(from, origin, sample, hops, edit outbox)
+    :contacts(sample) => @learn(from, sample)
   }
 }
 
@@ -64,6 +69,11 @@ fn Node.on_tick(edit self, edit outbox: List<Envelope>) {
   @check_neighbors(edit outbox)
   @expire_request()
   @seek_neighbor(edit outbox)
+
+  // The node's id staggers the shuffles, so that they don't all come in the same round.
+  if @ticks % ticks_between_shuffles == @view.owner % ticks_between_shuffles {
+    @start_shuffle(edit outbox)
+  }
 }
 
 // Drops the neighbors that have gone silent, and sends the others a heartbeat. A heartbeat is the
@@ -132,6 +142,7 @@ fn Node.on_request(
   generation = max(@counter, after) + 1
   @open_link(from, generation, edit outbox)
   outbox.push(Envelope { to: from, message: :linked(generation) })
+  if need is :joining { @welcome(from, edit outbox) }
 }
 
 fn Node.on_refuse(edit self, from: Peer, after: Generation) {
@@ -203,4 +214,46 @@ fn Node.open_link(edit self, peer: Peer, generation: Generation, edit outbox: Li
 
   // This comes last, so that it can use the place that the new neighbor had among the spares.
   if dropped is some(victim) { @view.queue(Spare { peer: victim }, :back, edit @rng) }
+}
+
+// Gives a newcomer some contacts, and starts a shuffle for it down each other link. Those make it
+// known in other parts of the network, and their replies give it spares there to link to.
+fn Node.welcome(edit self, newcomer: Peer, edit outbox: List<Envelope>) {
+  outbox.push(Envelope { to: newcomer, message: :contacts(@view.sample(edit @rng)) })
+  for peer, _ in @view.active {
+    if peer != newcomer {
+      outbox.push(Envelope { to: peer, message: :shuffle(newcomer, [], shuffle_hops) })
+    }
+  }
+}
+
+fn Node.start_shuffle(edit self, edit outbox: List<Envelope>) {
+  to = @rng.choice(@view.active.keys()) else return
+  outbox.push(Envelope {
+    to,
+    message: :shuffle(@view.owner, @view.sample(edit @rng), shuffle_hops),
+  })
+}
+
+fn Node.on_shuffle(
+  edit self,
+  from: Peer,
+  origin: Peer,
+  sample: [Peer],
+  hops: u8,
+  edit outbox: List<Envelope>,
+) {
+  onward = @view.active.keys().filter(peer => peer != from and peer != origin)
+  if hops > 0 and @rng.choice(onward) is some(to) {
+    outbox.push(Envelope { to, message: :shuffle(origin, sample, hops - 1) })
+  } else if origin != @view.owner {
+    outbox.push(Envelope { to: origin, message: :contacts(@view.sample(edit @rng)) })
+    @learn(origin, sample)
+  }
+}
+
+// The sender comes last, so that its own sample can't push it out of a full list.
+fn Node.learn(edit self, sender: Peer, sample: [Peer]) {
+  for peer in sample { @view.learn(peer, edit @rng) }
+  @view.learn(sender, edit @rng)
 }

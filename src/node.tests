@@ -161,3 +161,38 @@ test "a heartbeat to a restarted node ends the link that it has forgotten" {
   _ = a.hear(1, b.hear(0, a.handle(:tick)[0].message)[0].message)
   expect a.view.active.is_empty() and b.view.active.is_empty()
 }
+
+test "a contact gives a newcomer a sample, and starts a shuffle for it down each other link" {
+  var node = new_node(0)
+  _ = node.hear(1, :request(1, :polite))
+  sent = node.hear(2, :request(1, :joining))
+  expect sent.size == 3 and sent[2] == Envelope { to: 1, message: :shuffle(2, [], 4) }
+  expect sent[1].to == 2 and sent[1].message is :contacts(sample) and sample.sorted() == [1, 2]
+}
+
+test "a node starts a shuffle at every fifth tick" {
+  var node = full_node(), shuffled_at = List<Int>()
+  for tick in 1..=15 {
+    for peer in 1..=2 { _ = node.hear(peer, :linked(peer + 1)) }
+    if node.handle(:tick).any(sent => sent.message is :shuffle(0, _, 4)) { shuffled_at.push(tick) }
+  }
+
+  expect shuffled_at == [5, 10, 15]
+}
+
+test "a shuffle walks on, and the node where it ends swaps samples with its origin" {
+  var node = full_node(), origin = new_node(9)
+  expect node.hear(1, :shuffle(9, [8], 1)) == [Envelope { to: 2, message: :shuffle(9, [8], 0) }]
+  expect node.spare_peers() == []
+
+  sent = node.hear(1, :shuffle(9, [8, 0, 2], 0))
+  expect node.spare_peers() == [8, 9] and sent.map(envelope => envelope.to) == [9]
+  _ = origin.hear(0, sent[0].message)
+  expect origin.spare_peers().sorted() == [0, 1, 2]
+}
+
+test "a shuffle ends early if it has no way on" {
+  var node = full_node()
+  sent = node.hear(1, :shuffle(2, [8], 3))
+  expect node.spare_peers() == [8] and sent.size == 1 and sent[0].message is :contacts(_)
+}

@@ -2,6 +2,9 @@
 // Only this module changes the two lists, so the rules about their shape are all here.
 import random { Rng }
 
+const sampled_neighbors = 3
+const sampled_spares = 4
+
 pub type Peer = Int where it >= 0
 pub type Generation = Int where it >= 0
 
@@ -80,4 +83,10 @@ pub fn View.learn(edit self, peer: Peer, edit rng: Rng) {
   claim identical(@active, old @active)
 
   if not @passive.any(spare => spare.peer == peer) { @queue(Spare { peer }, :back, edit rng) }
+}
+
+// Picks a few neighbors and spares to tell another node about. Suspects aren't passed on.
+pub fn View.sample(self, edit rng: Rng) -> List<Peer> {
+  trusted = @passive.filter_map(spare => if spare.is_suspect { none } else { spare.peer })
+  rng.sample(@active.keys(), sampled_neighbors) + rng.sample(trusted, sampled_spares)
 }

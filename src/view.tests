@@ -34,3 +34,10 @@ test "queueing moves a spare, and hearsay leaves it as it is" {
   view.learn(1, edit rng)
   expect view.passive == [Spare { peer: 2 }, Spare { peer: 1, is_suspect: true }]
 }
+
+test "a sample has neighbors and spares, but no suspects" (seed: Int) {
+  var rng = random.new(seed)
+  var view = view_with_spares([Spare { peer: 1 }, Spare { peer: 2, is_suspect: true }])
+  view.link(3, Link { generation: 1, heard_at: 0 })
+  expect view.sample(edit rng) == [3, 1]
+}
