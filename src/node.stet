@@ -30,6 +30,39 @@ pub type Node {
   ticks: Size = 0,
   rng: Rng,
 }
+  claim every _, link in @view.active { link.generation <= @counter }
+  claim if @request is some(request) {
+    request.after <= @counter and not @view.active.has(request.peer)
+  }
+
+// The generation that the node's next link to this peer has to exceed. It's the present link's if
+// there is one, it never falls, and a restart sets it to the saved counter, which is no lower.
+// Together those make each link to a peer later than all that came before it.
+spec fn Node.floor(self, peer: Peer) -> Int {
+  claim result <= @counter
+
+  if @view.active.get(peer) is some(link) { return link.generation }
+  if @request is some(request) and request.peer == peer { request.after } else { @counter }
+}
+
+spec fn generations_rise(before: Node, after: Node) -> Bool {
+  (every peer: Peer { after.floor(peer) >= before.floor(peer) })
+    and every peer, link in after.view.active {
+      link.generation > before.floor(peer) or before.view.active.has(peer)
+    }
+}
+
+spec fn tells(outbox: [Envelope], peer: Peer, generation: Generation) -> Bool {
+  any sent in outbox {
+    sent.to == peer and sent.message is :disconnect(told, _) and told == generation
+  }
+}
+
+spec fn dropped_are_told(before: Node, after: Node, outbox: [Envelope]) -> Bool {
+  every peer, link in before.view.active {
+    after.view.active.has(peer) or tells(outbox, peer, link.generation)
+  }
+}
 
 // Starts a node with empty lists. `saved` is the counter from before its crash, or 0 if it's new.
 pub fn Node.start(
@@ -39,10 +72,44 @@ pub fn Node.start(
   saved: Generation,
   rng: Rng,
 ) -> Node {
+  claim every peer: Peer { result.floor(peer) == saved }
+
   Node { view: View.new(id, limits), counter: saved, patience, rng }
 }
 
 pub fn Node.handle(edit self, event: Event) -> List<Envelope> {
+  claim generations_rise(old self, self)
+
+  // A disconnect cuts its sender's link exactly if it isn't from an older generation, and it leaves
+  // every other link as it was. Any other way of losing a neighbor is reported to that neighbor.
+  claim if event is :receive(from, :disconnect(generation, _)) {
+    every peer, link in old @view.active {
+      if peer == from and generation >= link.generation {
+        not @view.active.has(peer)
+      } else {
+        @view.active.get(peer) == link
+      }
+    }
+  } else {
+    dropped_are_told(old self, self, result)
+  }
+
+  // However stale or repeated it is, no other message leaves a node with fewer neighbors.
+  claim if event is :receive(_, message) and message is not :disconnect(_, _) {
+    @view.active.size >= old @view.active.size
+  }
+
+  // A tick drops exactly the silent neighbors, and a node with a free slot and a spare then asks.
+  claim if event is :tick {
+    every peer, link in old @view.active {
+      @view.active.has(peer) == (old @ticks - link.heard_at < @patience)
+    }
+  }
+
+  claim if event is :tick and @view.active.size < @view.limits.active and @view.passive.size > 0 {
+    any sent in result { sent.message is :request(_, _) }
+  }
+
   var outbox = List<Envelope>()
   match event {
     :introduce(contact) => @view.queue(Spare { peer: contact }, :front, edit @rng)
@@ -79,7 +146,12 @@ fn Node.on_tick(edit self, edit outbox: List<Envelope>) {
 // Drops the neighbors that have gone silent, and sends the others a heartbeat. A heartbeat is the
 // same message as a grant, so it also makes up for a lost grant, and draws out a lost disconnect.
 fn Node.check_neighbors(edit self, edit outbox: List<Envelope>) {
-  for peer, link in copy @view.active {
+  links = copy @view.active
+  for peer, link in links {
+    invariant every other, held in old @view.active {
+      @view.active.has(other) == (_rest.has(other) or @ticks - held.heard_at <= @patience)
+    }
+
     if @ticks - link.heard_at <= @patience {
       outbox.push(Envelope { to: peer, message: :linked(link.generation) })
     } else {
