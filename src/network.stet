@@ -1,0 +1,78 @@
+// A simulated network of nodes, which runs in rounds. In each, every live node's timer fires once,
+// and then the messages that are due are delivered, along with the replies that they cause.
+import random { Rng }
+import ./node { Event, Node, Patience }
+import ./view { Generation, Limits, Peer }
+import ./wire { Faults, Packet, Wire }
+
+pub data Settings { limits: Limits, patience: Patience, seed: Int }
+
+// A crash loses everything but the counter, which a node saves after each event.
+pub type Host = up(Node) | down(saved: Generation)
+
+pub type Network {
+  pub readonly settings: Settings,
+  pub readonly hosts: List<Host> = [],  // A node's id is its position here.
+  pub readonly wire: Wire,
+  rng: Rng,
+}
+
+pub fn Network.new(settings: Settings) -> Network {
+  var rng = random.new(settings.seed)
+  Network { settings, wire: Wire.new(random.new(rng.next())), rng }
+}
+
+pub fn Network.set_faults(edit self, faults: Faults) { @wire.faults = faults }
+
+pub fn Network.is_up(self, peer: Peer) -> Bool { @hosts[peer] is :up(_) }
+
+pub fn Network.live_peers(self) -> List<Peer> { @peers().filter(peer => @is_up(peer)) }
+
+pub fn Network.crashed_peers(self) -> List<Peer> { @peers().filter(peer => not @is_up(peer)) }
+
+fn Network.peers(self) -> List<Peer> { List.filled_by(@hosts.size, peer => Peer(peer)) }
+
+// Adds newcomers, which all join through `contact` if there is one.
+pub fn Network.join(edit self, count: Size, contact: Peer? = none) {
+  first = @hosts.size
+  @hosts.grow_by(count, :down(0))
+  @start(List.filled_by(count, offset => Peer(first + offset)), contact)
+}
+
+// Starts nodes that are down. Without a `contact`, each joins through a random live node, which may
+// be one that has only just started. If there's none, it founds the network.
+pub fn Network.start(edit self, peers: [Peer], contact: Peer? = none) {
+  var members = @live_peers()
+  for peer in peers {
+    :down(saved) = @hosts[peer] else panic("only a node that's down can be started")
+    rng = random.new(@rng.next())
+    @hosts[peer] = :up(Node.start(peer, @settings.limits, @settings.patience, saved, rng))
+    if (contact else @rng.choice(members)) is some(member) { @dispatch(peer, :introduce(member)) }
+    members.push(peer)
+  }
+}
+
+// What a node has already sent stays on the wire, and may arrive after it restarts.
+pub fn Network.crash(edit self, peers: [Peer]) {
+  for peer in peers {
+    :up(crashed) = @hosts[peer] else panic("only a live node can crash")
+    @hosts[peer] = :down(crashed.counter)
+  }
+}
+
+pub fn Network.run_round(edit self) {
+  @wire.start_round()
+  for peer in 0..@hosts.size { @dispatch(peer, :tick) }
+  while @wire.take_due() is some(packet) {
+    @dispatch(packet.to, :receive(packet.from, packet.message))
+  }
+}
+
+// A node that's down misses the event.
+fn Network.dispatch(edit self, peer: Peer, event: Event) {
+  if edit @hosts[peer] is :up(target) {
+    for envelope in take target.handle(event) {
+      @wire.send(Packet { from: peer, to: envelope.to, message: envelope.message })
+    }
+  }
+}

@@ -1,0 +1,51 @@
+fn network_of(count: Size, seed: Int = 1) -> Network {
+  var network =
+    Network.new(Settings { limits: Limits { active: 4, passive: 12 }, patience: 3, seed })
+  network.join(count)
+  network
+}
+
+fn Network.run(edit self, rounds: Int) {
+  for _ in 0..rounds { @run_round() }
+}
+
+fn Network.generations_of(self, peer: Peer) -> Map<Peer, Generation> {
+  :up(member) = @hosts[peer] else panic("the node is down")
+  Map.of(member.view.active.entry_list(), entry => (entry.key, entry.value.generation))
+}
+
+test "in a network that's small enough, everyone links to everyone" (seed: Int) {
+  var network = network_of(5, seed)
+  network.run(30)
+  for peer in 0..5 { expect network.generations_of(peer).size == 4 }
+}
+
+test "newcomers can all join through one member" {
+  var network = network_of(1)
+  network.join(4, contact: 0)
+  network.run(1)
+  expect network.generations_of(0).keys().sorted() == [1, 2, 3, 4]
+}
+
+test "a crashed node is dropped when its neighbors' patience runs out" {
+  var network = network_of(3)
+  network.run(10)
+  network.crash([2])
+  expect network.live_peers() == [0, 1] and network.crashed_peers() == [2]
+  network.run(3)
+  expect network.generations_of(0).has(2)
+  network.run(1)
+  expect network.generations_of(0).keys() == [1] and network.generations_of(1).keys() == [0]
+}
+
+test "when both ends restart, their next link still has a later generation" {
+  var network = network_of(2)
+  network.run(1)
+  first = network.generations_of(0)[1]
+  network.crash([0, 1])
+  network.start([0, 1])
+  expect network.generations_of(0).is_empty()
+  network.run(1)
+  expect network.generations_of(0)[1] > first
+  expect network.generations_of(0)[1] == network.generations_of(1)[0]
+}
