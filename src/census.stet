@@ -1,0 +1,59 @@
+// Measures the whole network from outside, as no node could.
+import ./network { Network }
+import ./view { Generation, Peer }
+
+pub data Census {
+  live: Size = 0,
+  crashed: Size = 0,
+  links: Size = 0,      // held at both ends, with the same generation
+  one_sided: Size = 0,  // held by a live node, but not by its peer
+  wanting: Size = 0,    // nodes with two or more free slots that other live nodes could fill
+  spares: Size = 0,
+  dead_spares: Size = 0,    // those that name a crashed node
+  pieces: List<Size> = [],  // the size of each part that links connect, largest first
+}
+
+pub fn of(network: Network) -> Census {
+  var census = Census { live: network.live_peers().size, crashed: network.crashed_peers().size }
+  possible_neighbors = min(network.settings.limits.active, census.live - 1)
+  var neighbors = List.filled(network.hosts.size, List<Peer>())
+  for owner, host in network.hosts {
+    :up(member) = host else continue
+    for peer, link in member.view.active {
+      if holds(network, peer, owner, link.generation) {
+        neighbors[owner].push(peer)
+        if owner < peer { census.links += 1 }
+      } else {
+        census.one_sided += 1
+      }
+    }
+
+    if possible_neighbors - neighbors[owner].size >= 2 { census.wanting += 1 }
+    census.spares += member.view.passive.size
+    census.dead_spares += member.view.passive.count(spare => not network.is_up(spare.peer))
+  }
+
+  census.pieces = piece_sizes(network.live_peers(), neighbors)
+  census
+}
+
+fn holds(network: Network, owner: Peer, peer: Peer, generation: Generation) -> Bool {
+  network.hosts[owner] is :up(member) and member.view.active.get(peer)?.generation == generation
+}
+
+fn piece_sizes(peers: [Peer], neighbors: [List<Peer>]) -> List<Size> {
+  var sizes = List<Size>(), is_seen = List.filled(neighbors.size, false)
+  for start in peers {
+    var size: Size = 0, frontier: List<Peer> = [start]
+    while frontier.pop() is some(peer) {
+      if is_seen[peer] { continue }
+      is_seen[peer] = true
+      size += 1
+      frontier.extend(neighbors[peer])
+    }
+
+    if size > 0 { sizes.push(size) }
+  }
+
+  sizes.sorted_by(size => -size)
+}
