@@ -1,6 +1,7 @@
 // A simulated network of nodes, which runs in rounds. In each, every live node's timer fires once,
 // and then the messages that are due are delivered, along with the replies that they cause.
 import random { Rng }
+import ./monitor { Monitor, ends_of }
 import ./node { Event, Node, Patience }
 import ./view { Generation, Limits, Peer }
 import ./wire { Faults, Packet, Wire }
@@ -14,6 +15,7 @@ pub type Network {
   pub readonly settings: Settings,
   pub readonly hosts: List<Host> = [],  // A node's id is its position here.
   pub readonly wire: Wire,
+  pub readonly monitor: Monitor = Monitor.new(),
   rng: Rng,
 }
 
@@ -71,7 +73,10 @@ pub fn Network.run_round(edit self) {
 // A node that's down misses the event.
 fn Network.dispatch(edit self, peer: Peer, event: Event) {
   if edit @hosts[peer] is :up(target) {
-    for envelope in take target.handle(event) {
+    before = ends_of(target.view)
+    outbox = target.handle(event)
+    @monitor.observe(peer, event, before, ends_of(target.view))
+    for envelope in take outbox {
       @wire.send(Packet { from: peer, to: envelope.to, message: envelope.message })
     }
   }

@@ -49,3 +49,11 @@ test "when both ends restart, their next link still has a later generation" {
   expect network.generations_of(0)[1] > first
   expect network.generations_of(0)[1] == network.generations_of(1)[0]
 }
+
+test "the monitor notices if the saved counters are lost" {
+  var network = network_of(2)
+  network.run(1)
+  network.hosts = [:down(0), :down(0)]
+  network.start([0, 1])
+  expect network.run_round() fails :generation_fell(0, 1, 2, 2)
+}
