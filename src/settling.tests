@@ -1,0 +1,133 @@
+import ./network { Settings }
+import ./view { Generation, Limits, Peer, View }
+import ./wire { Percent }
+
+const bad_weather = Faults { loss: 20, repeat: 20, delay: 30, max_delay: 12 }
+
+fn usual_network(count: Size, seed: Int) -> Network {
+  var network =
+    Network.new(Settings { limits: Limits { active: 5, passive: 30 }, patience: 5, seed })
+  network.join(count)
+  network
+}
+
+fn run(edit network: Network, rounds: Int) {
+  for _ in 0..rounds { network.run_round() }
+}
+
+test "a network repairs itself after half of it crashes, and again when that half returns" {
+  var network = usual_network(60, each(1..=4))
+  network.set_faults(bad_weather)
+  run(edit network, 30)
+  network.crash(network.live_peers().filter(peer => peer % 2 == 0))
+  expect settle(edit network).is_repaired and census.of(network).pieces == [30]
+  expect network.wire.faults == bad_weather
+
+  network.start(network.crashed_peers())
+  run(edit network, 10)
+  expect settle(edit network).is_repaired and census.of(network).pieces == [60]
+  expect network.monitor.stale_disconnects > 0
+}
+
+test "a network comes back from an outage that cut every link" {
+  var network = usual_network(30, each(1..=4))
+  run(edit network, 20)
+  network.set_faults(Faults { loss: 100 })
+  run(edit network, 200)
+  expect census.of(network).links == 0
+  expect settle(edit network).is_repaired and census.of(network).pieces == [30]
+}
+
+test "a newcomer whose only contact crashes is reported as cut off" {
+  var network = usual_network(3, 1)
+  run(edit network, 5)
+  network.join(1, contact: 0)
+  network.crash([0])
+  expect not settle(edit network).is_repaired and census.of(network).pieces == [2, 1]
+}
+
+// Small lists and few nodes make the same pairs link, drop each other and link again.
+type Few = Int where 0 <= it <= 7
+
+type Step =
+  | join
+  | crash(Few)
+  | restart(Few)
+  | reboot(Few)
+  | run(Few)
+  | faults(Percent, Percent, Percent, Few)
+
+type Steps = List<Step> where it.size <= 40
+
+fn live_views(network: Network) -> Map<Peer, View> {
+  var views = Map<Peer, View>()
+  for peer, host in network.hosts {
+    if host is :up(member) { views[peer] = member.view }
+  }
+
+  views
+}
+
+// Follows the links that both ends hold, without the help of the monitor or the census.
+type History { latest: Map<(Peer, Peer), Generation> = Map(), open: Set<(Peer, Peer)> = Set() }
+
+// Returns whether every link is mutual.
+fn History.check(edit self, network: Network) -> Bool {
+  views = live_views(network)
+  var open = Set<(Peer, Peer)>(), is_mutual = true
+  for owner, view in views {
+    for peer, link in view.active {
+      if views.get(peer) is some(other) and other.active.get(owner)?.generation == link.generation {
+        if @latest.get((owner, peer)) is some(earlier) {
+          expect link.generation > earlier
+            or link.generation == earlier and @open.has((owner, peer))
+        }
+
+        @latest[(owner, peer)] = link.generation
+        open.add((owner, peer))
+      } else {
+        is_mutual = false
+      }
+    }
+  }
+
+  @open = open
+  is_mutual
+}
+
+test "whatever happens, connections get later generations, and settle with both ends agreed" (
+  steps: Steps,
+  seed: Int,
+  active: Few,
+  passive: Few,
+  patience: Few,
+) {
+  limits = Limits { active: 2 + active / 3, passive: 1 + passive }
+  var network = Network.new(Settings { limits, patience: 1 + patience, seed }), history = History {}
+  network.set_faults(bad_weather)
+  network.join(8)
+  for step in steps {
+    match step {
+      :join => network.join(1)
+      :crash(peer) => if network.is_up(peer) { network.crash([peer]) }
+      :restart(peer) => if not network.is_up(peer) { network.start([peer]) }
+      :reboot(peer) => if network.is_up(peer) {
+        network.crash([peer])
+        network.start([peer])
+      }
+      :run(rounds) => for _ in 0..=rounds {
+        network.run_round()
+        _ = history.check(network)
+      }
+      :faults(loss, repeat, delay, rounds) =>
+        network.set_faults(Faults { loss, repeat, delay, max_delay: u32(1 + 3 * rounds) })
+    }
+  }
+
+  network.set_faults(Faults {})
+  _ = settle(edit network)
+  for _ in 0..5 {
+    expect history.check(network)
+    network.run_round()
+  }
+}
