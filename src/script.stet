@@ -1,0 +1,94 @@
+// Reads the script that drives a simulation. It has one command on each line, and # starts a
+// comment.
+import ./view { Peer }
+import ./wire { Delay, Percent }
+
+pub type Interval = u32 where it >= 1
+
+// One node, or a random share of those that the command applies to.
+pub type Selection = node(Peer) | share(Percent)
+
+pub type Command =
+  | join(count: u32, contact: Peer?)
+  | crash(Selection)
+  | restart(Selection)
+  | loss(Percent)
+  | repeat(Percent)
+  | delay(Percent, max_rounds: Delay)
+  | run(rounds: u32, report_every: Interval?)
+  | settle
+  | report
+  | show(Peer?)
+
+pub data Line { number: Int, command: Command }
+
+// A line that can't be read, or can't be carried out.
+pub data Mistake { line_number: Int, message: Text }
+
+// Each command's first word, and how it's written.
+table Verb | usage: Str {
+  join     | "join COUNT [via node ID]"
+  crash    | "crash node ID, or crash PERCENT%"
+  restart  | "restart node ID, or restart PERCENT%"
+  loss     | "loss PERCENT%"
+  repeat   | "repeat PERCENT%"
+  delay    | "delay PERCENT% up to ROUNDS"
+  run      | "run ROUNDS [report every ROUNDS]"
+  settle   | "settle"
+  report   | "report"
+  show     | "show [node ID]"
+}
+
+pub fn parse(text: Str) -> List<Line> {
+  var lines = List<Line>()
+  for index, line in text.lines() {
+    number = index + 1
+    words = line.cut('#').0.words().list()
+    first = words.first() else continue
+    verb = Verb.from_name(first) else {
+      verbs = Verb.all.map(known => known.name).join(", ")
+      fail Mistake { line_number: number, message: "unknown command {first}. Try one of: {verbs}" }
+    }
+
+    command = parse_command(verb, words[1..])
+      else fail Mistake { line_number: number, message: "expected {verb.usage}" }
+    lines.push(Line { number, command })
+  }
+
+  lines
+}
+
+fn parse_command(verb: Verb, operands: [Str]) -> Command? {
+  match (verb, operands) {
+    (:join, [count]) => :join(try parse_number(count), none)
+    (:join, [count, "via", "node", id]) => :join(try parse_number(count), try parse_peer(id))
+    (:crash, _) => :crash(try parse_selection(operands))
+    (:restart, _) => :restart(try parse_selection(operands))
+    (:loss, [chance]) => :loss(try parse_percent(chance))
+    (:repeat, [chance]) => :repeat(try parse_percent(chance))
+    (:delay, [chance, "up", "to", rounds]) =>
+      :delay(try parse_percent(chance), try Delay.of(try parse_number(rounds)))
+    (:run, [rounds]) => :run(try parse_number(rounds), none)
+    (:run, [rounds, "report", "every", interval]) =>
+      :run(try parse_number(rounds), try Interval.of(try parse_number(interval)))
+    (:settle, []) => :settle
+    (:report, []) => :report
+    (:show, []) => :show(none)
+    (:show, ["node", id]) => :show(try parse_peer(id))
+    else => none
+  }
+}
+
+fn parse_selection(words: [Str]) -> Selection? {
+  match words {
+    ["node", id] => :node(try parse_peer(id))
+    [share] => :share(try parse_percent(share))
+    else => none
+  }
+}
+
+fn parse_number(word: Str) -> u32? { u32.of(try word.parse_digits(10)) }
+
+fn parse_peer(word: Str) -> Peer? { Peer.of(try parse_number(word)) }
+
+fn parse_percent(word: Str) -> Percent? { Percent.of(try parse_number(try word.strip_suffix("%"))) }

@@ -1,0 +1,31 @@
+fn command_in(line: Str) -> Command? {
+  lines = parse(line) catch _ { return none }
+  lines[0].command
+}
+
+test command_in {
+  "join 20"               => :join(20, none)
+  "join 3 via node 0"     => :join(3, 0)
+  "crash node 7"          => :crash(:node(7))
+  "restart 100%"          => :restart(:share(100))
+  "loss 0%"               => :loss(0)
+  "repeat 5%"             => :repeat(5)
+  "delay 30% up to 8"     => :delay(30, 8)
+  "run 10"                => :run(10, none)
+  "run 10 report every 2" => :run(10, 2)
+  "settle"                => :settle
+  "report"                => :report
+  "show"                  => :show(none)
+  "show node 4"           => :show(4)
+  "join -1"               => none
+  "join 4294967296"       => none
+  "crash 7"               => none
+  "loss 101%"             => none
+  "delay 30% up to 0"     => none
+  "run 10 report every 0" => none
+  "settle now"            => none
+}
+
+expect parse("# a comment\n\n  settle\t# another\r\n") == [Line { number: 3, command: :settle }]
+expect parse("report\nloss 5") fails Mistake { line_number: 2, message: "expected loss PERCENT%" }
+expect parse("jion 5") fails Mistake { line_number: 1, .. }
