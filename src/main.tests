@@ -1,0 +1,73 @@
+// These tests run the real main on a simulated machine.
+import server/scenarios { CommandResult, run_command }
+
+fn with_tool(scene: fn()) {
+  scenarios.run(main, autostart: false, files: [("pair.txt", "join 2\nrun 1\nshow\n")], scene)
+}
+
+fn mistake(message: Str) -> CommandResult {
+  CommandResult { exit_code: 2, stderr: "peerviews: {message}\n" }
+}
+
+test "a script is read from a file" with scenarios {
+  expected = """
+    node 0: active [1@2] passive []
+    node 1: active [0@2] passive []
+    messages: 3 sent, 0 lost, 0 repeated, 0 delayed; stale disconnects ignored: 0
+
+    """
+  with_tool(() => {
+    expect run_command("pair.txt") == CommandResult { stdout: expected }
+  })
+}
+
+test "reports follow a crash and its repair" with scenarios {
+  input = "join 2\nrun 4 report every 2\ncrash 50%\nreport\nsettle\nrestart 100%\nrun 1\nreport"
+  expected = """
+     round    live  crashed   links  one-sided  pieces  largest  spares  dead-spares
+         2       2        0       1          0       1        2       0            0
+         4       2        0       1          0       1        2       0            0
+         4       1        1       0          1       1        1       0            0
+         7       1        1       0          0       1        1       1            1
+    settled in 3 rounds: repaired, and every link is known at both ends
+         8       2        0       1          0       1        2       0            0
+
+    """
+  with_tool(() => {
+    result = run_command("--patience 2", input: input)
+    expect result.exit_code == 0 and result.stdout.cut_text("messages:").0 == expected
+  })
+}
+
+test "a run depends on its seed, and not on what's reported" with scenarios {
+  start = "loss 20%\nrepeat 20%\ndelay 30% up to 5\njoin 12\nrun 10\n"
+  end = "crash 50%\nrun 10\nshow"
+  with_tool(() => {
+    first = run_command("--seed 7", input: start + end).stdout
+    expect run_command("--seed 7", input: start + end).stdout == first
+    expect run_command("--seed 7", input: start + "report\nshow\n" + end).stdout.ends_with(first)
+    expect run_command("--seed 8", input: start + end).stdout != first
+  })
+}
+
+test "an empty network can be run, settled and shown" with scenarios {
+  with_tool(() => {
+    expect run_command("", input: "run 1\ncrash 100%\nrestart 100%\nsettle\nshow").exit_code == 0
+  })
+}
+
+test "mistakes exit with 2" with scenarios {
+  with_tool(() => {
+    expect run_command("", input: "report\nloss 5") == mistake("line 2: expected loss PERCENT%")
+    expect run_command("", input: "join 2\nshow node 2") == mistake("line 2: there's no node 2")
+    expect run_command("", input: "crash node 0") == mistake("line 1: there's no node 0")
+    expect run_command("", input: "join 1\nrestart node 0")
+      == mistake("line 2: node 0 hasn't crashed")
+    expect run_command("", input: "join 1\ncrash node 0\ncrash node 0")
+      == mistake("line 3: node 0 has already crashed")
+    expect run_command("", input: "join 1\ncrash node 0\njoin 1 via node 0")
+      == mistake("line 3: node 0 has crashed")
+    expect run_command("x") == mistake("\"x\": no such file or folder")
+    expect run_command("--active 1").exit_code == 2
+  })
+}

@@ -1,0 +1,56 @@
+// Words what the simulator has found, for the person who runs it.
+import ./census
+import ./network { Host, Network }
+import ./settling { Outcome }
+import ./view { Peer }
+
+const columns: List<Text> = [
+  "round", "live", "crashed", "links", "one-sided", "pieces", "largest", "spares", "dead-spares",
+]
+
+const min_column_width = 6
+
+pub fn heading() -> Text { in_columns(columns) }
+
+pub fn row(network: Network) -> Text {
+  state = census.of(network)
+  numbers = [
+    network.wire.round,
+    state.live,
+    state.crashed,
+    state.links,
+    state.one_sided,
+    state.pieces.size,
+    state.pieces.first() else 0,
+    state.spares,
+    state.dead_spares,
+  ]
+  in_columns(numbers.map(number => "{number}"))
+}
+
+fn in_columns(cells: [Text]) -> Text {
+  List
+    .filled_by(cells.size, at => cells[at].pad_start(max(columns[at].size, min_column_width)))
+    .join("  ")
+}
+
+pub fn settled(outcome: Outcome) -> Text {
+  repair = if outcome.is_repaired { "repaired" } else { "NOT fully repaired" }
+  "settled in {outcome.rounds} rounds: {repair}, and every link is known at both ends"
+}
+
+// A neighbor is written as PEER@GENERATION, and a spare that's a suspect as PEER?.
+pub fn lists(peer: Peer, host: Host) -> Text {
+  :up(member) = host else return "node {peer}: crashed"
+  neighbors = member.view.active.keys()
+    .sorted()
+    .map(neighbor => "{neighbor}@{member.view.active[neighbor].generation}")
+  spares = member.view.passive.map(spare => "{spare.peer}{if spare.is_suspect { "?" } else { "" }}")
+  "node {peer}: active [{neighbors.join(" ")}] passive [{spares.join(" ")}]"
+}
+
+pub fn totals(network: Network) -> Text {
+  traffic = network.wire.traffic
+  "messages: {traffic.sent} sent, {traffic.lost} lost, {traffic.repeated} repeated, "
+    + "{traffic.delayed} delayed; stale disconnects ignored: {network.monitor.stale_disconnects}"
+}

@@ -1,0 +1,91 @@
+// Carries out a script's commands on a network, and prints what they ask for.
+import random { Rng }
+import ./network { Network, Settings }
+import ./report
+import ./script { Command, Line, Mistake, Selection }
+import ./settling
+import ./view { Peer }
+import ./wire { Faults }
+
+type Session {
+  network: Network,
+  rng: Rng,  // picks the nodes for a percentage
+  has_heading: Bool = false,
+}
+
+// A command names a node that it can't apply to.
+data WrongNode { message: Text }
+
+pub fn run(settings: Settings, lines: [Line]) {
+  var session = Session { network: Network.new(settings), rng: random.stream(settings.seed, 1) }
+  for line in lines {
+    session.perform(line.command) catch WrongNode(wrong) {
+      fail Mistake { line_number: line.number, message: wrong.message }
+    }
+  }
+
+  Console.print(report.totals(session.network))
+}
+
+fn Session.perform(edit self, command: Command) {
+  faults = @network.wire.faults
+  match command {
+    :join(count, contact) => {
+      if contact is some(peer) { @check_among(peer, @network.live_peers(), "has crashed") }
+      @network.join(count, contact)
+    }
+    :crash(selection) =>
+      @network.crash(@select(selection, @network.live_peers(), "has already crashed"))
+    :restart(selection) =>
+      @network.start(@select(selection, @network.crashed_peers(), "hasn't crashed"))
+    :loss(loss) => @network.set_faults(Faults { ..faults, loss })
+    :repeat(repeat) => @network.set_faults(Faults { ..faults, repeat })
+    :delay(delay, max_delay) => @network.set_faults(Faults { ..faults, delay, max_delay })
+    :run(rounds, report_every) => for done in 1..=rounds {
+      @network.run_round()
+      if report_every is some(interval) and done % interval == 0 { @print_row() }
+    }
+    :settle => {
+      outcome = settling.settle(edit @network)
+      @print_row()
+      Console.print(report.settled(outcome))
+    }
+    :report => @print_row()
+    :show(some(peer)) => {
+      @check_exists(peer)
+      Console.print(report.lists(peer, @network.hosts[peer]))
+    }
+    :show(none) => for peer, host in @network.hosts { Console.print(report.lists(peer, host)) }
+  }
+}
+
+// A share is rounded down. `otherwise` says what's wrong with a node that isn't a candidate.
+fn Session.select(
+  edit self,
+  selection: Selection,
+  candidates: [Peer],
+  otherwise: Str,
+) -> List<Peer> {
+  match selection {
+    :node(peer) => {
+      @check_among(peer, candidates, otherwise)
+      [peer]
+    }
+    :share(percent) => @rng.sample(candidates, candidates.size * percent / 100)
+  }
+}
+
+fn Session.check_among(self, peer: Peer, candidates: [Peer], otherwise: Str) {
+  @check_exists(peer)
+  if not candidates.has(peer) { fail WrongNode { message: "node {peer} {otherwise}" } }
+}
+
+fn Session.check_exists(self, peer: Peer) {
+  if peer >= @network.hosts.size { fail WrongNode { message: "there's no node {peer}" } }
+}
+
+fn Session.print_row(edit self) {
+  if not @has_heading { Console.print(report.heading()) }
+  @has_heading = true
+  Console.print(report.row(@network))
+}
