@@ -13,7 +13,7 @@ test "a script is read from a file" with scenarios {
   expected = """
     node 0: active [1@2] passive []
     node 1: active [0@2] passive []
-    messages: 3 sent, 0 lost, 0 repeated, 0 delayed; stale disconnects ignored: 0
+    messages: 5 sent, 0 lost, 0 repeated, 0 delayed; stale disconnects ignored: 0
 
     """
   with_tool(() => {

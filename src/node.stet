@@ -2,10 +2,12 @@
 // returns the messages to send, so it knows nothing of the network that carries them.
 import random { Rng }
 import ./messages { Envelope, Message, Need }
+import ./piece { Piece }
 import ./view { Generation, Limits, Link, Peer, Spare, View }
 
 const ticks_between_shuffles = 5
-const shuffle_hops = 4  // A shuffle is passed on this many times after it reaches a neighbor.
+const scouts_per_contact_visit = 4  // on average
+const shuffle_hops = 4              // A shuffle is passed on this many times after its first step.
 
 // How many ticks a node waits for a word from a neighbor, or for the answer to a request.
 pub type Patience = Int where 1 <= it <= 65_535
@@ -15,8 +17,8 @@ pub type Event =
   | tick                      // The node's timer fires, once in each round.
   | receive(from: Peer, message: Message)
 
-// A request for a link that hasn't been answered yet.
-data Request { peer: Peer, after: Generation, made_at: Size }
+// A request for a link that hasn't been answered yet. A bridge would unite two pieces.
+data Request { peer: Peer, after: Generation, made_at: Size, is_bridge: Bool }
 
 pub type Node {
   pub readonly view: View,
@@ -27,6 +29,8 @@ pub type Node {
 
   pub readonly patience: Patience,
   request: Request? = none,
+  contact: Peer? = none,  // the member that it was told to join through
+  piece: Piece,
   ticks: Size = 0,
   rng: Rng,
 }
@@ -74,7 +78,7 @@ pub fn Node.start(
 ) -> Node {
   claim every peer: Peer { result.floor(peer) == saved }
 
-  Node { view: View.new(id, limits), counter: saved, patience, rng }
+  Node { view: View.new(id, limits), counter: saved, patience, piece: Piece.new(id), rng }
 }
 
 pub fn Node.handle(edit self, event: Event) -> List<Envelope> {
@@ -112,7 +116,10 @@ pub fn Node.handle(edit self, event: Event) -> List<Envelope> {
 
   var outbox = List<Envelope>()
   match event {
-    :introduce(contact) => @view.queue(Spare { peer: contact }, :front, edit @rng)
+    :introduce(contact) => {
+      @contact = contact
+      @view.queue(Spare { peer: contact }, :front, edit @rng)
+    }
     :tick => @on_tick(edit outbox)
     :receive(from, message) => if from != @view.owner { @on_message(from, message, edit outbox) }
   }
@@ -124,15 +131,20 @@ fn Node.on_message(edit self, from: Peer, message: Message, edit outbox: List<En
   match message {
     :request(after, need) => @on_request(from, after, need, edit outbox)
     :refuse(after) => @on_refuse(from, after)
-    :linked(generation) => @on_linked(from, generation, edit outbox)
+    :linked(generation, beacon) => {
+      @on_linked(from, generation, edit outbox)
+      if @view.active.has(from) { @piece.hear(beacon) }
+    }
     :disconnect(generation, newcomer) => @on_disconnect(from, generation, newcomer)
     :shuffle(origin, sample, hops) => @on_shuffle(from, origin, sample, hops, edit outbox)
     :contacts(sample) => @learn(from, sample)
+    :scout(name) => @on_scout(from, name)
   }
 }
 
 fn Node.on_tick(edit self, edit outbox: List<Envelope>) {
   @ticks += 1
+  @piece.tick()
   @check_neighbors(edit outbox)
   @expire_request()
   @seek_neighbor(edit outbox)
@@ -140,6 +152,7 @@ fn Node.on_tick(edit self, edit outbox: List<Envelope>) {
   // The node's id staggers the shuffles, so that they don't all come in the same round.
   if @ticks % ticks_between_shuffles == @view.owner % ticks_between_shuffles {
     @start_shuffle(edit outbox)
+    @send_scout(edit outbox)
   }
 }
 
@@ -153,7 +166,7 @@ fn Node.check_neighbors(edit self, edit outbox: List<Envelope>) {
     }
 
     if @ticks - link.heard_at <= @patience {
-      outbox.push(Envelope { to: peer, message: :linked(link.generation) })
+      outbox.push(Envelope { to: peer, message: :linked(link.generation, @piece.beacon) })
     } else {
       outbox.push(Envelope { to: peer, message: :disconnect(link.generation, none) })
       @view.unlink(peer)
@@ -172,20 +185,26 @@ fn Node.expire_request(edit self) {
 // Asks one spare at a time for a link, and repeats the request at each tick until it's answered.
 fn Node.seek_neighbor(edit self, edit outbox: List<Envelope>) {
   if @request is none and @view.free_slots() > 0 and @view.passive.first() is some(spare) {
-    @counter += 1
-    @request = Request { peer: spare.peer, after: @counter, made_at: @ticks }
+    @begin_request(spare.peer, is_bridge: false)
   }
 
   if @request is some(request) {
-    outbox.push(Envelope { to: request.peer, message: :request(request.after, @need()) })
+    outbox.push(Envelope { to: request.peer, message: :request(request.after, @need(request)) })
   }
 }
 
+fn Node.begin_request(edit self, peer: Peer, is_bridge: Bool) {
+  require not @view.active.has(peer)
+
+  @counter += 1
+  @request = Request { peer, after: @counter, made_at: @ticks, is_bridge }
+}
+
 // A node with one free slot doesn't insist, as that would only pass the gap to another node.
-fn Node.need(self) -> Need {
+fn Node.need(self, request: Request) -> Need {
   if @view.active.is_empty() {
     :joining
-  } else if @view.free_slots() >= 2 {
+  } else if @view.free_slots() >= 2 or request.is_bridge {
     :urgent
   } else {
     :polite
@@ -201,7 +220,7 @@ fn Node.on_request(
 ) {
   // The present link already answers a request that's repeated, or that crossed one of ours.
   if @view.active.get(from) is some(link) and link.generation > after {
-    outbox.push(Envelope { to: from, message: :linked(link.generation) })
+    outbox.push(Envelope { to: from, message: :linked(link.generation, @piece.beacon) })
     return
   }
 
@@ -213,7 +232,7 @@ fn Node.on_request(
   // Each end's counter covers its own past, so this is later than any link that either has had.
   generation = max(@counter, after) + 1
   @open_link(from, generation, edit outbox)
-  outbox.push(Envelope { to: from, message: :linked(generation) })
+  outbox.push(Envelope { to: from, message: :linked(generation, @piece.beacon) })
   if need is :joining { @welcome(from, edit outbox) }
 }
 
@@ -299,12 +318,11 @@ fn Node.welcome(edit self, newcomer: Peer, edit outbox: List<Envelope>) {
   }
 }
 
+// The walk may start at a spare, so contacts keep mixing even between pieces that have no link.
 fn Node.start_shuffle(edit self, edit outbox: List<Envelope>) {
-  to = @rng.choice(@view.active.keys()) else return
-  outbox.push(Envelope {
-    to,
-    message: :shuffle(@view.owner, @view.sample(edit @rng), shuffle_hops),
-  })
+  sample = @view.sample(edit @rng)
+  to = @rng.choice(sample) else return
+  outbox.push(Envelope { to, message: :shuffle(@view.owner, sample, shuffle_hops) })
 }
 
 fn Node.on_shuffle(
@@ -328,4 +346,25 @@ fn Node.on_shuffle(
 fn Node.learn(edit self, sender: Peer, sample: [Peer]) {
   for peer in sample { @view.learn(peer, edit @rng) }
   @view.learn(sender, edit @rng)
+}
+
+// Some scouts go to the node's first contact. If the request to join was lost while others joined
+// through this node, that contact may be all that their piece knows of the rest.
+fn Node.send_scout(edit self, edit outbox: List<Envelope>) {
+  name = @piece.name() else return
+  target = if @rng.below(scouts_per_contact_visit) == 0 {
+    @contact
+  } else {
+    @rng.choice(@view.passive)?.peer
+  }
+
+  if target is some(to) { outbox.push(Envelope { to, message: :scout(name) }) }
+}
+
+// Asks a scout from another piece for a link, even if both ends have to make room for it.
+fn Node.on_scout(edit self, from: Peer, name: Peer) {
+  if @request is some(request) and request.is_bridge { return }
+  if @piece.name() is some(own) and own != name and not @view.active.has(from) {
+    @begin_request(from, is_bridge: true)
+  }
 }

@@ -1,9 +1,14 @@
+import ./piece { Beacon }
+
 const limits = Limits { active: 2, passive: 4 }
 const patience = 3
 
 fn new_node(id: Peer, saved: Generation = 0) -> Node {
   Node.start(id, limits, patience, saved, random.new(id))
 }
+
+// A grant or a heartbeat in the piece that node 0 names.
+fn linked(generation: Generation) -> Message { :linked(generation, Beacon { source: 0, age: 0 }) }
 
 fn Node.hear(edit self, from: Peer, message: Message) -> List<Envelope> {
   @handle(:receive(from, message))
@@ -49,7 +54,7 @@ test "a full node that makes room tells the neighbor that it drops, and keeps it
   sent = node.hear(3, :request(1, each(Need.joining, Need.urgent)))
   dropped = if node.view.active.has(1) { 2 } else { 1 }
   expect sent.has(Envelope { to: dropped, message: :disconnect(dropped + 1, 3) })
-  expect sent.has(Envelope { to: 3, message: :linked(4) })
+  expect sent.has(Envelope { to: 3, message: linked(4) })
   expect node.view.active.size == 2 and node.spare_peers() == [dropped]
 }
 
@@ -72,7 +77,7 @@ test "a full node refuses a polite request, and the asker tries its next spare" 
 
 test "a repeated request gets the same link" {
   var node = full_node()
-  expect node.hear(1, :request(1, :urgent)) == [Envelope { to: 1, message: :linked(2) }]
+  expect node.hear(1, :request(1, :urgent)) == [Envelope { to: 1, message: linked(2) }]
   expect node.generation_with(1) == 2 and node.generation_with(2) == 3
 }
 
@@ -107,10 +112,10 @@ test "a disconnect from before a restart doesn't cut the new link" {
 test "a grant is turned down if it's from an earlier request, or its disconnect came first" {
   var node = new_node(0, 10)
   expect node.ask(1) == :request(11, :joining)
-  expect node.hear(1, :linked(11)) == [Envelope { to: 1, message: :disconnect(11, none) }]
+  expect node.hear(1, linked(11)) == [Envelope { to: 1, message: :disconnect(11, none) }]
 
   _ = node.hear(1, :disconnect(12, none))
-  expect node.hear(1, :linked(12)) == [Envelope { to: 1, message: :disconnect(12, none) }]
+  expect node.hear(1, linked(12)) == [Envelope { to: 1, message: :disconnect(12, none) }]
   expect node.view.active.is_empty()
 }
 
@@ -124,14 +129,14 @@ test "a silent neighbor is dropped and told, and a spare is asked to replace it"
   _ = node.handle(:introduce(5))
   for _ in 0..patience {
     expect node.handle(:tick)
-      == [Envelope { to: 1, message: :linked(2) }, Envelope { to: 2, message: :linked(3) }]
-    _ = node.hear(2, :linked(3))
-    _ = node.hear(1, :linked(1))  // A heartbeat from an older generation doesn't count.
+      == [Envelope { to: 1, message: linked(2) }, Envelope { to: 2, message: linked(3) }]
+    _ = node.hear(2, linked(3))
+    _ = node.hear(1, linked(1))  // A heartbeat from an older generation doesn't count.
   }
 
   expect node.handle(:tick) == [
     Envelope { to: 1, message: :disconnect(2, none) },
-    Envelope { to: 2, message: :linked(3) },
+    Envelope { to: 2, message: linked(3) },
     Envelope { to: 5, message: :request(4, :polite) },
   ]
   expect node.view.passive == [Spare { peer: 5 }, Spare { peer: 1, is_suspect: true }]
@@ -141,7 +146,9 @@ test "a node that's cut off keeps asking each of its spares in turn" {
   var node = new_node(0), asked = List<Peer>()
   for contact in [2, 1] { _ = node.handle(:introduce(contact)) }
   for _ in 0..3 * patience {
-    asked.extend(node.handle(:tick).map(envelope => envelope.to))
+    for sent in node.handle(:tick) {
+      if sent.message is :request(_, _) { asked.push(sent.to) }
+    }
   }
 
   expect asked == [1, 1, 1, 2, 2, 2, 1, 1, 1]
@@ -173,7 +180,7 @@ test "a contact gives a newcomer a sample, and starts a shuffle for it down each
 test "a node starts a shuffle at every fifth tick" {
   var node = full_node(), shuffled_at = List<Int>()
   for tick in 1..=15 {
-    for peer in 1..=2 { _ = node.hear(peer, :linked(peer + 1)) }
+    for peer in 1..=2 { _ = node.hear(peer, linked(peer + 1)) }
     if node.handle(:tick).any(sent => sent.message is :shuffle(0, _, 4)) { shuffled_at.push(tick) }
   }
 
@@ -195,4 +202,43 @@ test "a shuffle ends early if it has no way on" {
   var node = full_node()
   sent = node.hear(1, :shuffle(2, [8], 3))
   expect node.spare_peers() == [8] and sent.size == 1 and sent[0].message is :contacts(_)
+}
+
+// Ticks a node from `full_node` while its neighbors send heartbeats, and returns what it sends.
+fn Node.tick_in_company(edit self, ticks: Int) -> List<Envelope> {
+  var sent = List<Envelope>()
+  for _ in 0..ticks {
+    for peer in 1..=2 { _ = @hear(peer, linked(peer + 1)) }
+    sent.append(@handle(:tick))
+  }
+
+  sent
+}
+
+test "once its piece's name is steady, a node tells it to a spare" {
+  var node = full_node()
+  _ = node.handle(:introduce(5))
+  expect not node.tick_in_company(9).any(sent => sent.message is :scout(_))
+  expect node.tick_in_company(1).has(Envelope { to: 5, message: :scout(0) })
+}
+
+test "a full node insists on a link to a scout, but only to one from another piece" {
+  var node = full_node()
+  _ = node.tick_in_company(10)
+  _ = node.hear(7, :scout(0))
+  expect not node.tick_in_company(1).any(sent => sent.message is :request(_, _))
+
+  _ = node.hear(8, :scout(6))
+  _ = node.hear(9, :scout(6))  // One bridge at a time is enough.
+  expect node.tick_in_company(1).has(Envelope { to: 8, message: :request(4, :urgent) })
+  expect node.hear(8, linked(5))[0].message is :disconnect(_, some(8))
+  expect node.generation_with(8) == 5
+}
+
+test "a node still scouts its first contact after that has left its spares" {
+  var node = full_node()
+  _ = node.handle(:introduce(5))
+  _ = node.hear(6, :contacts(List.filled_by(50, offset => Peer(10 + offset))))
+  expect not node.spare_peers().has(5)
+  expect node.tick_in_company(200).has(Envelope { to: 5, message: :scout(0) })
 }

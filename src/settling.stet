@@ -2,6 +2,7 @@
 import ./census
 import ./monitor { Violation }
 import ./network { Network }
+import ./piece
 import ./wire { Faults }
 
 // A network is repaired when it's in one piece, and no node lacks more than one neighbor. That
@@ -19,7 +20,7 @@ pub fn settle(edit network: Network) -> Outcome {
   while not network.wire.is_empty() { network.run_round() }
   for _ in 0..=network.settings.patience { network.run_round() }
 
-  deadline = network.wire.round + rounds_to_ask_every_spare(network)
+  deadline = network.wire.round + piece.ticks_to_rename + rounds_to_ask_every_spare(network)
   loop {
     state = census.of(network)
     if state.one_sided > 0 { fail Violation.one_sided_links(state.one_sided) }

@@ -38,6 +38,30 @@ test "a network comes back from an outage that cut every link" {
   expect settle(edit network).is_repaired and census.of(network).pieces == [30]
 }
 
+// Newcomers that join through each other form pieces that fill up before they've met.
+test "a crowd that joins at once ends up in one piece, and then leaves its links alone" {
+  var network = Network.new(Settings {
+    limits: Limits { active: 4, passive: 30 },
+    patience: 5,
+    seed: each(1..=6),
+  })
+
+  network.join(100)
+  network.set_faults(Faults { delay: 30, max_delay: 4 })
+  run(edit network, 20)
+  expect settle(edit network).is_repaired
+
+  network.set_faults(Faults {})
+  run(edit network, 10)
+  before = live_views(network)
+  run(edit network, 60)
+  for owner, view in live_views(network) {
+    for peer, link in before[owner].active {
+      expect view.active.get(peer)?.generation == link.generation
+    }
+  }
+}
+
 test "a newcomer whose only contact crashes is reported as cut off" {
   var network = usual_network(3, 1)
   run(edit network, 5)
