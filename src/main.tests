@@ -50,6 +50,35 @@ test "a run depends on its seed, and not on what's reported" with scenarios {
   })
 }
 
+test "a trace of messages shows what becomes of each" with scenarios {
+  input = "join 2\nrun 1\ntrace messages\ncrash node 1\nrun 1\nloss 100%\nrun 1\ntrace off\nrun 1"
+  expected = """
+    round 2: 0 -> 1 missed: linked @2, piece 0
+    round 3: node 0 closes 1@2: silent
+    round 3: 0 -> 1 lost: disconnect @2
+    round 3: 0 -> 1 lost: request after 3, joining
+
+    """
+  with_tool(() => {
+    expect run_command("--patience 1", input: input).stdout.cut_text("messages:").0 == expected
+  })
+}
+
+test "a trace of links shows why each closes, and the disconnects that are stale" with scenarios {
+  input = "trace links\ndelay 50% up to 3\njoin 1\njoin 3 via node 0\nrun 7"
+  with_tool(() => {
+    lines = run_command("--active 2 --seed 5", input: input).stdout
+    expect lines.lines().filter(line => line.contains("node 0") and line.contains(" 1@")) == [
+      "round 1: node 0 opens 1@3",
+      "round 2: node 0 closes 1@3: making room for 2",
+      "round 4: node 0 opens 1@5",
+      "round 6: node 0 ignores a stale disconnect of 1@3",
+      "round 6: node 0 closes 1@5: disconnected",
+    ]
+    expect lines.ends_with("stale disconnects ignored: 1\n") and not lines.contains("->")
+  })
+}
+
 test "an empty network can be run, settled and shown" with scenarios {
   with_tool(() => {
     expect run_command("", input: "run 1\ncrash 100%\nrestart 100%\nsettle\nshow").exit_code == 0

@@ -25,8 +25,14 @@ pub fn ends_of(view: View) -> List<End> {
   view.active.map((peer, link) => End { peer, generation: link.generation })
 }
 
+// Whether this is a disconnect that finds a newer link to its sender.
+pub fn is_stale_disconnect(event: Event, held: [End]) -> Bool {
+  event is :receive(from, :disconnect(generation, _))
+    and held.any(end => end.peer == from and end.generation > generation)
+}
+
 pub type Monitor {
-  pub readonly stale_disconnects: Size = 0,  // those that arrived while a newer link was held
+  pub readonly stale_disconnects: Size = 0,
   latest: Map<(Peer, Peer), Generation> = Map(),
 }
 
@@ -34,10 +40,7 @@ pub fn Monitor.new() -> Monitor { Monitor {} }
 
 // Takes a node's links from before and after an event.
 pub fn Monitor.observe(edit self, owner: Peer, event: Event, before: [End], after: [End]) {
-  if event is :receive(from, :disconnect(generation, _))
-      and before.any(end => end.peer == from and end.generation > generation) {
-    @stale_disconnects += 1
-  }
+  if is_stale_disconnect(event, before) { @stale_disconnects += 1 }
 
   for end in after {
     if before.has(end) { continue }

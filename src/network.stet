@@ -3,6 +3,7 @@
 import random { Rng }
 import ./monitor { Monitor, ends_of }
 import ./node { Event, Node, Patience }
+import ./trace
 import ./view { Generation, Limits, Peer }
 import ./wire { Faults, Packet, Wire }
 
@@ -16,6 +17,7 @@ pub type Network {
   pub readonly hosts: List<Host> = [],  // A node's id is its position here.
   pub readonly wire: Wire,
   pub readonly monitor: Monitor = Monitor.new(),
+  pub tracing: trace.Level = :off,
   rng: Rng,
 }
 
@@ -66,6 +68,8 @@ pub fn Network.run_round(edit self) {
   @wire.start_round()
   for peer in 0..@hosts.size { @dispatch(peer, :tick) }
   while @wire.take_due() is some(packet) {
+    fate: trace.Fate = if @is_up(packet.to) { :delivered } else { :missed }
+    trace.print_packet(@tracing, @wire.round, packet, fate)
     @dispatch(packet.to, :receive(packet.from, packet.message))
   }
 }
@@ -75,9 +79,12 @@ fn Network.dispatch(edit self, peer: Peer, event: Event) {
   if edit @hosts[peer] is :up(target) {
     before = ends_of(target.view)
     outbox = target.handle(event)
-    @monitor.observe(peer, event, before, ends_of(target.view))
+    after = ends_of(target.view)
+    trace.print_changes(@tracing, @wire.round, peer, event, before, after)
+    @monitor.observe(peer, event, before, after)
     for envelope in take outbox {
-      @wire.send(Packet { from: peer, to: envelope.to, message: envelope.message })
+      packet = Packet { from: peer, to: envelope.to, message: envelope.message }
+      if not @wire.send(packet) { trace.print_packet(@tracing, @wire.round, packet, :lost) }
     }
   }
 }

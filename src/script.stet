@@ -1,5 +1,6 @@
 // Reads the script that drives a simulation. It has one command on each line, and # starts a
 // comment.
+import ./trace { Level }
 import ./view { Peer }
 import ./wire { Delay, Percent }
 
@@ -19,6 +20,7 @@ pub type Command =
   | settle
   | report
   | show(Peer?)
+  | trace(Level)
 
 pub data Line { number: Int, command: Command }
 
@@ -37,6 +39,7 @@ table Verb | usage: Str {
   settle   | "settle"
   report   | "report"
   show     | "show [node ID]"
+  trace    | "trace off, trace links, or trace messages"
 }
 
 pub fn parse(text: Str) -> List<Line> {
@@ -73,6 +76,7 @@ fn parse_command(verb: Verb, operands: [Str]) -> Command? {
       :run(try parse_number(rounds), try Interval.of(try parse_number(interval)))
     (:settle, []) => :settle
     (:report, []) => :report
+    (:trace, [level]) => :trace(try Level.from_name(level))
     (:show, []) => :show(none)
     (:show, ["node", id]) => :show(try parse_peer(id))
     else => none

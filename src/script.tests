@@ -17,6 +17,8 @@ test command_in {
   "report"                => :report
   "show"                  => :show(none)
   "show node 4"           => :show(4)
+  "trace links"           => :trace(:links)
+  "trace all"             => none
   "join -1"               => none
   "join 4294967296"       => none
   "crash 7"               => none

@@ -51,6 +51,7 @@ fn Session.perform(edit self, command: Command) {
       Console.print(report.settled(outcome))
     }
     :report => @print_row()
+    :trace(level) => @network.tracing = level
     :show(some(peer)) => {
       @check_exists(peer)
       Console.print(report.lists(peer, @network.hosts[peer]))

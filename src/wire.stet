@@ -30,11 +30,12 @@ pub fn Wire.start_round(edit self) {
   if @delayed.swap_remove(@round) is some(packets) { @due.append(packets) }
 }
 
-pub fn Wire.send(edit self, take packet: Packet) {
+// Returns false if the packet is lost.
+pub fn Wire.send(edit self, take packet: Packet) -> ignorable Bool {
   @traffic.sent += 1
   if @happens(@faults.loss) {
     @traffic.lost += 1
-    return
+    return false
   }
 
   if @happens(@faults.repeat) {
@@ -43,6 +44,7 @@ pub fn Wire.send(edit self, take packet: Packet) {
   }
 
   @schedule(packet)
+  true
 }
 
 // Takes any one of the packets that are due, so that even a faultless wire keeps no order.
