@@ -42,6 +42,9 @@ pub fn Monitor.new() -> Monitor { Monitor {} }
 pub fn Monitor.observe(edit self, owner: Peer, event: Event, before: [End], after: [End]) {
   if is_stale_disconnect(event, before) { @stale_disconnects += 1 }
 
+  // Most events change no link, and the comparison below is slow if the lists are long.
+  if before == after { return }
+
   for end in after {
     if before.has(end) { continue }
     if @latest.get((owner, end.peer)) is some(earlier) and end.generation <= earlier {
