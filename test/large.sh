@@ -1,0 +1,29 @@
+#!/bin/sh
+# Runs a large network through faults, a mass crash and a mass restart, in the built program.
+set -e
+
+cat > script.txt <<'END'
+loss 10%
+repeat 5%
+delay 20% up to 8
+join 5000
+run 60
+settle
+crash 60%
+run 20
+settle
+restart 100%
+run 20
+settle
+END
+
+"$PROGRAM" script.txt > first.txt
+cat first.txt
+
+# The columns are the live nodes, the one-sided links and the pieces.
+test "$(awk '$1 ~ /^[0-9]+$/ { printf "%s %s %s;", $2, $5, $6 }' first.txt)" = "5000 0 1;2000 0 1;5000 0 1;"
+test "$(grep -c 'rounds: repaired' first.txt)" = 3
+grep -q 'stale disconnects ignored: [1-9]' first.txt
+
+"$PROGRAM" < script.txt > second.txt
+cmp first.txt second.txt
