@@ -77,11 +77,14 @@ pub fn Node.start(
   rng: Rng,
 ) -> Node {
   claim every peer: Peer { result.floor(peer) == saved }
+  claim result.view.owner == id and result.view.limits == limits and result.patience == patience
 
   Node { view: View.new(id, limits), counter: saved, patience, piece: Piece.new(id), rng }
 }
 
 pub fn Node.handle(edit self, event: Event) -> List<Envelope> {
+  claim @view.owner == old @view.owner and @view.limits == old @view.limits
+  claim @patience == old @patience
   claim generations_rise(old self, self)
 
   // A disconnect cuts its sender's link exactly if it isn't from an older generation, and it leaves
@@ -101,6 +104,12 @@ pub fn Node.handle(edit self, event: Event) -> List<Envelope> {
   // However stale or repeated it is, no other message leaves a node with fewer neighbors.
   claim if event is :receive(_, message) and message is not :disconnect(_, _) {
     @view.active.size >= old @view.active.size
+  }
+
+  // Only a full node drops a neighbor to make room.
+  claim if event is :receive(_, message) and message is not :disconnect(_, _) {
+    old @view.active.size == @view.limits.active
+      or every peer, _ in old @view.active { @view.active.has(peer) }
   }
 
   // A tick drops exactly the silent neighbors, and a node with a free slot and a spare then asks.
