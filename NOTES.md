@@ -3,8 +3,9 @@
 ## Open questions
 - **What counts as a connection?** The spec wants each new one to have a later generation. Here a
   connection is a link that both ends have taken up. One end can also grant a link that the other
-  never takes, as when a request is repeated late. Such a link is later than every link that the
-  granting end has had with that peer, and it's withdrawn by the time the network settles.
+  never takes, as when a request is repeated late or two requests cross. Such a link is later than
+  every link that the granting end has had with that peer, though the peer may have granted a later
+  one. It's withdrawn or superseded by the time the network settles.
 - **What survives a crash?** Generations can't rise across restarts unless something does. Each node
   is taken to have a disk that holds one counter, written before the node sends anything.
 
@@ -16,3 +17,19 @@
 5. Once the network settles, every link is known at both ends, with the same generation.
 6. A node whose neighbor goes silent drops it, and asks a spare to take its place.
 7. The same seed and the same script give the same run.
+
+## Other rules that a user would notice
+- A restart empties both lists. Messages that were sent before the crash can still arrive after it.
+- A node that starts when no other is live founds the network.
+- Besides its two lists, a node remembers the one contact that it joined through, until it crashes.
+- A node asks one spare at a time, repeats the request each round, and gives up after its patience.
+- A spare that doesn't answer is kept, but isn't passed on in shuffles, and is the first to be evicted.
+- A node that's granted a link after it has filled up keeps the link, and drops another neighbor.
+- A piece that's cut off can take 50 rounds to notice, if its nodes are all full.
+- `settle` waits for every late message, and then for the patience and one more round. It goes on until
+  the network is in one piece and no node lacks two neighbors that it could have. It gives up after
+  50 more rounds plus the time to ask every spare, and exits with 0 either way.
+- The faults that were set before `settle` apply again after it.
+- A percentage of nodes is rounded down.
+- The whole script is read before any of it runs. A command that names the wrong node stops the run.
+- Reports and traces don't change a run.
