@@ -1,5 +1,5 @@
 // Measures the whole network from outside, as no node could.
-import ./network { Network }
+import ./network { Network, are_links_mutual, are_links_returned, holds_link }
 import ./view { Generation, Peer }
 
 pub data Census {
@@ -14,12 +14,23 @@ pub data Census {
 }
 
 pub fn of(network: Network) -> Census {
+  claim (result.one_sided == 0) == are_links_mutual(network.hosts)
+
   var census = Census { live: network.live_peers().size, crashed: network.crashed_peers().size }
   possible_neighbors = min(network.settings.limits.active, census.live - 1)
   var neighbors = List.filled(network.hosts.size, List<Peer>())
   for owner, host in network.hosts {
+    invariant (census.one_sided == 0)
+      == every done in 0..owner { are_links_returned(network.hosts, done) }
+
     :up(member) = host else continue
+    spec earlier = census.one_sided
     for peer, link in member.view.active {
+      invariant census.one_sided >= earlier
+      invariant (census.one_sided == earlier) == every done, held in member.view.active {
+        _rest.has(done) or holds_link(network.hosts, done, owner, held.generation)
+      }
+
       if holds(network, peer, owner, link.generation) {
         neighbors[owner].push(peer)
         if owner < peer { census.links += 1 }

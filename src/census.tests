@@ -1,5 +1,6 @@
 import ./network { Settings }
 import ./view { Limits }
+import ./wire { Faults }
 
 // Four nodes that are all linked to each other.
 fn clique() -> Network {
@@ -29,4 +30,99 @@ test "a crashed neighbor ends up as a dead spare" {
   for _ in 0..4 { network.run_round() }
   expect of(network)
     == Census { live: 3, crashed: 1, links: 3, spares: 3, dead_spares: 3, pieces: [3] }
+}
+
+// A link as one end holds it.
+data Held { owner: Peer, peer: Peer, generation: Generation }
+
+fn held_links(network: Network) -> List<Held> {
+  var held = List<Held>()
+  for owner, host in network.hosts {
+    :up(member) = host else continue
+    for peer, link in member.view.active {
+      held.push(Held { owner, peer, generation: link.generation })
+    }
+  }
+
+  held
+}
+
+// A slow census, which follows README.md's words and shares no code with the real one.
+fn plain_census(network: Network) -> Census {
+  var live = List<Peer>(), spares = List<Peer>()
+  for owner, host in network.hosts {
+    :up(member) = host else continue
+    live.push(owner)
+    spares.append(member.view.passive.map(spare => spare.peer))
+  }
+
+  held = held_links(network)
+  mutual = held.filter(end => held.has(Held { ..end, owner: end.peer, peer: end.owner }))
+
+  // Each node ends up labeled with the lowest id that it can reach.
+  var labels = Map.of(live, peer => (peer, peer))
+  for _ in live {
+    for end in mutual { labels[end.owner] = min(labels[end.owner], labels[end.peer]) }
+  }
+
+  sizes = live.map(label => Size(labels.values().count(other => other == label)))
+  Census {
+    live: live.size,
+    crashed: network.hosts.size - live.size,
+    links: mutual.size / 2,
+    one_sided: held.size - mutual.size,
+    wanting: live.count(owner => {
+      neighbors = mutual.count(end => end.owner == owner)
+      strangers = live.size - 1 - neighbors
+      neighbors + 2 <= network.settings.limits.active and strangers >= 2
+    }),
+    spares: spares.size,
+    dead_spares: spares.count(peer => not live.has(peer)),
+    pieces: sizes.filter(size => size > 0).sorted().reversed(),
+  }
+}
+
+// Short patience and long delays make requests cross, and links come and go.
+fn stormy_network(seed: Int) -> Network {
+  var network =
+    Network.new(Settings { limits: Limits { active: 3, passive: 4 }, patience: 3, seed })
+  network.set_faults(Faults { loss: 20, repeat: 20, delay: 50, max_delay: 4 })
+  network.join(8)
+  network
+}
+
+type StormyPeer = Int where 0 <= it < 8
+type Victims = List<StormyPeer> where it.size <= 20
+
+test "the census agrees with a plain one, as nodes crash and restart" (
+  seed: Int,
+  victims: Victims,
+) {
+  var network = stormy_network(seed)
+  for peer in victims {
+    if network.is_up(peer) { network.crash([peer]) } else { network.start([peer]) }
+    for _ in 0..3 {
+      expect of(network) == plain_census(network)
+      network.run_round()
+    }
+  }
+}
+
+test "a link is one-sided at each end if the two hold different generations" {
+  var network = stormy_network(1), disagreements = 0
+  for _ in 0..200 {
+    network.run_round()
+    held = held_links(network)
+    disagreements += held.count(
+      end => held.any(
+        back => back.owner == end.peer
+          and back.peer == end.owner
+          and back.generation != end.generation
+      )
+    )
+
+    expect of(network) == plain_census(network)
+  }
+
+  expect disagreements > 0  // Otherwise this run never met the case.
 }

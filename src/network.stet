@@ -21,6 +21,25 @@ pub type Network {
   rng: Rng,
 }
 
+// Whether `owner` is live, and holds a link to `peer` at this generation.
+pub spec fn holds_link(hosts: [Host], owner: Peer, peer: Peer, generation: Generation) -> Bool {
+  owner < hosts.size
+    and hosts[owner] is :up(member)
+    and member.view.active.get(peer) is some(link)
+    and link.generation == generation
+}
+
+// Whether each link that `owner` holds is known at its other end, with the same generation.
+pub spec fn are_links_returned(hosts: [Host], owner: Peer) -> Bool {
+  if owner < hosts.size and hosts[owner] is :up(member) {
+    every peer, link in member.view.active { holds_link(hosts, peer, owner, link.generation) }
+  }
+}
+
+pub spec fn are_links_mutual(hosts: [Host]) -> Bool {
+  every owner in 0..hosts.size { are_links_returned(hosts, owner) }
+}
+
 pub fn Network.new(settings: Settings) -> Network {
   var rng = random.new(settings.seed)
   Network { settings, wire: Wire.new(random.new(rng.next())), rng }
