@@ -1,5 +1,5 @@
 // Measures the whole network from outside, as no node could.
-import ./network { Network, are_links_mutual, are_links_returned, holds_link }
+import ./network { Network, are_links_mutual, are_links_returned, holds_link, lacks_neighbors }
 import ./view { Generation, Peer }
 
 pub data Census {
@@ -15,6 +15,10 @@ pub data Census {
 
 pub fn of(network: Network) -> Census {
   claim (result.one_sided == 0) == are_links_mutual(network.hosts)
+  claim if result.one_sided == 0 {
+    (result.wanting == 0)
+      == every owner in 0..network.hosts.size { not lacks_neighbors(network, owner) }
+  }
 
   var census = Census { live: network.live_peers().size, crashed: network.crashed_peers().size }
   possible_neighbors = min(network.settings.limits.active, census.live - 1)
@@ -22,6 +26,12 @@ pub fn of(network: Network) -> Census {
   for owner, host in network.hosts {
     invariant (census.one_sided == 0)
       == every done in 0..owner { are_links_returned(network.hosts, done) }
+    invariant if census.one_sided == 0 {
+      (census.wanting == 0) == every done in 0..owner { not lacks_neighbors(network, done) }
+    }
+
+    invariant neighbors.size == network.hosts.size
+    invariant every later in owner..neighbors.size { neighbors[later].is_empty() }
 
     :up(member) = host else continue
     spec earlier = census.one_sided
@@ -29,6 +39,12 @@ pub fn of(network: Network) -> Census {
       invariant census.one_sided >= earlier
       invariant (census.one_sided == earlier) == every done, held in member.view.active {
         _rest.has(done) or holds_link(network.hosts, done, owner, held.generation)
+      }
+
+      invariant neighbors.size == network.hosts.size
+      invariant every later in owner + 1..neighbors.size { neighbors[later].is_empty() }
+      invariant if census.one_sided == 0 {
+        neighbors[owner].size + _rest.size() == member.view.active.size
       }
 
       if holds(network, peer, owner, link.generation) {

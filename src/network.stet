@@ -40,6 +40,14 @@ pub spec fn are_links_mutual(hosts: [Host]) -> Bool {
   every owner in 0..hosts.size { are_links_returned(hosts, owner) }
 }
 
+// Whether `owner` is live, and could have at least two more neighbors than it has.
+pub spec fn lacks_neighbors(network: Network, owner: Peer) -> Bool {
+  owner < network.hosts.size
+    and network.hosts[owner] is :up(member)
+    and member.view.active.size + 2 <= network.settings.limits.active
+    and member.view.active.size + 2 < network.hosts.count(host => host is :up(_))
+}
+
 pub fn Network.new(settings: Settings) -> Network {
   var rng = random.new(settings.seed)
   Network { settings, wire: Wire.new(random.new(rng.next())), rng }
@@ -49,7 +57,11 @@ pub fn Network.set_faults(edit self, faults: Faults) { @wire.faults = faults }
 
 pub fn Network.is_up(self, peer: Peer) -> Bool { @hosts[peer] is :up(_) }
 
-pub fn Network.live_peers(self) -> List<Peer> { @peers().filter(peer => @is_up(peer)) }
+pub fn Network.live_peers(self) -> List<Peer> {
+  claim result.size == @hosts.count(host => host is :up(_))
+
+  @peers().filter(peer => @is_up(peer))
+}
 
 pub fn Network.crashed_peers(self) -> List<Peer> { @peers().filter(peer => not @is_up(peer)) }
 

@@ -67,7 +67,38 @@ test "a newcomer whose only contact crashes is reported as cut off" {
   run(edit network, 5)
   network.join(1, contact: 0)
   network.crash([0])
-  expect not settle(edit network).is_repaired and census.of(network).pieces == [2, 1]
+  outcome = settle(edit network)
+  expect not outcome.is_repaired and census.of(network).pieces == [2, 1]
+  expect outcome.rounds == 6 + 50 + 4 * 5  // the patience and a round, 50 more, and every spare
+}
+
+test "even one link that's only known at one end is a violation" {
+  var network = usual_network(2, 1)
+  run(edit network, 1)
+  expect inspect(network)
+  network.crash([1])
+  expect inspect(network) fails :one_sided_links(1)
+}
+
+test "a network in one piece isn't repaired until its nodes have enough neighbors" {
+  var network = usual_network(1, 1)
+  network.join(3, contact: 0)
+  run(edit network, 1)
+  expect census.of(network).pieces == [4] and census.of(network).links == 3
+  expect not inspect(network)
+
+  expect settle(edit network).is_repaired
+  for _, view in live_views(network) { expect view.active.size >= 2 }
+}
+
+// With this little patience, the wait for one-sided links ends long before the lists have filled.
+test "settling goes on until no node lacks two neighbors" {
+  limits = Limits { active: 8, passive: 30 }
+  var network = Network.new(Settings { limits, patience: 1, seed: each(1..=4) })
+  network.join(1)
+  network.join(8, contact: 0)
+  expect settle(edit network).is_repaired
+  for _, view in live_views(network) { expect view.active.size >= 7 }
 }
 
 // Small lists and few nodes make the same pairs link, drop each other and link again.
