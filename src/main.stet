@@ -5,11 +5,12 @@
 import cli
 import io
 import system
-import ./monitor { Violation }
+import ./monitor { Monitor, Violation }
 import ./network { Settings }
 import ./node { Patience }
 import ./script { Mistake }
 import ./session
+import ./settling
 import ./view { ActiveLimit, Limits, PassiveLimit }
 
 // Runs a script on a simulated network of peers. With no SCRIPT, it reads standard input.
@@ -31,8 +32,16 @@ fn run(options: Options) {
 }
 
 fn main() -> u8 {
+  // No helper hides a broken rule on its way here.
+  claim result == 1 or (Monitor.observe never failed and settling.inspect never failed)
+
   options = cli.read<Options>("peerviews") catch e { return cli.report(e) }
-  run(options) catch e {
+  exit_code_of(() => run(options))
+}
+
+// Does the work, and reports its failure if it has one.
+fn exit_code_of(work: fn() fails Violation | Mistake | io.Error) -> u8 {
+  work() catch e {
     return match e {
       Violation(violation) => io.report(1, "peerviews: a rule was broken: {violation}")
       Mistake(mistake) => io.report(

@@ -100,3 +100,35 @@ test "mistakes exit with 2" with scenarios {
     expect run_command("--active 1").exit_code == 2
   })
 }
+
+// No script is known to break a rule, so these stand in for runs that do.
+fn main_with_one_sided_links() -> u8 { exit_code_of(() => fail Violation.one_sided_links(3)) }
+
+fn main_with_fallen_generation() -> u8 {
+  exit_code_of(() => fail Violation.generation_fell(0, 1, 5, 4))
+}
+
+fn broken(rule: Str) -> CommandResult {
+  CommandResult { exit_code: 1, stderr: "peerviews: a rule was broken: {rule}\n" }
+}
+
+test "a run that settles with one-sided links exits with 1" with scenarios {
+  scenarios.run(main_with_one_sided_links, autostart: false, () => {
+    expect run_command("") == broken("the network settled with one-sided links: 3")
+  })
+}
+
+test "a run in which a generation falls exits with 1" with scenarios {
+  scenarios.run(main_with_fallen_generation, autostart: false, () => {
+    expect run_command("") == broken("node 0 linked to 1 at generation 4, after generation 5")
+  })
+}
+
+test "a network that stays split is reported, and breaks no rule" with scenarios {
+  with_tool(() => {
+    result = run_command("", input: "join 3\nrun 5\njoin 1 via node 0\ncrash node 0\nsettle")
+    expect result.exit_code == 0
+    expect result.stdout.lines()[2]
+      == "settled in 76 rounds: NOT fully repaired, and every link is known at both ends"
+  })
+}

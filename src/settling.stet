@@ -18,7 +18,9 @@ spec fn has_enough_neighbors(network: Network) -> Bool {
 pub fn settle(edit network: Network) -> Outcome {
   claim if succeeds { are_links_mutual(network.hosts) }
   claim if succeeds and result.is_repaired { has_enough_neighbors(network) }
-  claim if succeeds { last inspect returned verdict and verdict == result.is_repaired }
+  claim if succeeds {
+    last inspect returned verdict and verdict == result.is_repaired
+  }
 
   faults = network.wire.faults
   first_round = network.wire.round
