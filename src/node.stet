@@ -34,7 +34,7 @@ pub type Node {
   ticks: Size = 0,
   rng: Rng,
 }
-  claim every _, link in @view.active { link.generation <= @counter }
+  claim every _, link in @view.active { link.generation <= @counter and link.heard_at <= @ticks }
   claim if @request is some(request) {
     request.after <= @counter and not @view.active.has(request.peer)
   }
@@ -66,6 +66,20 @@ spec fn dropped_are_told(before: Node, after: Node, outbox: [Envelope]) -> Bool 
   every peer, link in before.view.active {
     after.view.active.has(peer) or tells(outbox, peer, link.generation)
   }
+}
+
+// Whether the node holds a link to this peer at this generation.
+pub spec fn Node.holds(self, peer: Peer, generation: Generation) -> Bool {
+  @view.active.get(peer) is some(link) and link.generation == generation
+}
+
+// How many ticks ago the link to this peer was opened or last renewed.
+pub spec fn Node.silence(self, peer: Peer) -> Int {
+  if @view.active.get(peer) is some(link) { @ticks - link.heard_at } else { 0 }
+}
+
+spec fn is_heartbeat(event: Event, peer: Peer, generation: Generation) -> Bool {
+  event is :receive(from, :linked(named, _)) and from == peer and named == generation
 }
 
 // Starts a node with empty lists. `saved` is the counter from before its crash, or 0 if it's new.
@@ -112,10 +126,22 @@ pub fn Node.handle(edit self, event: Event) -> List<Envelope> {
       or every peer, _ in old @view.active { @view.active.has(peer) }
   }
 
+  // Only its own peer's heartbeat for its own generation renews a link, and each tick ages it.
+  claim every peer, link in @view.active {
+    @silence(peer)
+      == if is_heartbeat(event, peer, link.generation) {
+        0
+      } else if not (old self).holds(peer, link.generation) {
+        0
+      } else {
+        (old self).silence(peer) + if event is :tick { 1 } else { 0 }
+      }
+  }
+
   // A tick drops exactly the silent neighbors, and a node with a free slot and a spare then asks.
   claim if event is :tick {
-    every peer, link in old @view.active {
-      @view.active.has(peer) == (old @ticks - link.heard_at < @patience)
+    every peer, _ in old @view.active {
+      @view.active.has(peer) == ((old self).silence(peer) < @patience)
     }
   }
 

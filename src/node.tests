@@ -142,6 +142,26 @@ test "a silent neighbor is dropped and told, and a spare is asked to replace it"
   expect node.view.passive == [Spare { peer: 5 }, Spare { peer: 1, is_suspect: true }]
 }
 
+test "nothing but a heartbeat keeps a link alive" {
+  message: Message = each(
+    :request(1, :polite),
+    :refuse(1),
+    :disconnect(1, none),
+    :shuffle(1, [], 0),
+    :contacts([]),
+    :scout(0),
+  )
+
+  var node = full_node()
+  for _ in 0..=patience {
+    _ = node.hear(1, message)
+    _ = node.hear(2, linked(3))
+    _ = node.handle(:tick)
+  }
+
+  expect node.view.active.keys() == [2]
+}
+
 test "a node that's cut off keeps asking each of its spares in turn" {
   var node = new_node(0), asked = List<Peer>()
   for contact in [2, 1] { _ = node.handle(:introduce(contact)) }
