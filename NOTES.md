@@ -24,6 +24,7 @@
 - Besides its two lists, a node remembers the one contact that it joined through, until it crashes.
 - A node asks one spare at a time, repeats the request each round, and gives up after its patience.
 - A spare that doesn't answer is kept, but isn't passed on in shuffles, and is the first to be evicted.
+  With `--passive 1`, a peer that has gone silent is forgotten if the one spare there isn't a suspect.
 - A node that's granted a link after it has filled up keeps the link, and drops another neighbor.
 - A piece that's cut off can take 50 rounds to notice, if its nodes are all full.
 - `settle` waits for every late message, and then for the patience and one more round. It goes on until

@@ -149,6 +149,27 @@ pub fn Node.handle(edit self, event: Event) -> List<Envelope> {
     any sent in result { sent.message is :request(_, _) }
   }
 
+  // Requests go to the one peer that the node is waiting for, and only until its patience runs out.
+  claim every sent in result {
+    if sent.message is :request(_, _) {
+      @request is some(request) and request.peer == sent.to and @ticks - request.made_at < @patience
+    }
+  }
+
+  // That peer was first among the spares when the wait began, or else was a scout.
+  claim if @request is some(request) and old @request != request {
+    request.made_at == @ticks and match event {
+      :tick => @view.passive.first()?.peer == request.peer
+      :receive(from, :scout(_)) => from == request.peer
+      else => false
+    }
+  }
+
+  // A node doesn't turn to a neighbor that it has just dropped, if it had a spare worth asking.
+  claim if event is :tick and old @request is none and (old @view).has_trusted_spare() {
+    if @request is some(request) { not (old @view.active).has(request.peer) }
+  }
+
   var outbox = List<Envelope>()
   match event {
     :introduce(contact) => {
@@ -198,6 +219,12 @@ fn Node.check_neighbors(edit self, edit outbox: List<Envelope>) {
   for peer, link in links {
     invariant every other, held in old @view.active {
       @view.active.has(other) == (_rest.has(other) or @ticks - held.heard_at <= @patience)
+    }
+
+    // The neighbors that have been dropped wait behind every spare that isn't a suspect.
+    invariant if (old @view).has_trusted_spare() { @view.has_trusted_spare() }
+    invariant every at, spare in @view.passive {
+      spare.is_suspect or every ahead in 0..=at { not links.has(@view.passive[ahead].peer) }
     }
 
     if @ticks - link.heard_at <= @patience {

@@ -142,6 +142,15 @@ test "a silent neighbor is dropped and told, and a spare is asked to replace it"
   expect node.view.passive == [Spare { peer: 5 }, Spare { peer: 1, is_suspect: true }]
 }
 
+test "a silent neighbor doesn't push out the only spare that could replace it" {
+  var node = Node.start(0, Limits { active: 2, passive: 1 }, patience, 0, random.new(0))
+  for peer in 1..=2 { _ = node.hear(peer, :request(1, :polite)) }
+  _ = node.handle(:introduce(5))
+  for _ in 0..patience { _ = node.handle(:tick) }
+  expect node.handle(:tick).filter(sent => sent.message is :request(_, _))
+    == [Envelope { to: 5, message: :request(4, :joining) }]
+}
+
 test "nothing but a heartbeat keeps a link alive" {
   message: Message = each(
     :request(1, :polite),

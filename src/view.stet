@@ -41,6 +41,10 @@ pub fn View.free_slots(self) -> Int { @limits.active - @active.size }
 
 pub fn View.has_room_for(self, peer: Peer) -> Bool { @active.has(peer) or @free_slots() > 0 }
 
+pub spec fn View.has_trusted_spare(self) -> Bool {
+  any spare in @passive { not spare.is_suspect }
+}
+
 // Makes the peer a neighbor, or replaces the link that it has.
 pub fn View.link(edit self, peer: Peer, link: Link) {
   require peer != @owner, @has_room_for(peer)
@@ -60,15 +64,20 @@ fn View.remove_spare(edit self, peer: Peer) {
 pub type Place = front | back
 
 // Puts a spare at one end of the queue, and moves it if it's already there. A full list gives up a
-// suspect if it has one, and otherwise any spare. The owner and its neighbors are left out.
+// suspect if it has one, and otherwise any spare. The owner and its neighbors are left out, and so
+// is a suspect that would push out the only spare that's worth asking.
 pub fn View.queue(edit self, spare: Spare, place: Place, edit rng: Rng) {
   claim identical(@active, old @active)
-  claim spare.peer == @owner or @active.has(spare.peer) or @passive.has(spare)
+  claim spare.peer == @owner
+    or @active.has(spare.peer)
+    or @passive.has(spare)
+    or (spare.is_suspect and @limits.passive == 1 and @has_trusted_spare())
 
   if spare.peer == @owner or @active.has(spare.peer) { return }
 
   @remove_spare(spare.peer)
   if @passive.size == @limits.passive {
+    if spare.is_suspect and @passive is [only] and not only.is_suspect { return }
     @passive.remove(@passive.find_where(other => other.is_suspect) else rng.below(@passive.size))
   }
 
