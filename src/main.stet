@@ -5,12 +5,11 @@
 import cli
 import io
 import system
-import ./monitor { Monitor, Violation }
+import ./monitor { Violation }
 import ./network { Settings }
 import ./node { Patience }
 import ./script { Mistake }
 import ./session
-import ./settling
 import ./view { ActiveLimit, Limits, PassiveLimit }
 
 // Runs a script on a simulated network of peers. With no SCRIPT, it reads standard input.
@@ -32,8 +31,7 @@ fn run(options: Options) {
 }
 
 fn main() -> u8 {
-  // No helper hides a broken rule on its way here.
-  claim result == 1 or (Monitor.observe never failed and settling.inspect never failed)
+  claim result == 1 or session.run never failed Violation
 
   options = cli.read<Options>("peerviews") catch e { return cli.report(e) }
   exit_code_of(() => run(options))

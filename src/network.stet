@@ -20,6 +20,30 @@ pub type Network {
   pub tracing: trace.Level = :off,
   rng: Rng,
 }
+  // Each node has its own id, and the limits and the patience that the network was given.
+  claim every id, host in @hosts {
+    if host is :up(member) {
+      member.view.owner == id
+        and member.view.limits == @settings.limits
+        and member.patience == @settings.patience
+    }
+  }
+
+  // Generations rise through joins, rounds, crashes and restarts alike.
+  claim every method {
+    every owner: Peer {
+      every peer: Peer { stage(@hosts, owner, peer) >= stage(old @hosts, owner, peer) }
+    }
+  }
+
+// A node that's down has finished with every generation up to its saved counter.
+pub spec fn stage(hosts: [Host], owner: Peer, peer: Peer) -> Int {
+  match hosts.get(owner) {
+    some(:up(member)) => member.stage(peer)
+    some(:down(saved)) => 2 * saved + 1
+    none => 1
+  }
+}
 
 // Whether `owner` is live, and holds a link to `peer` at this generation.
 pub spec fn holds_link(hosts: [Host], owner: Peer, peer: Peer, generation: Generation) -> Bool {

@@ -56,6 +56,13 @@ spec fn generations_rise(before: Node, after: Node) -> Bool {
     }
 }
 
+// Puts all that can happen between a node and a peer in one order. The stage is 2g while the node
+// holds generation g, and 2g + 1 once it has finished with g and every earlier one. So if the stage
+// never falls, a closed link never reopens, and each new one has a later generation.
+pub spec fn Node.stage(self, peer: Peer) -> Int {
+  2 * @floor(peer) + if @view.active.has(peer) { 0 } else { 1 }
+}
+
 spec fn tells(outbox: [Envelope], peer: Peer, generation: Generation) -> Bool {
   any sent in outbox {
     sent.to == peer and sent.message is :disconnect(told, _) and told == generation
@@ -100,6 +107,7 @@ pub fn Node.handle(edit self, event: Event) -> List<Envelope> {
   claim @view.owner == old @view.owner and @view.limits == old @view.limits
   claim @patience == old @patience
   claim generations_rise(old self, self)
+  claim every peer: Peer { @stage(peer) >= (old self).stage(peer) }
 
   // A disconnect cuts its sender's link exactly if it isn't from an older generation, and it leaves
   // every other link as it was. Any other way of losing a neighbor is reported to that neighbor.

@@ -1,5 +1,6 @@
 // Carries out a script's commands on a network, and prints what they ask for.
 import random { Rng }
+import ./monitor { Violation }
 import ./network { Network, Settings }
 import ./report
 import ./script { Command, Line, Mistake, Selection }
@@ -17,6 +18,9 @@ type Session {
 data WrongNode { message: Text }
 
 pub fn run(settings: Settings, lines: [Line]) {
+  // No command hides a broken rule.
+  claim fails Violation or Session.perform never failed Violation
+
   var session = Session { network: Network.new(settings), rng: random.stream(settings.seed, 1) }
   for line in lines {
     session.perform(line.command) catch WrongNode(wrong) {
@@ -28,6 +32,8 @@ pub fn run(settings: Settings, lines: [Line]) {
 }
 
 fn Session.perform(edit self, command: Command) {
+  claim fails Violation or (Network.run_round never failed and settling.settle never failed)
+
   faults = @network.wire.faults
   match command {
     :join(count, contact) => {
