@@ -1,6 +1,7 @@
 // The rules that each node follows. A node is a plain value that takes one event at a time and
 // returns the messages to send, so it knows nothing of the network that carries them.
 import random { Rng }
+import ./agreement { announced, highest_told, keeps_in_step, unsaid }
 import ./messages { Envelope, Message, Need }
 import ./piece { Piece }
 import ./view { Generation, Limits, Link, Peer, Spare, View }
@@ -89,6 +90,25 @@ spec fn is_heartbeat(event: Event, peer: Peer, generation: Generation) -> Bool {
   event is :receive(from, :linked(named, _)) and from == peer and named == generation
 }
 
+// Whether an event, which announced the stage `heard` from one peer, kept in step with every peer.
+pub spec fn stays_in_step(
+  before: Node,
+  after: Node,
+  from: Int,
+  heard: Int,
+  outbox: [Envelope],
+) -> Bool {
+  every peer: Peer {
+    peer == before.view.owner
+      or keeps_in_step(
+        before.stage(peer),
+        if peer == from { heard } else { unsaid },
+        after.stage(peer),
+        highest_told(outbox, peer),
+      )
+  }
+}
+
 // Starts a node with empty lists. `saved` is the counter from before its crash, or 0 if it's new.
 pub fn Node.start(
   id: Peer,
@@ -108,6 +128,33 @@ pub fn Node.handle(edit self, event: Event) -> List<Envelope> {
   claim @patience == old @patience
   claim generations_rise(old self, self)
   claim every peer: Peer { @stage(peer) >= (old self).stage(peer) }
+
+  // These are the steps by which two nodes come to agree, and a tick announces every link again.
+  claim if event is :receive(from, message) {
+    stays_in_step(old self, self, from, announced(message), result)
+  } else {
+    stays_in_step(old self, self, @view.owner, unsaid, result)
+  }
+
+  claim if event is :tick {
+    every peer, _ in @view.active { highest_told(result, peer) == @stage(peer) }
+  }
+
+  // A request is granted if there's room or the need is great, at a generation that's later than
+  // the asker named. The asker takes up such a grant if it's still waiting for it.
+  claim if event is :receive(from, :request(after, need)) and from != @view.owner {
+    if old @view.active.size < @view.limits.active or need is :joining | :urgent {
+      @view.active.get(from) is some(link)
+        and link.generation > after
+        and highest_told(result, from) == 2 * link.generation
+    }
+  }
+
+  claim if event is :receive(from, :linked(generation, _)) and from != @view.owner {
+    if old @request is some(request) and request.peer == from and generation > request.after {
+      @holds(from, generation)
+    }
+  }
 
   // A disconnect cuts its sender's link exactly if it isn't from an older generation, and it leaves
   // every other link as it was. Any other way of losing a neighbor is reported to that neighbor.
@@ -192,6 +239,9 @@ pub fn Node.handle(edit self, event: Event) -> List<Envelope> {
 }
 
 fn Node.on_message(edit self, from: Peer, message: Message, edit outbox: List<Envelope>) {
+  proved require outbox.is_empty()
+  claim stays_in_step(old self, self, from, announced(message), outbox)
+
   match message {
     :request(after, need) => @on_request(from, after, need, edit outbox)
     :refuse(after) => @on_refuse(from, after)
@@ -207,9 +257,15 @@ fn Node.on_message(edit self, from: Peer, message: Message, edit outbox: List<En
 }
 
 fn Node.on_tick(edit self, edit outbox: List<Envelope>) {
+  proved require outbox.is_empty()
+  claim stays_in_step(old self, self, @view.owner, unsaid, outbox)
+  claim every peer, _ in @view.active { highest_told(outbox, peer) == @stage(peer) }
+
   @ticks += 1
   @piece.tick()
   @check_neighbors(edit outbox)
+  spec checked = self
+  spec announcements = outbox
   @expire_request()
   @seek_neighbor(edit outbox)
 
@@ -218,15 +274,34 @@ fn Node.on_tick(edit self, edit outbox: List<Envelope>) {
     @start_shuffle(edit outbox)
     @send_scout(edit outbox)
   }
+
+  // The rest of a tick changes no link, and announces none.
+  prove identical(@view.active, checked.view.active)
+  prove every peer: Peer { @floor(peer) >= checked.floor(peer) }
+  prove every peer: Peer {
+    highest_told(outbox, peer) == highest_told(announcements, peer)
+  }
 }
 
 // Drops the neighbors that have gone silent, and sends the others a heartbeat. A heartbeat is the
 // same message as a grant, so it also makes up for a lost grant, and draws out a lost disconnect.
 fn Node.check_neighbors(edit self, edit outbox: List<Envelope>) {
+  proved require outbox.is_empty()
+  claim stays_in_step(old self, self, @view.owner, unsaid, outbox)
+
   links = copy @view.active
   for peer, link in links {
     invariant every other, held in old @view.active {
       @view.active.has(other) == (_rest.has(other) or @ticks - held.heard_at <= @patience)
+    }
+
+    invariant every other: Peer {
+      highest_told(outbox, other)
+        == if links.get(other) is some(held) and not _rest.has(other) {
+          2 * held.generation + if @view.active.has(other) { 0 } else { 1 }
+        } else {
+          unsaid
+        }
     }
 
     // The neighbors that have been dropped wait behind every spare that isn't a suspect.
@@ -288,6 +363,9 @@ fn Node.on_request(
   need: Need,
   edit outbox: List<Envelope>,
 ) {
+  proved require outbox.is_empty()
+  claim stays_in_step(old self, self, from, unsaid, outbox)
+
   // The present link already answers a request that's repeated, or that crossed one of ours.
   if @view.active.get(from) is some(link) and link.generation > after {
     outbox.push(Envelope { to: from, message: :linked(link.generation, @piece.beacon) })
@@ -314,6 +392,9 @@ fn Node.on_refuse(edit self, from: Peer, after: Generation) {
 }
 
 fn Node.on_linked(edit self, from: Peer, generation: Generation, edit outbox: List<Envelope>) {
+  proved require outbox.is_empty()
+  claim stays_in_step(old self, self, from, 2 * generation, outbox)
+
   if @view.active.get(from) is some(link) {
     // The same generation is a heartbeat, and renews the link. A later one means that two requests
     // crossed and each end granted a link, so both keep the later one.
@@ -327,6 +408,8 @@ fn Node.on_linked(edit self, from: Peer, generation: Generation, edit outbox: Li
 }
 
 fn Node.on_disconnect(edit self, from: Peer, generation: Generation, newcomer: Peer?) {
+  claim stays_in_step(old self, self, from, 2 * generation + 1, [])
+
   @counter = max(@counter, generation)
 
   // A disconnect can overtake the message that granted its link, which mustn't then be taken up.
@@ -357,6 +440,15 @@ fn Node.forget_request_to(edit self, peer: Peer) {
 
 // A full node first drops a neighbor, which it picks at random.
 fn Node.open_link(edit self, peer: Peer, generation: Generation, edit outbox: List<Envelope>) {
+  proved require outbox.is_empty()
+  claim @holds(peer, generation) and highest_told(outbox, peer) == unsaid
+  claim every other: Peer {
+    other == peer
+      or keeps_in_step((old self).stage(other), unsaid, @stage(other), highest_told(outbox, other))
+  }
+
+  claim dropped_are_told(old self, self, outbox)
+
   var dropped: Peer? = none
   if not @view.has_room_for(peer) {
     victim = @view.active.keys()[@rng.below(@view.active.size)]
@@ -382,6 +474,10 @@ fn Node.open_link(edit self, peer: Peer, generation: Generation, edit outbox: Li
 fn Node.welcome(edit self, newcomer: Peer, edit outbox: List<Envelope>) {
   outbox.push(Envelope { to: newcomer, message: :contacts(@view.sample(edit @rng)) })
   for peer, _ in @view.active {
+    invariant every other: Peer {
+      highest_told(outbox, other) == highest_told(old outbox, other)
+    }
+
     if peer != newcomer {
       outbox.push(Envelope { to: peer, message: :shuffle(newcomer, [], shuffle_hops) })
     }
