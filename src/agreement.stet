@@ -3,12 +3,14 @@
 // Each node is at some stage with the other (see Node.stage), and a message about their link
 // announces a stage. The two agree unless one is at an even stage and the other isn't at the same.
 import ./messages { Envelope, Message }
+import ./network { Host, is_live, stage }
 import ./view { Peer }
+import ./wire { Packet }
 
 // This is lower than any stage, and isn't even.
 pub const unsaid = -1
 
-pub spec fn is_linked(stage: Int) -> Bool { stage % 2 == 0 }
+pub spec fn is_linked(reached: Int) -> Bool { reached % 2 == 0 }
 
 pub spec fn announced(message: Message) -> Int {
   match message {
@@ -27,6 +29,31 @@ pub spec fn highest_told(outbox: [Envelope], peer: Peer) -> Int {
   if sent.to == peer { max(earlier, announced(sent.message)) } else { earlier }
 }
 
+// The highest stage that these packets announce from one node to another.
+pub spec fn highest_sent(packets: [Packet], from: Peer, to: Peer) -> Int {
+  claim result >= unsaid
+  claim every packet in packets {
+    if packet.from == from and packet.to == to { announced(packet.message) <= result }
+  }
+
+  claim result == unsaid or any packet in packets {
+    packet.from == from and packet.to == to and announced(packet.message) == result
+  }
+
+  packet = packets.last() else return unsaid
+  earlier = highest_sent(packets[..packets.size - 1], from, to)
+  if packet.from == from and packet.to == to {
+    max(earlier, announced(packet.message))
+  } else {
+    earlier
+  }
+}
+
+pub proof fn order_is_ignored(first: [Packet], second: [Packet], from: Peer, to: Peer) {
+  require is_permutation(first, second)
+  claim highest_sent(first, from, to) == highest_sent(second, from, to)
+}
+
 // What a node owes a peer in one event, which takes it from one stage to another. `heard` is what
 // the event announced from that peer, and `told` is the highest that the node announces in return.
 pub spec fn keeps_in_step(before: Int, heard: Int, after: Int, told: Int) -> Bool {
@@ -41,4 +68,68 @@ pub spec fn keeps_in_step(before: Int, heard: Int, after: Int, told: Int) -> Boo
     and (after == before or not is_linked(before) or heard > before or told > before)
     // If it hears of a link and is left with none, then it says so.
     and (not is_linked(heard) or is_linked(after) or told > heard)
+}
+
+// Whether a node at the stage `own` is sure to end up agreeing with a peer at the stage `other`, if
+// nothing is lost. `outgoing` and `incoming` are the highest stages that are on their way.
+pub spec fn converges(own: Int, other: Int, outgoing: Int, incoming: Int) -> Bool {
+  outgoing <= own
+    // A link is known to the peer, or soon will be, or the news that ends it is coming.
+    and (not is_linked(own) or other == own or outgoing == own or incoming > own)
+    // A grant that's on its way is still held, or the peer is past it and won't take it up.
+    and (not is_linked(outgoing) or outgoing == own or other > outgoing)
+}
+
+// Two nodes still converge after one of them has taken an event.
+pub proof fn step_keeps_converging(
+  before: Int,
+  heard: Int,
+  after: Int,
+  told: Int,
+  other: Int,
+  outgoing: Int,
+  incoming: Int,
+) {
+  require keeps_in_step(before, heard, after, told)
+  require converges(before, other, outgoing, max(incoming, heard))
+  require converges(other, before, max(incoming, heard), outgoing)
+  claim converges(after, other, max(outgoing, told), incoming)
+  claim converges(other, after, incoming, max(outgoing, told))
+}
+
+pub spec fn pair_converges(hosts: [Host], due: [Packet], a: Peer, b: Peer) -> Bool {
+  converges(
+    stage(hosts, a, b),
+    stage(hosts, b, a),
+    highest_sent(due, a, b),
+    highest_sent(due, b, a),
+  )
+}
+
+// Whether all live nodes converge, given the packets that are on their way.
+pub spec fn all_converge(hosts: [Host], due: [Packet]) -> Bool {
+  every a: Peer {
+    every b: Peer {
+      if a != b and is_live(hosts, a) and is_live(hosts, b) { pair_converges(hosts, due, a, b) }
+    }
+  }
+}
+
+// Whether all that `a` has on its way to `b` is up to date, and tells it of any link.
+pub spec fn has_announced(hosts: [Host], due: [Packet], a: Peer, b: Peer) -> Bool {
+  own = stage(hosts, a, b)
+  outgoing = highest_sent(due, a, b)
+  outgoing == own or (outgoing < own and not is_linked(own) and not is_linked(outgoing))
+}
+
+// Whether the nodes below `count` have had their tick in this round, and the rest have sent
+// nothing.
+pub spec fn have_ticked(hosts: [Host], due: [Packet], count: Int) -> Bool {
+  every a: Peer {
+    every b: Peer {
+      if a != b and is_live(hosts, a) {
+        if a < count { has_announced(hosts, due, a, b) } else { highest_sent(due, a, b) == unsaid }
+      }
+    }
+  }
 }

@@ -1,6 +1,9 @@
 // A simulated network of nodes, which runs in rounds. In each, every live node's timer fires once,
 // and then the messages that are due are delivered, along with the replies that they cause.
 import random { Rng }
+import ./agreement {
+  all_converge, have_ticked, highest_sent, highest_told, order_is_ignored, unsaid,
+}
 import ./monitor { Monitor, ends_of }
 import ./node { Event, Node, Patience }
 import ./trace
@@ -42,6 +45,19 @@ pub spec fn stage(hosts: [Host], owner: Peer, peer: Peer) -> Int {
     some(:up(member)) => member.stage(peer)
     some(:down(saved)) => 2 * saved + 1
     none => 1
+  }
+}
+
+pub spec fn is_live(hosts: [Host], peer: Peer) -> Bool { hosts.get(peer) is some(:up(_)) }
+
+// Whether each link between two live nodes is known at both ends, with the same generation.
+pub spec fn live_nodes_agree(hosts: [Host]) -> Bool {
+  every owner, host in hosts {
+    if host is :up(member) {
+      every peer, link in member.view.active {
+        if is_live(hosts, peer) { holds_link(hosts, peer, owner, link.generation) }
+      }
+    }
   }
 }
 
@@ -120,9 +136,36 @@ pub fn Network.crash(edit self, peers: [Peer]) {
 }
 
 pub fn Network.run_round(edit self) {
+  spec is_quiet = (old @wire).is_calm() and (old @wire).is_empty()
+
+  claim @wire.faults == old @wire.faults and @settings == old @settings
+
+  // However the nodes stand, one round without faults or late messages makes the live ones agree.
+  claim if succeeds and is_quiet {
+    live_nodes_agree(@hosts) and @wire.is_calm() and @wire.is_empty()
+  }
+
   @wire.start_round()
-  for peer in 0..@hosts.size { @dispatch(peer, :tick) }
-  while @wire.take_due() is some(packet) {
+  for peer in 0..@hosts.size {
+    invariant @hosts.size == old @hosts.size
+    invariant if is_quiet { @wire.is_calm() and have_ticked(@hosts, @wire.due, peer) }
+
+    @dispatch(peer, :tick)
+  }
+
+  loop {
+    invariant if is_quiet { @wire.is_calm() and all_converge(@hosts, @wire.due) }
+
+    spec due = @wire.due
+    packet = @wire.take_due() else break
+    prove every a: Peer {
+      every b: Peer {
+        highest_sent(due, a, b) == highest_sent(@wire.due + [packet], a, b)
+      }
+    } by {
+      order_is_ignored(due, @wire.due + [packet], a, b)
+    }
+
     fate: trace.Fate = if @is_up(packet.to) { :delivered } else { :missed }
     trace.print_packet(@tracing, @wire.round, packet, fate)
     @dispatch(packet.to, :receive(packet.from, packet.message))
@@ -131,13 +174,42 @@ pub fn Network.run_round(edit self) {
 
 // A node that's down misses the event.
 fn Network.dispatch(edit self, peer: Peer, event: Event) {
+  claim @wire.faults == old @wire.faults and @settings == old @settings
+  claim @hosts.size == old @hosts.size
+  claim if (old @wire).is_calm() { @wire.is_calm() }
+  claim if succeeds
+      and (old @wire).is_calm()
+      and event is :tick
+      and have_ticked(old @hosts, old @wire.due, peer) {
+    have_ticked(@hosts, @wire.due, peer + 1)
+  }
+
+  claim if succeeds and (old @wire).is_calm() and event is :receive(from, message) {
+    if all_converge(old @hosts, old @wire.due + [Packet { from, to: peer, message }]) {
+      all_converge(@hosts, @wire.due)
+    }
+  }
+
   if edit @hosts[peer] is :up(target) {
     before = ends_of(target.view)
     outbox = target.handle(event)
     after = ends_of(target.view)
     trace.print_changes(@tracing, @wire.round, peer, event, before, after)
     @monitor.observe(peer, event, before, after)
-    for envelope in take outbox {
+    spec sent = outbox
+    for at, envelope in take outbox {
+      invariant @wire.faults == old @wire.faults
+      invariant if (old @wire).is_calm() {
+        @wire.is_calm() and every a: Peer {
+          every b: Peer {
+            highest_sent(@wire.due, a, b) == max(
+              highest_sent(old @wire.due, a, b),
+              if a == peer { highest_told(sent[..at], b) } else { unsaid },
+            )
+          }
+        }
+      }
+
       packet = Packet { from: peer, to: envelope.to, message: envelope.message }
       if not @wire.send(packet) { trace.print_packet(@tracing, @wire.round, packet, :lost) }
     }

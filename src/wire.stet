@@ -16,7 +16,7 @@ pub type Wire {
   pub faults: Faults = Faults {},
   pub readonly round: Size = 0,
   pub readonly traffic: Traffic = Traffic {},
-  due: List<Packet> = [],
+  pub readonly due: List<Packet> = [],
   delayed: Map<Int, List<Packet>> = Map(),  // by the round in which they arrive
   rng: Rng,
 }
@@ -25,6 +25,11 @@ pub fn Wire.new(rng: Rng) -> Wire { Wire { rng } }
 
 pub fn Wire.is_empty(self) -> Bool { @due.is_empty() and @delayed.is_empty() }
 
+// Whether every packet arrives once, in the round in which it's sent.
+pub spec fn Wire.is_calm(self) -> Bool {
+  @faults.loss == 0 and @faults.repeat == 0 and @faults.delay == 0 and @delayed.is_empty()
+}
+
 pub fn Wire.start_round(edit self) {
   @round += 1
   if @delayed.swap_remove(@round) is some(packets) { @due.append(packets) }
@@ -32,6 +37,9 @@ pub fn Wire.start_round(edit self) {
 
 // Returns false if the packet is lost.
 pub fn Wire.send(edit self, take packet: Packet) -> ignorable Bool {
+  claim @faults == old @faults
+  claim if (old self).is_calm() { @is_calm() and @due == old @due + [old packet] }
+
   @traffic.sent += 1
   if @happens(@faults.loss) {
     @traffic.lost += 1
@@ -49,6 +57,13 @@ pub fn Wire.send(edit self, take packet: Packet) -> ignorable Bool {
 
 // Takes any one of the packets that are due, so that even a faultless wire keeps no order.
 pub fn Wire.take_due(edit self) -> Packet? {
+  claim @faults == old @faults and @is_calm() == (old self).is_calm()
+  claim if result is some(packet) {
+    is_permutation(old @due, @due + [packet])
+  } else {
+    @due.is_empty() and (old @due).is_empty()
+  }
+
   if @due.is_empty() { none } else { @due.swap_remove(@rng.below(@due.size)) }
 }
 
