@@ -4,6 +4,7 @@ import random { Rng }
 import ./agreement {
   all_converge, have_ticked, highest_sent, highest_told, order_is_ignored, unsaid,
 }
+import ./messages { Envelope }
 import ./monitor { Monitor, ends_of }
 import ./node { Event, Node, Patience }
 import ./trace
@@ -59,6 +60,31 @@ pub spec fn live_nodes_agree(hosts: [Host]) -> Bool {
       }
     }
   }
+}
+
+// How many more ticks `owner` would take to drop a silent `peer`. It's 0 if there's no link.
+pub spec fn ticks_to_drop(hosts: [Host], owner: Peer, peer: Peer) -> Int {
+  if hosts.get(owner) is some(:up(member)) { member.ticks_to_drop(peer) } else { 0 }
+}
+
+// Whether each link to a node that's down is nearer its end by a tick, for the owners below
+// `count`, and no further from it for the rest.
+pub spec fn dead_links_fade(before: [Host], after: [Host], count: Int) -> Bool {
+  every owner: Peer {
+    every peer: Peer {
+      left = ticks_to_drop(before, owner, peer)
+      is_live(before, peer)
+        or ticks_to_drop(after, owner, peer) <= if owner < count { max(left - 1, 0) } else { left }
+    }
+  }
+}
+
+pub spec fn same_are_live(before: [Host], after: [Host]) -> Bool {
+  every peer: Peer { is_live(after, peer) == is_live(before, peer) }
+}
+
+spec fn senders_are_live(hosts: [Host], packets: [Packet]) -> Bool {
+  every packet in packets { is_live(hosts, packet.from) }
 }
 
 // Whether `owner` is live, and holds a link to `peer` at this generation.
@@ -145,16 +171,26 @@ pub fn Network.run_round(edit self) {
     live_nodes_agree(@hosts) and @wire.is_calm() and @wire.is_empty()
   }
 
+  // It also brings each link to a crashed node nearer its end.
+  claim same_are_live(old @hosts, @hosts)
+  claim if succeeds and is_quiet { dead_links_fade(old @hosts, @hosts, @hosts.size) }
+
   @wire.start_round()
   for peer in 0..@hosts.size {
     invariant @hosts.size == old @hosts.size
     invariant if is_quiet { @wire.is_calm() and have_ticked(@hosts, @wire.due, peer) }
+    invariant same_are_live(old @hosts, @hosts) and dead_links_fade(old @hosts, @hosts, peer)
+    invariant if is_quiet { senders_are_live(@hosts, @wire.due) }
 
     @dispatch(peer, :tick)
   }
 
   loop {
     invariant if is_quiet { @wire.is_calm() and all_converge(@hosts, @wire.due) }
+    invariant @hosts.size == old @hosts.size and same_are_live(old @hosts, @hosts)
+    invariant if is_quiet {
+      senders_are_live(@hosts, @wire.due) and dead_links_fade(old @hosts, @hosts, @hosts.size)
+    }
 
     spec due = @wire.due
     packet = @wire.take_due() else break
@@ -190,28 +226,53 @@ fn Network.dispatch(edit self, peer: Peer, event: Event) {
     }
   }
 
+  claim same_are_live(old @hosts, @hosts)
+  claim if (old @wire).is_calm() and senders_are_live(old @hosts, old @wire.due) {
+    senders_are_live(@hosts, @wire.due)
+  }
+
+  claim every owner: Peer {
+    every other: Peer {
+      left = ticks_to_drop(old @hosts, owner, other)
+      (event is :receive(from, _) and from == other)
+        or ticks_to_drop(@hosts, owner, other)
+          <= if owner == peer and event is :tick { max(left - 1, 0) } else { left }
+    }
+  }
+
   if edit @hosts[peer] is :up(target) {
     before = ends_of(target.view)
     outbox = target.handle(event)
     after = ends_of(target.view)
     trace.print_changes(@tracing, @wire.round, peer, event, before, after)
     @monitor.observe(peer, event, before, after)
-    spec sent = outbox
-    for at, envelope in take outbox {
-      invariant @wire.faults == old @wire.faults
-      invariant if (old @wire).is_calm() {
-        @wire.is_calm() and every a: Peer {
-          every b: Peer {
-            highest_sent(@wire.due, a, b) == max(
-              highest_sent(old @wire.due, a, b),
-              if a == peer { highest_told(sent[..at], b) } else { unsaid },
-            )
-          }
-        }
-      }
+    post(edit @wire, @tracing, peer, outbox)
+  }
+}
 
-      packet = Packet { from: peer, to: envelope.to, message: envelope.message }
-      if not @wire.send(packet) { trace.print_packet(@tracing, @wire.round, packet, :lost) }
+// Puts a node's messages on the wire.
+fn post(edit wire: Wire, tracing: trace.Level, from: Peer, take outbox: List<Envelope>) {
+  claim wire.faults == old wire.faults
+  claim if (old wire).is_calm() {
+    wire.is_calm() and is_posted(old wire.due, wire.due, from, old outbox)
+  }
+
+  for at, envelope in take outbox {
+    invariant wire.faults == old wire.faults
+    invariant if (old wire).is_calm() {
+      wire.is_calm() and is_posted(old wire.due, wire.due, from, (old outbox)[..at])
+    }
+
+    packet = Packet { from, to: envelope.to, message: envelope.message }
+    if not wire.send(packet) { trace.print_packet(tracing, wire.round, packet, :lost) }
+  }
+}
+
+spec fn is_posted(before: [Packet], after: [Packet], from: Peer, outbox: [Envelope]) -> Bool {
+  (every packet in after { packet.from == from or before.has(packet) }) and every a: Peer {
+    every b: Peer {
+      told = if a == from { highest_told(outbox, b) } else { unsaid }
+      highest_sent(after, a, b) == max(highest_sent(before, a, b), told)
     }
   }
 }

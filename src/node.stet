@@ -86,6 +86,13 @@ pub spec fn Node.silence(self, peer: Peer) -> Int {
   if @view.active.get(peer) is some(link) { @ticks - link.heard_at } else { 0 }
 }
 
+// How many more ticks it would take to drop this peer, if nothing more came from it.
+pub spec fn Node.ticks_to_drop(self, peer: Peer) -> Int {
+  claim 0 <= result <= @patience + 1
+
+  if @view.active.has(peer) { max(@patience - @silence(peer), 0) + 1 } else { 0 }
+}
+
 spec fn is_heartbeat(event: Event, peer: Peer, generation: Generation) -> Bool {
   event is :receive(from, :linked(named, _)) and from == peer and named == generation
 }
@@ -98,6 +105,8 @@ pub spec fn stays_in_step(
   heard: Int,
   outbox: [Envelope],
 ) -> Bool {
+  opaque
+
   every peer: Peer {
     peer == before.view.owner
       or keeps_in_step(
@@ -107,6 +116,13 @@ pub spec fn stays_in_step(
         highest_told(outbox, peer),
       )
   }
+}
+
+// Whether all that was added to an outbox is about contacts and pieces, and not about links.
+spec fn adds_only_gossip(before: [Envelope], after: [Envelope]) -> Bool {
+  before.is_prefix_of(after)
+    and (every sent in after { before.has(sent) or sent.message is not :request(_, _) })
+    and every peer: Peer { highest_told(after, peer) == highest_told(before, peer) }
 }
 
 // Starts a node with empty lists. `saved` is the counter from before its crash, or 0 if it's new.
@@ -166,9 +182,9 @@ pub fn Node.handle(edit self, event: Event) -> List<Envelope> {
         @view.active.get(peer) == link
       }
     }
-  } else {
-    dropped_are_told(old self, self, result)
   }
+
+  claim event is :receive(_, :disconnect(_, _)) or dropped_are_told(old self, self, result)
 
   // However stale or repeated it is, no other message leaves a node with fewer neighbors.
   claim if event is :receive(_, message) and message is not :disconnect(_, _) {
@@ -191,6 +207,16 @@ pub fn Node.handle(edit self, event: Event) -> List<Envelope> {
       } else {
         (old self).silence(peer) + if event is :tick { 1 } else { 0 }
       }
+  }
+
+  // Nothing but a message from a peer can open a link to it, or put off the end of one.
+  claim every peer: Peer {
+    left = (old self).ticks_to_drop(peer)
+    match event {
+      :tick => @ticks_to_drop(peer) == max(left - 1, 0)
+      :receive(from, _) => from == peer or @ticks_to_drop(peer) <= left
+      :introduce(_) => @ticks_to_drop(peer) == left
+    }
   }
 
   // A tick drops exactly the silent neighbors, and a node with a free slot and a spare then asks.
@@ -241,6 +267,9 @@ pub fn Node.handle(edit self, event: Event) -> List<Envelope> {
 fn Node.on_message(edit self, from: Peer, message: Message, edit outbox: List<Envelope>) {
   proved require outbox.is_empty()
   claim stays_in_step(old self, self, from, announced(message), outbox)
+  claim message is :disconnect(_, _) or dropped_are_told(old self, self, outbox)
+  claim every sent in outbox { sent.message is not :request(_, _) }
+  claim every peer, link in @view.active { peer == from or (old @view.active).get(peer) == link }
 
   match message {
     :request(after, need) => @on_request(from, after, need, edit outbox)
@@ -259,6 +288,7 @@ fn Node.on_message(edit self, from: Peer, message: Message, edit outbox: List<En
 fn Node.on_tick(edit self, edit outbox: List<Envelope>) {
   proved require outbox.is_empty()
   claim stays_in_step(old self, self, @view.owner, unsaid, outbox)
+  claim dropped_are_told(old self, self, outbox)
   claim every peer, _ in @view.active { highest_told(outbox, peer) == @stage(peer) }
 
   @ticks += 1
@@ -288,6 +318,8 @@ fn Node.on_tick(edit self, edit outbox: List<Envelope>) {
 fn Node.check_neighbors(edit self, edit outbox: List<Envelope>) {
   proved require outbox.is_empty()
   claim stays_in_step(old self, self, @view.owner, unsaid, outbox)
+  claim dropped_are_told(old self, self, outbox)
+  claim every peer, _ in @view.active { highest_told(outbox, peer) == @stage(peer) }
 
   links = copy @view.active
   for peer, link in links {
@@ -321,6 +353,8 @@ fn Node.check_neighbors(edit self, edit outbox: List<Envelope>) {
 }
 
 fn Node.expire_request(edit self) {
+  claim every peer: Peer { @floor(peer) >= (old self).floor(peer) }
+
   if @request is some(request) and @ticks - request.made_at >= @patience {
     @view.queue(Spare { peer: request.peer, is_suspect: true }, :back, edit @rng)
     @request = none
@@ -329,6 +363,11 @@ fn Node.expire_request(edit self) {
 
 // Asks one spare at a time for a link, and repeats the request at each tick until it's answered.
 fn Node.seek_neighbor(edit self, edit outbox: List<Envelope>) {
+  claim every peer: Peer {
+    @floor(peer) >= (old self).floor(peer)
+      and highest_told(outbox, peer) == highest_told(old outbox, peer)
+  }
+
   if @request is none and @view.free_slots() > 0 and @view.passive.first() is some(spare) {
     @begin_request(spare.peer, is_bridge: false)
   }
@@ -365,6 +404,7 @@ fn Node.on_request(
 ) {
   proved require outbox.is_empty()
   claim stays_in_step(old self, self, from, unsaid, outbox)
+  claim dropped_are_told(old self, self, outbox)
 
   // The present link already answers a request that's repeated, or that crossed one of ours.
   if @view.active.get(from) is some(link) and link.generation > after {
@@ -394,6 +434,7 @@ fn Node.on_refuse(edit self, from: Peer, after: Generation) {
 fn Node.on_linked(edit self, from: Peer, generation: Generation, edit outbox: List<Envelope>) {
   proved require outbox.is_empty()
   claim stays_in_step(old self, self, from, 2 * generation, outbox)
+  claim dropped_are_told(old self, self, outbox)
 
   if @view.active.get(from) is some(link) {
     // The same generation is a heartbeat, and renews the link. A later one means that two requests
@@ -472,11 +513,11 @@ fn Node.open_link(edit self, peer: Peer, generation: Generation, edit outbox: Li
 // Gives a newcomer some contacts, and starts a shuffle for it down each other link. Those make it
 // known in other parts of the network, and their replies give it spares there to link to.
 fn Node.welcome(edit self, newcomer: Peer, edit outbox: List<Envelope>) {
+  claim adds_only_gossip(old outbox, outbox)
+
   outbox.push(Envelope { to: newcomer, message: :contacts(@view.sample(edit @rng)) })
   for peer, _ in @view.active {
-    invariant every other: Peer {
-      highest_told(outbox, other) == highest_told(old outbox, other)
-    }
+    invariant adds_only_gossip(old outbox, outbox)
 
     if peer != newcomer {
       outbox.push(Envelope { to: peer, message: :shuffle(newcomer, [], shuffle_hops) })
@@ -486,6 +527,8 @@ fn Node.welcome(edit self, newcomer: Peer, edit outbox: List<Envelope>) {
 
 // The walk may start at a spare, so contacts keep mixing even between pieces that have no link.
 fn Node.start_shuffle(edit self, edit outbox: List<Envelope>) {
+  claim adds_only_gossip(old outbox, outbox)
+
   sample = @view.sample(edit @rng)
   to = @rng.choice(sample) else return
   outbox.push(Envelope { to, message: :shuffle(@view.owner, sample, shuffle_hops) })
@@ -499,6 +542,8 @@ fn Node.on_shuffle(
   hops: u8,
   edit outbox: List<Envelope>,
 ) {
+  claim adds_only_gossip(old outbox, outbox)
+
   onward = @view.active.keys().filter(peer => peer != from and peer != origin)
   if hops > 0 and @rng.choice(onward) is some(to) {
     outbox.push(Envelope { to, message: :shuffle(origin, sample, hops - 1) })
@@ -517,6 +562,8 @@ fn Node.learn(edit self, sender: Peer, sample: [Peer]) {
 // Some scouts go to the node's first contact. If the request to join was lost while others joined
 // through this node, that contact may be all that their piece knows of the rest.
 fn Node.send_scout(edit self, edit outbox: List<Envelope>) {
+  claim adds_only_gossip(old outbox, outbox)
+
   name = @piece.name() else return
   target = if @rng.below(scouts_per_contact_visit) == 0 {
     @contact

@@ -1,8 +1,11 @@
 // Lets a network settle: the faults stop, and the nodes get time to finish their repairs.
 import ./census
 import ./monitor { Violation }
-import ./network { Network, are_links_mutual, lacks_neighbors }
+import ./network {
+  Network, are_links_mutual, is_live, lacks_neighbors, live_nodes_agree, ticks_to_drop,
+}
 import ./piece
+import ./view { Peer }
 import ./wire { Faults }
 
 // A network is repaired when it's in one piece, and no node lacks more than one neighbor. That
@@ -13,9 +16,20 @@ spec fn has_enough_neighbors(network: Network) -> Bool {
   every owner in 0..network.hosts.size { not lacks_neighbors(network, owner) }
 }
 
+// Whether every link to a node that's down will be dropped within this many ticks.
+spec fn dead_links_end_within(network: Network, ticks: Int) -> Bool {
+  every owner: Peer {
+    every peer: Peer {
+      is_live(network.hosts, peer) or ticks_to_drop(network.hosts, owner, peer) <= ticks
+    }
+  }
+}
+
 // Fails if a link is one-sided when every node has had time to find out. Afterwards the faults are
 // as they were before.
 pub fn settle(edit network: Network) -> Outcome {
+  // Whatever came before, the wait is long enough, so the check for one-sided links always passes.
+  claim inspect never failed
   claim if succeeds { are_links_mutual(network.hosts) }
   claim if succeeds and result.is_repaired { has_enough_neighbors(network) }
   claim if succeeds {
@@ -27,11 +41,26 @@ pub fn settle(edit network: Network) -> Outcome {
   network.set_faults(Faults {})
 
   // A late heartbeat renews a link to a crashed node, so the wait starts once the last has arrived.
-  while not network.wire.is_empty() { network.run_round() }
-  for _ in 0..=network.settings.patience { network.run_round() }
+  while not network.wire.is_empty() {
+    invariant network.wire.faults == Faults {}
+
+    network.run_round()
+  }
+
+  patience = network.settings.patience
+  for waited in 0..patience + 1 {
+    invariant network.wire.is_calm() and network.wire.is_empty()
+    invariant dead_links_end_within(network, patience + 1 - waited)
+    invariant waited == 0 or live_nodes_agree(network.hosts)
+
+    network.run_round()
+  }
 
   deadline = network.wire.round + piece.ticks_to_rename + rounds_to_ask_every_spare(network)
   loop {
+    invariant network.wire.is_calm() and network.wire.is_empty()
+    invariant dead_links_end_within(network, 0) and live_nodes_agree(network.hosts)
+
     is_repaired = inspect(network)
     if is_repaired or network.wire.round == deadline {
       network.set_faults(faults)
