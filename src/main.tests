@@ -50,6 +50,28 @@ test "a run depends on its seed, and not on what's reported" with scenarios {
   })
 }
 
+// The size of the longest list of this kind in what `show` printed.
+fn longest_list(shown: Str, kind: Str) -> Int? {
+  shown.lines().filter_map(line => line.cut_text("{kind} [").1?.cut(']').0.words().count()).max()
+}
+
+test "the lists fill up to the limits that the options give, and no further" with scenarios {
+  (active, passive) = each((2, 1), (3, 7))
+  with_tool(() => {
+    shown =
+      run_command("--active {active} --passive {passive}", input: "join 20\nrun 20\nshow").stdout
+    expect longest_list(shown, "active") == active and longest_list(shown, "passive") == passive
+  })
+}
+
+test "one node can be shown, and a spare that didn't answer is marked" with scenarios {
+  input = "join 3\nrun 6\ncrash node 2\nrun 2\nshow node 1\nshow node 2"
+  with_tool(() => {
+    expect run_command("--patience 1", input: input).stdout.lines()[..2]
+      == ["node 1: active [0@2] passive [2?]", "node 2: crashed"]
+  })
+}
+
 test "a trace of messages shows what becomes of each" with scenarios {
   input = "join 2\nrun 1\ntrace messages\ncrash node 1\nrun 1\nloss 100%\nrun 1\ntrace off\nrun 1"
   expected = """

@@ -21,7 +21,7 @@ pub fn run(settings: Settings, lines: [Line]) {
   // No command hides a broken rule.
   claim fails Violation or Session.perform never failed Violation
 
-  var session = Session { network: Network.new(settings), rng: random.stream(settings.seed, 1) }
+  var session = Session.new(settings)
   for line in lines {
     session.perform(line.command) catch WrongNode(wrong) {
       fail Mistake { line_number: line.number, message: wrong.message }
@@ -29,6 +29,10 @@ pub fn run(settings: Settings, lines: [Line]) {
   }
 
   Console.print(report.totals(session.network))
+}
+
+fn Session.new(settings: Settings) -> Session {
+  Session { network: Network.new(settings), rng: random.stream(settings.seed, 1) }
 }
 
 fn Session.perform(edit self, command: Command) {

@@ -1,0 +1,27 @@
+import ./script
+import ./view { Limits }
+
+fn session_after(text: Str, seed: Int = 1) -> Session {
+  var session =
+    Session.new(Settings { limits: Limits { active: 3, passive: 5 }, patience: 3, seed })
+  for line in script.parse(text) { session.perform(line.command) }
+  session
+}
+
+test "each command for a fault sets that fault, and leaves the others" {
+  text = each("loss 10%\nrepeat 20%\ndelay 30% up to 4", "delay 30% up to 4\nrepeat 20%\nloss 10%")
+
+  expect session_after(text).network.wire.faults
+    == Faults { loss: 10, repeat: 20, delay: 30, max_delay: 4 }
+}
+
+test "a share is rounded down, and is of the nodes that the command applies to" {
+  expect session_after("join 9\ncrash 50%").network.crashed_peers().size == 4
+  expect session_after("join 9\ncrash 50%\ncrash 50%").network.crashed_peers().size == 6
+  expect session_after("join 9\ncrash 50%\nrestart 99%").network.crashed_peers().size == 1
+}
+
+test "the seed decides which nodes are in a share" {
+  expect session_after("join 20\ncrash 50%", seed: 1).network.crashed_peers()
+    != session_after("join 20\ncrash 50%", seed: 2).network.crashed_peers()
+}
