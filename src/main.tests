@@ -39,13 +39,17 @@ test "reports follow a crash and its repair" with scenarios {
   })
 }
 
-test "a run depends on its seed, and not on what's reported" with scenarios {
+test "a run depends on its seed, and not on what's reported or traced" with scenarios {
   start = "loss 20%\nrepeat 20%\ndelay 30% up to 5\njoin 12\nrun 10\n"
   end = "crash 50%\nrun 10\nshow"
   with_tool(() => {
     first = run_command("--seed 7", input: start + end).stdout
     expect run_command("--seed 7", input: start + end).stdout == first
     expect run_command("--seed 7", input: start + "report\nshow\n" + end).stdout.ends_with(first)
+    for level in ["links", "messages"] {
+      expect run_command("--seed 7", input: "trace {level}\n" + start + end).stdout.ends_with(first)
+    }
+
     expect run_command("--seed 8", input: start + end).stdout != first
   })
 }

@@ -17,7 +17,8 @@ type Session {
 // A command names a node that it can't apply to.
 data WrongNode { message: Text }
 
-pub fn run(settings: Settings, lines: [Line]) {
+// It can print, and use no other port, so only its arguments can decide what happens.
+pub fn run(settings: Settings, lines: [Line]) uses Console {
   // No command hides a broken rule.
   claim fails Violation or Session.perform never failed Violation
 
