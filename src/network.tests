@@ -27,6 +27,17 @@ test "newcomers can all join through one member" {
   expect network.generations_of(0).keys().sorted() == [1, 2, 3, 4]
 }
 
+test "newcomers that start together may join through each other" {
+  network = network_of(20)
+  contacts = network.hosts.filter_map(host => if host is :up(member) {
+    member.view.passive.first()?.peer
+  } else {
+    none
+  })
+
+  expect contacts.size == 19 and Set.of(contacts).size > 5
+}
+
 test "a crashed node is dropped when its neighbors' patience runs out" {
   var network = network_of(3)
   network.run(10)

@@ -75,6 +75,22 @@ test "a full node refuses a polite request, and the asker tries its next spare" 
   expect asker.handle(:tick) == [Envelope { to: 4, message: :request(2, :joining) }]
 }
 
+test "a refusal of an earlier request, or from another peer, doesn't end the wait" {
+  var node = new_node(0, 10)
+  _ = node.handle(:introduce(4))
+  request = node.ask(1)
+  _ = node.hear(1, :refuse(10))
+  _ = node.hear(4, :refuse(11))
+  expect node.handle(:tick) == [Envelope { to: 1, message: request }]
+}
+
+test "a node with two free slots insists, and one with a single free slot doesn't" {
+  (active, need) = each((3, Need.urgent), (2, Need.polite))
+  var node = Node.start(0, Limits { active, passive: 4 }, patience, 0, random.new(0))
+  _ = node.hear(1, :request(1, :polite))
+  expect node.ask(2) == :request(3, need)
+}
+
 test "a repeated request gets the same link" {
   var node = full_node()
   expect node.hear(1, :request(1, :urgent)) == [Envelope { to: 1, message: linked(2) }]
@@ -181,6 +197,7 @@ test "a node that's cut off keeps asking each of its spares in turn" {
   }
 
   expect asked == [1, 1, 1, 2, 2, 2, 1, 1, 1]
+  expect node.view.passive.all(spare => spare.is_suspect)
 }
 
 test "a heartbeat makes up for a lost grant" {
@@ -270,4 +287,14 @@ test "a node still scouts its first contact after that has left its spares" {
   _ = node.hear(6, :contacts(List.filled_by(50, offset => Peer(10 + offset))))
   expect not node.spare_peers().has(5)
   expect node.tick_in_company(200).has(Envelope { to: 5, message: :scout(0) })
+}
+
+test "a node takes its piece's name only from its neighbors" {
+  var node = new_node(5)
+  _ = node.hear(1, linked(2))
+  expect node.piece.beacon.source == 5
+
+  _ = node.hear(2, :request(1, :polite))
+  _ = node.hear(2, linked(3))
+  expect node.piece.beacon.source == 0
 }

@@ -27,6 +27,18 @@ test "a full passive list gives up a suspect first" (seed: Int) {
   expect view.spare_peers() == [1, 3, 4]
 }
 
+test "a new suspect gets a place in a full list, unless it would push out the only good spare" {
+  var rng = random.new(1)
+  suspect = Spare { peer: 9, is_suspect: true }
+  var view = view_with_spares([Spare { peer: 1 }, Spare { peer: 2 }, Spare { peer: 3 }, suspect])
+  expect view.passive.size == 3 and view.passive.last() == suspect
+
+  only = Spare { peer: 1, is_suspect: each(false, true) }
+  view = View.new(0, Limits { active: 2, passive: 1 })
+  for spare in [only, suspect] { view.queue(spare, :back, edit rng) }
+  expect view.passive == [if only.is_suspect { suspect } else { only }]
+}
+
 test "queueing moves a spare, and hearsay leaves it as it is" {
   var rng = random.new(1)
   var view = view_with_spares([Spare { peer: 1, is_suspect: true }, Spare { peer: 2 }])
