@@ -49,6 +49,23 @@ pub spec fn stage(hosts: [Host], owner: Peer, peer: Peer) -> Int {
   }
 }
 
+// What a stage that never falls means for a user: once a link has gone, however it went, any link
+// that the node has with that peer afterwards has a later generation.
+pub proof fn next_link_is_later(
+  linked: [Host],
+  unlinked: [Host],
+  relinked: [Host],
+  owner: Peer,
+  peer: Peer,
+  first: Generation,
+  next: Generation,
+) {
+  require stage(linked, owner, peer) <= stage(unlinked, owner, peer) <= stage(relinked, owner, peer)
+  require holds_link(linked, owner, peer, first), not holds_link(unlinked, owner, peer, first)
+  require holds_link(relinked, owner, peer, next)
+  claim next > first
+}
+
 pub spec fn is_live(hosts: [Host], peer: Peer) -> Bool { hosts.get(peer) is some(:up(_)) }
 
 // Whether each link between two live nodes is known at both ends, with the same generation.
