@@ -2,8 +2,15 @@
 //
 // Each node is at some stage with the other (see Node.stage), and a message about their link
 // announces a stage. The two agree unless one is at an even stage and the other isn't at the same.
+//
+// A round without faults makes them agree, however they stood:
+// 1. Each node's tick announces every link that it holds, so each pair then `converges`.
+// 2. Each delivery `keeps_in_step`, so each pair still converges, in whatever order messages come.
+// 3. The round ends with nothing on its way, and a pair that converges then agrees.
+// A node that's down sends nothing, so each round also brings the links to it nearer their end.
 import ./messages { Envelope, Message }
-import ./network { Host, is_live, stage }
+import ./network { Host }
+import ./rules { is_live, stage }
 import ./view { Peer }
 import ./wire { Packet }
 
@@ -80,7 +87,8 @@ pub spec fn converges(own: Int, other: Int, outgoing: Int, incoming: Int) -> Boo
     and (not is_linked(outgoing) or outgoing == own or other > outgoing)
 }
 
-// Two nodes still converge after one of them has taken an event.
+// Two nodes still converge after one of them has taken an event. The prover finds this by itself in
+// Network.dispatch, but it's the heart of the argument, so it's stated here for the reader.
 pub proof fn step_keeps_converging(
   before: Int,
   heard: Int,
@@ -97,7 +105,7 @@ pub proof fn step_keeps_converging(
   claim converges(other, after, incoming, max(outgoing, told))
 }
 
-pub spec fn pair_converges(hosts: [Host], due: [Packet], a: Peer, b: Peer) -> Bool {
+spec fn pair_converges(hosts: [Host], due: [Packet], a: Peer, b: Peer) -> Bool {
   converges(
     stage(hosts, a, b),
     stage(hosts, b, a),
@@ -116,7 +124,7 @@ pub spec fn all_converge(hosts: [Host], due: [Packet]) -> Bool {
 }
 
 // Whether all that `a` has on its way to `b` is up to date, and tells it of any link.
-pub spec fn has_announced(hosts: [Host], due: [Packet], a: Peer, b: Peer) -> Bool {
+spec fn has_announced(hosts: [Host], due: [Packet], a: Peer, b: Peer) -> Bool {
   own = stage(hosts, a, b)
   outgoing = highest_sent(due, a, b)
   outgoing == own or (outgoing < own and not is_linked(own) and not is_linked(outgoing))
@@ -132,4 +140,39 @@ pub spec fn have_ticked(hosts: [Host], due: [Packet], count: Int) -> Bool {
       }
     }
   }
+}
+
+// Whether the packets that are due have grown by this outbox, as far as stages and senders go.
+pub spec fn is_posted(before: [Packet], after: [Packet], from: Peer, outbox: [Envelope]) -> Bool {
+  (every packet in after { packet.from == from or before.has(packet) }) and every a: Peer {
+    every b: Peer {
+      told = if a == from { highest_told(outbox, b) } else { unsaid }
+      highest_sent(after, a, b) == max(highest_sent(before, a, b), told)
+    }
+  }
+}
+
+// How many more ticks `owner` would take to drop a silent `peer`. It's 0 if there's no link.
+pub spec fn ticks_to_drop(hosts: [Host], owner: Peer, peer: Peer) -> Int {
+  if hosts.get(owner) is some(:up(member)) { member.ticks_to_drop(peer) } else { 0 }
+}
+
+// Whether each link to a node that's down is nearer its end by a tick, for the owners below
+// `count`, and no further from it for the rest.
+pub spec fn dead_links_fade(before: [Host], after: [Host], count: Int) -> Bool {
+  every owner: Peer {
+    every peer: Peer {
+      left = ticks_to_drop(before, owner, peer)
+      is_live(before, peer)
+        or ticks_to_drop(after, owner, peer) <= if owner < count { max(left - 1, 0) } else { left }
+    }
+  }
+}
+
+pub spec fn same_are_live(before: [Host], after: [Host]) -> Bool {
+  every peer: Peer { is_live(after, peer) == is_live(before, peer) }
+}
+
+pub spec fn senders_are_live(hosts: [Host], packets: [Packet]) -> Bool {
+  every packet in packets { is_live(hosts, packet.from) }
 }

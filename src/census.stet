@@ -1,5 +1,6 @@
 // Measures the whole network from outside, as no node could.
-import ./network { Network, are_links_mutual, are_links_returned, holds_link, lacks_neighbors }
+import ./network { Network }
+import ./rules { are_links_mutual, are_links_returned, holds_link, lacks_neighbors }
 import ./view { Generation, Peer }
 
 pub data Census {

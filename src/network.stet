@@ -2,11 +2,13 @@
 // and then the messages that are due are delivered, along with the replies that they cause.
 import random { Rng }
 import ./agreement {
-  all_converge, have_ticked, highest_sent, highest_told, order_is_ignored, unsaid,
+  all_converge, dead_links_fade, have_ticked, highest_sent, is_posted, order_is_ignored,
+  same_are_live, senders_are_live, ticks_to_drop,
 }
 import ./messages { Envelope }
 import ./monitor { Monitor, ends_of }
 import ./node { Event, Node, Patience }
+import ./rules { live_nodes_agree, stage }
 import ./trace
 import ./view { Generation, Limits, Peer }
 import ./wire { Faults, Packet, Wire }
@@ -39,97 +41,6 @@ pub type Network {
       every peer: Peer { stage(@hosts, owner, peer) >= stage(old @hosts, owner, peer) }
     }
   }
-
-// A node that's down has finished with every generation up to its saved counter.
-pub spec fn stage(hosts: [Host], owner: Peer, peer: Peer) -> Int {
-  match hosts.get(owner) {
-    some(:up(member)) => member.stage(peer)
-    some(:down(saved)) => 2 * saved + 1
-    none => 1
-  }
-}
-
-// What a stage that never falls means for a user: once a link has gone, however it went, any link
-// that the node has with that peer afterwards has a later generation.
-pub proof fn next_link_is_later(
-  linked: [Host],
-  unlinked: [Host],
-  relinked: [Host],
-  owner: Peer,
-  peer: Peer,
-  first: Generation,
-  next: Generation,
-) {
-  require stage(linked, owner, peer) <= stage(unlinked, owner, peer) <= stage(relinked, owner, peer)
-  require holds_link(linked, owner, peer, first), not holds_link(unlinked, owner, peer, first)
-  require holds_link(relinked, owner, peer, next)
-  claim next > first
-}
-
-pub spec fn is_live(hosts: [Host], peer: Peer) -> Bool { hosts.get(peer) is some(:up(_)) }
-
-// Whether each link between two live nodes is known at both ends, with the same generation.
-pub spec fn live_nodes_agree(hosts: [Host]) -> Bool {
-  every owner, host in hosts {
-    if host is :up(member) {
-      every peer, link in member.view.active {
-        if is_live(hosts, peer) { holds_link(hosts, peer, owner, link.generation) }
-      }
-    }
-  }
-}
-
-// How many more ticks `owner` would take to drop a silent `peer`. It's 0 if there's no link.
-pub spec fn ticks_to_drop(hosts: [Host], owner: Peer, peer: Peer) -> Int {
-  if hosts.get(owner) is some(:up(member)) { member.ticks_to_drop(peer) } else { 0 }
-}
-
-// Whether each link to a node that's down is nearer its end by a tick, for the owners below
-// `count`, and no further from it for the rest.
-pub spec fn dead_links_fade(before: [Host], after: [Host], count: Int) -> Bool {
-  every owner: Peer {
-    every peer: Peer {
-      left = ticks_to_drop(before, owner, peer)
-      is_live(before, peer)
-        or ticks_to_drop(after, owner, peer) <= if owner < count { max(left - 1, 0) } else { left }
-    }
-  }
-}
-
-pub spec fn same_are_live(before: [Host], after: [Host]) -> Bool {
-  every peer: Peer { is_live(after, peer) == is_live(before, peer) }
-}
-
-spec fn senders_are_live(hosts: [Host], packets: [Packet]) -> Bool {
-  every packet in packets { is_live(hosts, packet.from) }
-}
-
-// Whether `owner` is live, and holds a link to `peer` at this generation.
-pub spec fn holds_link(hosts: [Host], owner: Peer, peer: Peer, generation: Generation) -> Bool {
-  owner < hosts.size
-    and hosts[owner] is :up(member)
-    and member.view.active.get(peer) is some(link)
-    and link.generation == generation
-}
-
-// Whether each link that `owner` holds is known at its other end, with the same generation.
-pub spec fn are_links_returned(hosts: [Host], owner: Peer) -> Bool {
-  if owner < hosts.size and hosts[owner] is :up(member) {
-    every peer, link in member.view.active { holds_link(hosts, peer, owner, link.generation) }
-  }
-}
-
-pub spec fn are_links_mutual(hosts: [Host]) -> Bool {
-  every owner in 0..hosts.size { are_links_returned(hosts, owner) }
-}
-
-// Whether `owner` is live, and could have at least two more neighbors than it has.
-pub spec fn lacks_neighbors(network: Network, owner: Peer) -> Bool {
-  owner < network.hosts.size
-    and network.hosts[owner] is :up(member)
-    and member.view.active.size + 2 <= network.settings.limits.active
-    and member.view.active.size + 2 < network.hosts.count(host => host is :up(_))
-}
 
 pub fn Network.new(settings: Settings) -> Network {
   var rng = random.new(settings.seed)
@@ -227,6 +138,7 @@ pub fn Network.run_round(edit self) {
 
 // A node that's down misses the event.
 fn Network.dispatch(edit self, peer: Peer, event: Event) {
+  // Each of these keeps one of run_round's invariants.
   claim @wire.faults == old @wire.faults and @settings == old @settings
   claim @hosts.size == old @hosts.size
   claim if (old @wire).is_calm() { @wire.is_calm() }
@@ -282,14 +194,5 @@ fn post(edit wire: Wire, tracing: trace.Level, from: Peer, take outbox: List<Env
 
     packet = Packet { from, to: envelope.to, message: envelope.message }
     if not wire.send(packet) { trace.print_packet(tracing, wire.round, packet, :lost) }
-  }
-}
-
-spec fn is_posted(before: [Packet], after: [Packet], from: Peer, outbox: [Envelope]) -> Bool {
-  (every packet in after { packet.from == from or before.has(packet) }) and every a: Peer {
-    every b: Peer {
-      told = if a == from { highest_told(outbox, b) } else { unsaid }
-      highest_sent(after, a, b) == max(highest_sent(before, a, b), told)
-    }
   }
 }

@@ -1,10 +1,10 @@
 // Lets a network settle: the faults stop, and the nodes get time to finish their repairs.
+import ./agreement { ticks_to_drop }
 import ./census
 import ./monitor { Violation }
-import ./network {
-  Network, are_links_mutual, is_live, lacks_neighbors, live_nodes_agree, ticks_to_drop,
-}
+import ./network { Network }
 import ./piece
+import ./rules { are_links_mutual, is_live, lacks_neighbors, live_nodes_agree }
 import ./view { Peer }
 import ./wire { Faults }
 

@@ -31,6 +31,8 @@ pub spec fn Wire.is_calm(self) -> Bool {
 }
 
 pub fn Wire.start_round(edit self) {
+  claim if (old self).is_calm() { @is_calm() and @due == old @due }
+
   @round += 1
   if @delayed.swap_remove(@round) is some(packets) { @due.append(packets) }
 }
