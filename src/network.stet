@@ -187,7 +187,6 @@ fn post(edit wire: Wire, tracing: trace.Level, from: Peer, take outbox: List<Env
   }
 
   for at, envelope in take outbox {
-    invariant wire.faults == old wire.faults
     invariant if (old wire).is_calm() {
       wire.is_calm() and is_posted(old wire.due, wire.due, from, (old outbox)[..at])
     }

@@ -269,7 +269,15 @@ fn Node.on_message(edit self, from: Peer, message: Message, edit outbox: List<En
   claim stays_in_step(old self, self, from, announced(message), outbox)
   claim message is :disconnect(_, _) or dropped_are_told(old self, self, outbox)
   claim every sent in outbox { sent.message is not :request(_, _) }
-  claim every peer, link in @view.active { peer == from or (old @view.active).get(peer) == link }
+  claim every peer, link in @view.active {
+    is_renewed = not (old self).holds(peer, link.generation)
+      or (peer == from and announced(message) == 2 * link.generation)
+    if is_renewed {
+      peer == from and link.heard_at == @ticks
+    } else {
+      (old @view.active).get(peer) == link
+    }
+  }
 
   match message {
     :request(after, need) => @on_request(from, after, need, edit outbox)
@@ -290,6 +298,7 @@ fn Node.on_tick(edit self, edit outbox: List<Envelope>) {
   claim stays_in_step(old self, self, @view.owner, unsaid, outbox)
   claim dropped_are_told(old self, self, outbox)
   claim every peer, _ in @view.active { highest_told(outbox, peer) == @stage(peer) }
+  claim every peer, link in @view.active { (old @view.active).get(peer) == link }
 
   @ticks += 1
   @piece.tick()
@@ -320,6 +329,7 @@ fn Node.check_neighbors(edit self, edit outbox: List<Envelope>) {
   claim stays_in_step(old self, self, @view.owner, unsaid, outbox)
   claim dropped_are_told(old self, self, outbox)
   claim every peer, _ in @view.active { highest_told(outbox, peer) == @stage(peer) }
+  claim every peer, link in @view.active { (old @view.active).get(peer) == link }
 
   links = copy @view.active
   for peer, link in links {
@@ -517,8 +527,6 @@ fn Node.welcome(edit self, newcomer: Peer, edit outbox: List<Envelope>) {
 
   outbox.push(Envelope { to: newcomer, message: :contacts(@view.sample(edit @rng)) })
   for peer, _ in @view.active {
-    invariant adds_only_gossip(old outbox, outbox)
-
     if peer != newcomer {
       outbox.push(Envelope { to: peer, message: :shuffle(newcomer, [], shuffle_hops) })
     }
