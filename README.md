@@ -66,22 +66,46 @@ They're in src/node.stet, and the messages are in src/messages.stet.
   their spares and their first contact, and link if it differs (src/piece.stet).
 
 ## What's proved, checked and tested
-**Proved** of a node, whatever messages it gets and in whatever order:
+**Proved of a node,** whatever messages it gets and in whatever order:
 - Neither list exceeds its limit, holds the node itself or holds a peer twice, and no peer is in both.
 - A disconnect from an older generation leaves every link as it was. Any other cuts just its sender's.
-- Each link to a peer has a later generation than all of that node's earlier links to that peer. This
-  holds across restarts, if the node is restarted with its last counter.
 - A node sends a disconnect to each neighbor that it drops, unless that neighbor disconnected first.
   It only drops one to make room if it's full.
-- A tick drops exactly the neighbors whose last recorded heartbeat is too old, and a node that then
-  has a free slot and a spare sends a request for a link. Recording heartbeats is only tested.
+- A node grants a request if it has a free slot, or if the request is marked as joining or urgent. The
+  asker takes up that grant if it's still waiting for it.
+- A link is renewed only by a heartbeat from its own peer for its own generation, and always by that.
+  A tick drops exactly the links that have gone longer than the patience since they were opened or
+  renewed.
+- If a tick leaves a node with a free slot and a spare, it sends a request. That goes to its first
+  spare, unless it's already waiting for a spare or a scout, which it does for no longer than its
+  patience. A node that had a spare which isn't a suspect, and wasn't waiting, doesn't turn to a
+  neighbor that it has just dropped.
 
-**Checked in every run:** that generations rise across the simulator's restarts, and, at each
-`settle`, that every link is known at both ends with the same generation.
+**Proved of the simulated network,** whatever faults, crashes and restarts came before:
+- Once `settle` has waited, every link is known at both ends with the same generation. So its check
+  for one-sided links can't fail. One round with no faults and no late messages makes all live nodes
+  agree, and links to crashed nodes run out within the patience and one more round. src/agreement.stet
+  has the argument.
+- Each link that a node has with a peer has a later generation than all of its earlier links with
+  that peer, even across crashes and restarts.
+- Every node runs with its own id, and with the network's limits and patience.
+- The census counts no one-sided link exactly when there's none. `settle` only finds the network
+  repaired if no node lacks two neighbors that it could have.
+- If a round or a `settle` fails because of a broken rule, the program exits with 1.
 
-**Only tested:** that requests are granted, joining, shuffles, repair after crashes and outages, the
-reuniting of pieces, that a seed repeats its run, and the simulator and its reports. Generated runs
-of crashes, restarts and faults test that links settle with both ends agreed.
+**Where the proofs stop.** They cover calls that return, so it isn't proved that a round or a `settle`
+ends, or that nothing panics. Agreement is proved for the simulator's rounds, in which every message
+and its replies arrive before the next tick once the faults are suspended. A host that ran these nodes
+on a real network would have to save the counter itself. No proof covers how options and scripts are
+read, or how results are printed.
+
+**Checked in every run,** as well as proved: that generations rise, and, at each `settle`, that every
+link is known at both ends. The compiler checks that a run can't use the clock or the host's randomness.
+
+**Only tested:** joining, shuffles, when a request is marked as urgent, the order of spares, repair
+after crashes and outages, the reuniting of pieces, the rates of faults, that a seed repeats its run,
+the monitor of generations, and the commands, reports and traces. The census's counts, including the
+pieces that "repaired" also depends on, are compared with a plain version's on generated runs.
 
 Staying in one piece is likely, but not guaranteed. Survivors that know nothing of each other stay
 apart, and so does a newcomer whose only contact crashes. `settle` then says "NOT fully repaired".
