@@ -62,6 +62,15 @@ test "a crowd that joins at once ends up in one piece, and then leaves its links
   }
 }
 
+test "full pieces unite even with the least patience" {
+  limits = Limits { active: 3, passive: 30 }
+  var network = Network.new(Settings { limits, patience: 1, seed: 6 })
+  network.join(12)
+  run(edit network, 10)
+  expect census.of(network).pieces.size == 2 and census.of(network).links == 12 * 3 / 2
+  expect settle(edit network).is_repaired
+}
+
 test "a newcomer whose only contact crashes is reported as cut off" {
   var network = usual_network(3, 1)
   run(edit network, 5)
