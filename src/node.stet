@@ -93,6 +93,23 @@ pub spec fn Node.ticks_to_drop(self, peer: Peer) -> Int {
   if @view.active.has(peer) { max(@patience - @silence(peer), 0) + 1 } else { 0 }
 }
 
+spec fn Node.is_waiting_for(self, peer: Peer) -> Bool {
+  @request is some(request) and request.peer == peer
+}
+
+// How many more times it would ask this peer for a link, if no answer came.
+spec fn Node.asks_left(self, peer: Peer) -> Int {
+  if @request is some(request) and request.peer == peer {
+    @patience - 1 - (@ticks - request.made_at)
+  } else {
+    0
+  }
+}
+
+spec fn asks(outbox: [Envelope], peer: Peer) -> Bool {
+  any sent in outbox { sent.to == peer and sent.message is :request(_, _) }
+}
+
 spec fn is_heartbeat(event: Event, peer: Peer, generation: Generation) -> Bool {
   event is :receive(from, :linked(named, _)) and from == peer and named == generation
 }
@@ -243,6 +260,18 @@ pub fn Node.handle(edit self, event: Event) -> List<Envelope> {
       :tick => @view.passive.first()?.peer == request.peer
       :receive(from, :scout(_)) => from == request.peer
       else => false
+    }
+  }
+
+  // However a wait begins, the peer is asked as often as the patience allows before a tick ends it.
+  claim if @request is some(request) and not (old self).is_waiting_for(request.peer) {
+    @asks_left(request.peer) == @patience - if asks(result, request.peer) { 1 } else { 0 }
+  }
+
+  claim if event is :tick and old @request is some(request) {
+    left = (old self).asks_left(request.peer)
+    if left > 0 {
+      asks(result, request.peer) and @asks_left(request.peer) == left - 1
     }
   }
 
