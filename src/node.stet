@@ -19,7 +19,7 @@ pub type Event =
   | receive(from: Peer, message: Message)
 
 // A request for a link that hasn't been answered yet. A bridge would unite two pieces.
-data Request { peer: Peer, after: Generation, made_at: Size, is_bridge: Bool }
+data Request { peer: Peer, after: Generation, is_bridge: Bool, times_sent: Size = 0 }
 
 pub type Node {
   pub readonly view: View,
@@ -100,7 +100,7 @@ spec fn Node.is_waiting_for(self, peer: Peer) -> Bool {
 // How many more times it would ask this peer for a link, if no answer came.
 spec fn Node.asks_left(self, peer: Peer) -> Int {
   if @request is some(request) and request.peer == peer {
-    @patience - 1 - (@ticks - request.made_at)
+    @patience - request.times_sent
   } else {
     0
   }
@@ -250,16 +250,20 @@ pub fn Node.handle(edit self, event: Event) -> List<Envelope> {
   // Requests go to the one peer that the node is waiting for, and only until its patience runs out.
   claim every sent in result {
     if sent.message is :request(_, _) {
-      @request is some(request) and request.peer == sent.to and @ticks - request.made_at < @patience
+      @request is some(request) and request.peer == sent.to and request.times_sent <= @patience
     }
   }
 
   // That peer was first among the spares when the wait began, or else was a scout.
-  claim if @request is some(request) and old @request != request {
-    request.made_at == @ticks and match event {
-      :tick => @view.passive.first()?.peer == request.peer
-      :receive(from, :scout(_)) => from == request.peer
-      else => false
+  claim if @request is some(request) {
+    left = (old self).asks_left(request.peer)
+    if event is :tick {
+      left > 0
+        or (@view.passive.first()?.peer == request.peer
+          and @asks_left(request.peer) == @patience - 1)
+    } else {
+      ((old self).is_waiting_for(request.peer) and @asks_left(request.peer) == left)
+        or (event is :receive(from, :scout(_)) and from == request.peer)
     }
   }
 
@@ -394,7 +398,7 @@ fn Node.check_neighbors(edit self, edit outbox: List<Envelope>) {
 fn Node.expire_request(edit self) {
   claim every peer: Peer { @floor(peer) >= (old self).floor(peer) }
 
-  if @request is some(request) and @ticks - request.made_at >= @patience {
+  if @request is some(request) and request.times_sent >= @patience {
     @view.queue(Spare { peer: request.peer, is_suspect: true }, :back, edit @rng)
     @request = none
   }
@@ -411,6 +415,7 @@ fn Node.seek_neighbor(edit self, edit outbox: List<Envelope>) {
     @begin_request(spare.peer, is_bridge: false)
   }
 
+  if edit @request is some(request) { request.times_sent += 1 }
   if @request is some(request) {
     outbox.push(Envelope { to: request.peer, message: :request(request.after, @need(request)) })
   }
@@ -420,7 +425,7 @@ fn Node.begin_request(edit self, peer: Peer, is_bridge: Bool) {
   require not @view.active.has(peer)
 
   @counter += 1
-  @request = Request { peer, after: @counter, made_at: @ticks, is_bridge }
+  @request = Request { peer, after: @counter, is_bridge }
 }
 
 // A node with one free slot doesn't insist, as that would only pass the gap to another node.

@@ -72,6 +72,9 @@ pub fn View.queue(edit self, spare: Spare, place: Place, edit rng: Rng) {
     or @active.has(spare.peer)
     or @passive.has(spare)
     or (spare.is_suspect and @limits.passive == 1 and @has_trusted_spare())
+  claim if (old self).has_trusted_spare() and not (old @passive).has(Spare { peer: spare.peer }) {
+    @has_trusted_spare()
+  }
 
   if spare.peer == @owner or @active.has(spare.peer) { return }
 
