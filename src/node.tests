@@ -135,6 +135,24 @@ test "a grant is turned down if it's from an earlier request, or its disconnect 
   expect node.view.active.is_empty()
 }
 
+test "a disconnect from before a restart doesn't cut a new link whose grant is on its way" {
+  var a = new_node(0), b = new_node(1, 40)
+  _ = b.hear(0, a.ask(1))  // a crashes before this grant arrives.
+  for _ in 0..patience { _ = b.handle(:tick) }
+  stale = b.handle(:tick)[0].message
+  expect stale == :disconnect(41, none)
+
+  a = new_node(0, a.counter)
+  grant = b.hear(0, a.ask(1))[0].message
+  expect b.generation_with(0) == 43
+
+  for message in [stale, grant] {
+    for reply in a.hear(1, message) { _ = b.hear(0, reply.message) }
+  }
+
+  expect b.generation_with(0) == 43 and a.generation_with(1) == 43
+}
+
 test "a node doesn't link to itself" {
   var node = new_node(0)
   expect node.hear(0, :request(1, :joining)) == [] and node.view.active.is_empty()
