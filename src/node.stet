@@ -189,6 +189,23 @@ pub fn Node.handle(edit self, event: Event) -> List<Envelope> {
     }
   }
 
+  // Of all messages, only a scout, its own refusal or the link itself ends that wait. A disconnect
+  // rules out no grant that's later than it names, since turning one down cuts it at the other end.
+  claim if event is :receive(from, message)
+      and from != @view.owner
+      and old @request is some(request) {
+    message is :scout(_)
+      or (from == request.peer and message is :refuse(refused) and refused == request.after)
+      or @view.active.has(request.peer)
+      or (@is_waiting_for(request.peer)
+        and @floor(request.peer)
+          == if from == request.peer and message is :disconnect(ended, _) {
+            max(request.after, ended)
+          } else {
+            request.after
+          })
+  }
+
   // A disconnect cuts its sender's link exactly if it isn't from an older generation, and it leaves
   // every other link as it was. Any other way of losing a neighbor is reported to that neighbor.
   claim if event is :receive(from, :disconnect(generation, _)) {
