@@ -523,7 +523,9 @@ fn Node.on_disconnect(edit self, from: Peer, generation: Generation, newcomer: P
 
   if not is_current { return }
 
-  @forget_request_to(from)
+  // The wait goes on, since this may end an earlier request's link, with a later grant on its way.
+  if edit @request is some(request) and request.peer == from { request.after = generation }
+
   @view.unlink(from)
   @view.queue(Spare { peer: from }, :back, edit @rng)
 

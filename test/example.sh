@@ -16,11 +16,11 @@ END
 
 diff - printed.txt <<'END'
  round    live  crashed   links  one-sided  pieces  largest  spares  dead-spares
-   109    1000        0    2493          0       1     1000   29999            0
-settled in 49 rounds: repaired, and every link is known at both ends
-   114     500      500     619       1250      42      143   14999         7676
-   119     500      500     897          6       8      490   14780         7559
-   166     500      500    1240          0       1      500   14999         1466
-settled in 47 rounds: repaired, and every link is known at both ends
-messages: 866444 sent, 40219 lost, 17876 repeated, 76261 delayed; stale disconnects ignored: 85
+   111    1000        0    2491          0       1     1000   30000            0
+settled in 51 rounds: repaired, and every link is known at both ends
+   116     500      500     625       1240      52      148   15000         7502
+   121     500      500     898          6       5      496   14796         7352
+   153     500      500    1222          0       1      500   14998         2449
+settled in 32 rounds: repaired, and every link is known at both ends
+messages: 832143 sent, 40126 lost, 18095 repeated, 76536 delayed; stale disconnects ignored: 99
 END
