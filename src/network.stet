@@ -94,6 +94,9 @@ pub fn Network.run_round(edit self) {
 
   claim @wire.faults == old @wire.faults and @settings == old @settings
 
+  // A round doesn't hide what the monitor finds.
+  claim fails or Network.dispatch never failed
+
   // However the nodes stand, one round without faults or late messages makes the live ones agree.
   claim if succeeds and is_quiet {
     live_nodes_agree(@hosts) and @wire.is_calm() and @wire.is_empty()
@@ -138,6 +141,8 @@ pub fn Network.run_round(edit self) {
 
 // A node that's down misses the event.
 fn Network.dispatch(edit self, peer: Peer, event: Event) {
+  claim fails or Monitor.observe never failed
+
   // Each of these keeps one of run_round's invariants.
   claim @wire.faults == old @wire.faults and @settings == old @settings
   claim @hosts.size == old @hosts.size

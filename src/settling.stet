@@ -36,6 +36,9 @@ pub fn settle(edit network: Network) -> Outcome {
     last inspect returned verdict and verdict == result.is_repaired
   }
 
+  // It doesn't hide a rule that's broken while it waits.
+  claim fails or Network.run_round never failed
+
   faults = network.wire.faults
   first_round = network.wire.round
   network.set_faults(Faults {})
