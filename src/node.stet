@@ -264,6 +264,12 @@ pub fn Node.handle(edit self, event: Event) -> List<Envelope> {
     any sent in result { sent.message is :request(_, _) }
   }
 
+  // It can't get out of that by forgetting its spares, so a silent neighbor always draws a request.
+  claim if event is :tick {
+    @view.passive.size >= old @view.passive.size
+      and (@view.active.size == old @view.active.size or @view.passive.size > 0)
+  }
+
   // Requests go to the one peer that the node is waiting for, and only until its patience runs out.
   claim every sent in result {
     if sent.message is :request(_, _) {
@@ -380,6 +386,9 @@ fn Node.check_neighbors(edit self, edit outbox: List<Envelope>) {
   claim dropped_are_told(old self, self, outbox)
   claim every peer, _ in @view.active { highest_told(outbox, peer) == @stage(peer) }
   claim every peer, link in @view.active { (old @view.active).get(peer) == link }
+  claim if (old @view).has_trusted_spare() {
+    @view.passive.first() is some(spare) and not (old @view.active).has(spare.peer)
+  }
 
   links = copy @view.active
   for peer, link in links {

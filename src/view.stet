@@ -68,6 +68,7 @@ pub type Place = front | back
 // is a suspect that would push out the only spare that's worth asking.
 pub fn View.queue(edit self, spare: Spare, place: Place, edit rng: Rng) {
   claim identical(@active, old @active)
+  claim @passive.size >= old @passive.size
   claim spare.peer == @owner
     or @active.has(spare.peer)
     or @passive.has(spare)
