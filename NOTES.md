@@ -5,9 +5,18 @@
   connection is a link that both ends have taken up. One end can also grant a link that the other
   never takes, as when a request is repeated late or two requests cross. Such a link is later than
   every link that the granting end has had with that peer, though the peer may have granted a later
-  one. It's withdrawn or superseded by the time the network settles.
+  one. It's withdrawn or superseded by the time the network settles, but a full node will have dropped
+  a neighbor for it. A node can also take up a late grant and then its disconnect, and so turn down a
+  newer grant that follows them. Ruling these out would take a longer handshake.
 - **What survives a crash?** Generations can't rise across restarts unless something does. Each node
   is taken to have a disk that holds one counter, written before the node sends anything.
+- **Should `--active 2` be allowed?** It is, for small studies. But the network is then a ring or a
+  line, and uniting two pieces can split them. It can split again after `settle` has found it repaired,
+  and past about 80 nodes it never stops doing so. The alternative is a minimum of 3.
+- **Should a newcomer get a second contact?** It gets one, and stays cut off if that crashes before it
+  answers and doesn't return. The simulator could name several, or introduce it again.
+- **Should `settle` wait longer?** With small lists, it can give up on pieces that would unite later.
+  It could wait until no piece knows of another, but with `--active 2` that might never happen.
 
 ## Rules that must always hold
 1. Neither of a node's lists exceeds its limit or holds the node itself, and no peer is in both.
@@ -23,14 +32,17 @@
 - A node that starts when no other is live founds the network.
 - Besides its two lists, a node remembers the one contact that it joined through, until it crashes.
 - A node asks one spare at a time, repeats the request each round, and gives up after its patience.
+  A refusal ends the wait, and so does a scout from another piece. A disconnect doesn't, so the node
+  asks again, and marks the peer as a suspect if it gets no link or refusal in time.
 - A spare that doesn't answer is kept, but isn't passed on in shuffles, and is the first to be evicted.
   With `--passive 1`, a peer that has gone silent is forgotten if the one spare there isn't a suspect.
 - A node that's granted a link after it has filled up keeps the link, and drops another neighbor.
-- A piece that's cut off can take 50 rounds to notice, if its nodes are all full.
+- A piece that's cut off can take over 50 rounds to notice, if its nodes are all full.
 - `settle` waits for every late message, and then for the patience and one more round. It goes on until
   the network is in one piece and no node lacks two neighbors that it could have. It gives up after
   50 more rounds plus the time to ask every spare, and exits with 0 either way.
 - The faults that were set before `settle` apply again after it.
 - A percentage of nodes is rounded down.
 - The whole script is read before any of it runs. A command that names the wrong node stops the run.
-- Reports and traces don't change a run.
+- Reports and traces don't change a run. A trace doesn't show a crash, or the links that a node
+  loses by its own crash.

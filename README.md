@@ -49,7 +49,8 @@ connect, and `largest` is the size of the biggest. `dead-spares` are spares that
 
 A `#` starts a comment. The options are `--active` (5) and `--passive` (30) for the lists' limits,
 `--patience` (5) for the rounds that a silent peer is given, and `--seed` (1). The program exits with
-2 for a mistake in the options or the script, and with 1 if a run breaks a rule that it checks.
+2 for a mistake in the options or the script, with 1 if a run breaks a rule that it checks, and with
+102 if it's refused memory. Nothing but memory limits the number of nodes.
 A run of 100,000 nodes takes about 160 MB, and a fifth of a second for each round.
 
 ## The nodes' rules
@@ -72,14 +73,15 @@ They're in src/node.stet, and the messages are in src/messages.stet.
 - A node sends a disconnect to each neighbor that it drops, unless that neighbor disconnected first.
   It only drops one to make room if it's full.
 - A node grants a request if it has a free slot, or if the request is marked as joining or urgent. The
-  asker takes up that grant if it's still waiting for it.
+  asker takes up that grant if it's still waiting for it. No message ends that wait but a scout, the
+  request's own refusal or one that opens the link. So an older disconnect can't spoil that grant.
 - A link is renewed only by a heartbeat from its own peer for its own generation, and always by that.
   A tick drops exactly the links that have gone longer than the patience since they were opened or
   renewed.
-- If a tick leaves a node with a free slot and a spare, it sends a request. That goes to its first
-  spare, unless it's already waiting for a spare or a scout, which it does for no longer than its
-  patience. A node that had a spare which isn't a suspect, and wasn't waiting, doesn't turn to a
-  neighbor that it has just dropped.
+- If a tick drops a neighbor, or leaves a node with a free slot and a spare, the node sends a request.
+  That goes to its first spare, unless it's already waiting for a spare or a scout. A wait runs out
+  after exactly as many requests as the patience, one at each tick. A node that had a spare which
+  isn't a suspect, and wasn't waiting, doesn't turn to a neighbor that it has just dropped.
 
 **Proved of the simulated network,** whatever faults, crashes and restarts came before:
 - Once `settle` has waited, every link is known at both ends with the same generation. So its check
@@ -91,7 +93,7 @@ They're in src/node.stet, and the messages are in src/messages.stet.
 - Every node runs with its own id, and with the network's limits and patience.
 - The census counts no one-sided link exactly when there's none. `settle` only finds the network
   repaired if no node lacks two neighbors that it could have.
-- If a round or a `settle` fails because of a broken rule, the program exits with 1.
+- If the monitor or a `settle` finds a broken rule, the program exits with 1.
 
 **Where the proofs stop.** They cover calls that return, so it isn't proved that a round or a `settle`
 ends, or that nothing panics. Agreement is proved for the simulator's rounds, in which every message
@@ -109,3 +111,5 @@ pieces that "repaired" also depends on, are compared with a plain version's on g
 
 Staying in one piece is likely, but not guaranteed. Survivors that know nothing of each other stay
 apart, and so does a newcomer whose only contact crashes. `settle` then says "NOT fully repaired".
+With small lists, it can also say that of pieces that only need more time. With `--active 2`, even a
+network without faults can split itself, and one of more than about 80 nodes keeps doing so (NOTES.md).

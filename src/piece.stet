@@ -3,10 +3,11 @@
 //
 // A piece is named by its lowest id. That node is the source of a beacon, which heartbeats pass on,
 // and which ages at every tick, so that it dies out where its source can no longer be reached.
-// A wrong name is safe: it costs a needless link, or delays a needed one.
+// A wrong name delays a needed link, or costs a needless one, for which full nodes drop others.
 import ./view { Peer }
 
-// This has to exceed the ticks that a beacon takes to cross a network that's in one piece.
+// This has to exceed the ticks that a beacon takes to cross a network that's in one piece. With two
+// links each, a network of more than 81 nodes is too long for it, and so keeps cutting its links.
 const max_beacon_age = 40
 
 // Neighbors disagree while a new name is spreading, so a name isn't used until it has lasted.
