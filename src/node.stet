@@ -298,9 +298,12 @@ pub fn Node.handle(edit self, event: Event) -> List<Envelope> {
   claim if event is :tick and old @request is some(request) {
     left = (old self).asks_left(request.peer)
     if left > 0 {
-      asks(result, request.peer) and @asks_left(request.peer) == left - 1
+      asks(result, request.peer)
+        and @request == Request { ..request, times_sent: request.times_sent + 1 }
     }
   }
+
+  claim if event is :introduce(_) { @request == old @request }
 
   // A node doesn't turn to a neighbor that it has just dropped, if it had a spare worth asking.
   claim if event is :tick and old @request is none and (old @view).has_trusted_spare() {
