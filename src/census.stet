@@ -1,5 +1,5 @@
 // Measures the whole network from outside, as no node could.
-import ./network { Network }
+import ./network { Host, Network }
 import ./rules { are_links_mutual, are_links_returned, holds_link, lacks_neighbors }
 import ./view { Generation, Peer }
 
@@ -23,7 +23,6 @@ pub fn of(network: Network) -> Census {
 
   var census = Census { live: network.live_peers().size, crashed: network.crashed_peers().size }
   possible_neighbors = min(network.settings.limits.active, census.live - 1)
-  var neighbors = List.filled(network.hosts.size, List<Peer>())
   for owner, host in network.hosts {
     invariant (census.one_sided == 0)
       == every done in 0..owner { are_links_returned(network.hosts, done) }
@@ -31,10 +30,8 @@ pub fn of(network: Network) -> Census {
       (census.wanting == 0) == every done in 0..owner { not lacks_neighbors(network, done) }
     }
 
-    invariant neighbors.size == network.hosts.size
-    invariant every later in owner..neighbors.size { neighbors[later].is_empty() }
-
     :up(member) = host else continue
+    var neighbors: Size = 0
     spec earlier = census.one_sided
     for peer, link in member.view.active {
       invariant census.one_sided >= earlier
@@ -42,46 +39,50 @@ pub fn of(network: Network) -> Census {
         _rest.has(done) or holds_link(network.hosts, done, owner, held.generation)
       }
 
-      invariant neighbors.size == network.hosts.size
-      invariant every later in owner + 1..neighbors.size { neighbors[later].is_empty() }
-      invariant if census.one_sided == 0 {
-        neighbors[owner].size + _rest.size() == member.view.active.size
-      }
+      invariant if census.one_sided == 0 { neighbors + _rest.size() == member.view.active.size }
 
-      if holds(network, peer, owner, link.generation) {
-        neighbors[owner].push(peer)
+      if holds(network.hosts, peer, owner, link.generation) {
+        neighbors += 1
         if owner < peer { census.links += 1 }
       } else {
         census.one_sided += 1
       }
     }
 
-    if possible_neighbors - neighbors[owner].size >= 2 { census.wanting += 1 }
+    if possible_neighbors - neighbors >= 2 { census.wanting += 1 }
     census.spares += member.view.passive.size
     census.dead_spares += member.view.passive.count(spare => not network.is_up(spare.peer))
   }
 
-  census.pieces = piece_sizes(network.live_peers(), neighbors)
+  census.pieces = pieces(network.hosts).map(members => members.size)
   census
 }
 
-fn holds(network: Network, owner: Peer, peer: Peer, generation: Generation) -> Bool {
-  network.hosts[owner] is :up(member) and member.view.active.get(peer)?.generation == generation
+fn holds(hosts: [Host], owner: Peer, peer: Peer, generation: Generation) -> Bool {
+  hosts[owner] is :up(member) and member.view.active.get(peer)?.generation == generation
 }
 
-fn piece_sizes(peers: [Peer], neighbors: [List<Peer>]) -> List<Size> {
-  var sizes = List<Size>(), is_seen = List.filled(neighbors.size, false)
-  for start in peers {
-    var size: Size = 0, frontier: List<Peer> = [start]
-    while frontier.pop() is some(peer) {
-      if is_seen[peer] { continue }
-      is_seen[peer] = true
-      size += 1
-      frontier.extend(neighbors[peer])
+// The live nodes of each part that links connect, largest first. Of equal pieces, the one with the
+// lowest id comes first.
+pub fn pieces(hosts: [Host]) -> List<List<Peer>> {
+  var found = List<List<Peer>>(), is_seen = List.filled(hosts.size, false)
+  for start in 0..hosts.size {
+    if is_seen[start] { continue }
+    is_seen[start] = true
+    var members = List<Peer>(), frontier: List<Peer> = [start]
+    while frontier.pop() is some(owner) {
+      :up(member) = hosts[owner] else continue
+      members.push(owner)
+      for peer, link in member.view.active {
+        if is_seen[peer] or not holds(hosts, peer, owner, link.generation) { continue }
+        is_seen[peer] = true
+        frontier.push(peer)
+      }
     }
 
-    if size > 0 { sizes.push(size) }
+    if members.size > 0 { found.push(members) }
   }
 
-  sizes.sorted_by(size => -size)
+  found.sort_by(members => -members.size)
+  found
 }

@@ -11,7 +11,6 @@ fn clique() -> Network {
   network
 }
 
-expect piece_sizes([0, 1, 2, 4, 5, 6], [[], [5], [4], [], [2, 6], [1], [4]]) == [3, 2, 1]
 expect of(clique()) == Census { live: 4, links: 6, pieces: [4] }
 
 test "a link to a node that has crashed, or restarted and forgotten it, is one-sided" {
@@ -32,6 +31,21 @@ test "a crashed neighbor ends up as a dead spare" {
     == Census { live: 3, crashed: 1, links: 3, spares: 3, dead_spares: 3, pieces: [3] }
 }
 
+fn sorted_pieces(network: Network) -> List<List<Peer>> {
+  pieces(network.hosts).map(members => members.sorted())
+}
+
+test "pieces are listed largest first, and equal ones by their lowest id" {
+  var network =
+    Network.new(Settings { limits: Limits { active: 3, passive: 5 }, patience: 3, seed: 1 })
+  network.join(1)
+  network.join(5, contact: 0)
+  for contact in [4, 1, 4, 2] { network.join(1, contact: contact) }
+  network.crash([0, 5])
+  network.run_round()
+  expect sorted_pieces(network) == [[4, 6, 8], [1, 7], [2, 9], [3]]
+}
+
 // A link as one end holds it.
 data Held { owner: Peer, peer: Peer, generation: Generation }
 
@@ -47,6 +61,27 @@ fn held_links(network: Network) -> List<Held> {
   held
 }
 
+fn mutual_links(network: Network) -> List<Held> {
+  held = held_links(network)
+  held.filter(end => held.has(Held { ..end, owner: end.peer, peer: end.owner }))
+}
+
+fn plain_pieces(network: Network) -> List<List<Peer>> {
+  live = network.live_peers()
+  mutual = mutual_links(network)
+
+  // Each node ends up labeled with the lowest id that it can reach.
+  var labels = Map.of(live, peer => (peer, peer))
+  for _ in live {
+    for end in mutual { labels[end.owner] = min(labels[end.owner], labels[end.peer]) }
+  }
+
+  live
+    .map(label => live.filter(peer => labels[peer] == label))
+    .filter(members => members.size > 0)
+    .sorted_by(members => (-members.size, members[0]))
+}
+
 // A slow census, which follows README.md's words and shares no code with the real one.
 fn plain_census(network: Network) -> Census {
   var live = List<Peer>(), spares = List<Peer>()
@@ -57,15 +92,7 @@ fn plain_census(network: Network) -> Census {
   }
 
   held = held_links(network)
-  mutual = held.filter(end => held.has(Held { ..end, owner: end.peer, peer: end.owner }))
-
-  // Each node ends up labeled with the lowest id that it can reach.
-  var labels = Map.of(live, peer => (peer, peer))
-  for _ in live {
-    for end in mutual { labels[end.owner] = min(labels[end.owner], labels[end.peer]) }
-  }
-
-  sizes = live.map(label => Size(labels.values().count(other => other == label)))
+  mutual = mutual_links(network)
   Census {
     live: live.size,
     crashed: network.hosts.size - live.size,
@@ -78,7 +105,7 @@ fn plain_census(network: Network) -> Census {
     }),
     spares: spares.size,
     dead_spares: spares.count(peer => not live.has(peer)),
-    pieces: sizes.filter(size => size > 0).sorted().reversed(),
+    pieces: plain_pieces(network).map(members => members.size),
   }
 }
 
@@ -103,6 +130,7 @@ test "the census agrees with a plain one, as nodes crash and restart" (
     if network.is_up(peer) { network.crash([peer]) } else { network.start([peer]) }
     for _ in 0..3 {
       expect of(network) == plain_census(network)
+      expect sorted_pieces(network) == plain_pieces(network)
       network.run_round()
     }
   }
