@@ -158,3 +158,61 @@ test "a network that stays split is reported, and breaks no rule" with scenarios
       == "settled in 76 rounds: NOT fully repaired, and every link is known at both ends"
   })
 }
+
+// Expects the command to print exactly this, and to exit with 0.
+fn expect_output(options: Str, input: Str, expected: Str) {
+  with_tool(() => {
+    expect run_command(options, input: input) == CommandResult { stdout: expected }
+  })
+}
+
+test "a newcomer whose contact has crashed joins through a new one" with scenarios {
+  input = "join 2\nrun 1\njoin 1 via node 0\ncrash node 0\ntrace links\nrun 2\nshow\n"
+  expected = """
+    round 2: node 2 is introduced to 1
+    round 3: node 1 closes 0@2: silent
+    round 3: node 1 opens 2@4
+    round 3: node 2 opens 1@4
+    node 0: crashed
+    node 1: active [2@4] passive [0?]
+    node 2: active [1@4] passive [0?]
+    messages: 14 sent, 0 lost, 0 repeated, 0 delayed; stale disconnects ignored: 0
+
+    """
+  expect_output("--patience 1", input, expected)
+}
+
+test "a newcomer gets no new contact until its patience has run out" with scenarios {
+  input = "join 2\nrun 1\njoin 1 via node 0\ncrash node 0\n"
+    + "trace links\nrun 1\nreport\nrun 2\nreport\n"
+  expected = """
+     round    live  crashed   links  one-sided  pieces  largest  spares  dead-spares
+         2       2        1       0          1       2        1       1            1
+    round 3: node 2 is introduced to 1
+    round 4: node 1 closes 0@2: silent
+    round 4: node 1 opens 2@4
+    round 4: node 2 opens 1@4
+         4       2        1       1          0       1        2       2            2
+    messages: 15 sent, 0 lost, 0 repeated, 0 delayed; stale disconnects ignored: 0
+
+    """
+  expect_output("--patience 2", input, expected)
+}
+
+test "a new contact that crashes is replaced in its turn" with scenarios {
+  input = "join 1\njoin 3 via node 0\ncrash node 0\ntrace links\nrun 1\ncrash node 1\nrun 2\nshow\n"
+  expected = """
+    round 1: node 2 is introduced to 1
+    round 1: node 3 is introduced to 1
+    round 2: node 3 is introduced to 2
+    round 3: node 2 opens 3@4
+    round 3: node 3 opens 2@4
+    node 0: crashed
+    node 1: crashed
+    node 2: active [3@4] passive [0? 1?]
+    node 3: active [2@4] passive [0? 1?]
+    messages: 13 sent, 0 lost, 0 repeated, 0 delayed; stale disconnects ignored: 0
+
+    """
+  expect_output("--patience 1", input, expected)
+}
