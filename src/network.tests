@@ -1,3 +1,5 @@
+import ./census
+
 fn network_of(count: Size, seed: Int = 1) -> Network {
   var network =
     Network.new(Settings { limits: Limits { active: 4, passive: 12 }, patience: 3, seed })
@@ -67,4 +69,72 @@ test "the monitor notices if the saved counters are lost" {
   network.hosts = [:down(0), :down(0)]
   network.start([0, 1])
   expect network.run_round() fails :generation_fell(0, 1, 2, 2)
+}
+
+// The contact of each live node that has one.
+fn Network.contacts(self) -> Map<Peer, Peer> {
+  var contacts = Map<Peer, Peer>()
+  for peer, host in @hosts {
+    if host is :up(member) and member.contact is some(contact) { contacts[peer] = contact }
+  }
+
+  contacts
+}
+
+// Runs a round, and expects new contacts for just the nodes whose checks call for them. `ages` has
+// the rounds that have run since each node started, or last got a contact.
+fn Network.run_checked_round(edit self, edit ages: List<Int>) {
+  before = @contacts()
+  @run_round()
+  after = @contacts()
+  expect after.keys() == before.keys()
+
+  for peer, contact in before {
+    largest = census.pieces(@hosts)[0]
+    ages[peer] += 1
+    if ages[peer] == @settings.patience and not @is_up(contact) and not largest.has(peer) {
+      expect largest.has(after[peer])
+      ages[peer] = 0
+    } else {
+      expect after[peer] == contact
+    }
+  }
+}
+
+type Few = Int where 0 <= it <= 7
+type ShortPatience = Int where 1 <= it <= 3
+type Churn = join | crash(Few) | reboot(Few) | restart_all | outage(Bool) | round | two_rounds
+type Churns = List<Churn> where it.size <= 40
+
+test "a node gets a new contact exactly when its check calls for one" (
+  steps: Churns,
+  patience: ShortPatience,
+  seed: Int,
+) {
+  var network = Network.new(Settings { limits: Limits { active: 3, passive: 2 }, patience, seed })
+  network.join(8)
+  var ages = List.filled(8, 0)
+  for step in steps {
+    match step {
+      :join => {
+        network.join(1)
+        ages.push(0)
+      }
+      :crash(peer) => if network.is_up(peer) { network.crash([peer]) }
+      :reboot(peer) => {
+        if network.is_up(peer) { network.crash([peer]) }
+        network.start([peer])
+        ages[peer] = 0
+      }
+      :restart_all => {
+        for peer in network.crashed_peers() { ages[peer] = 0 }
+        network.start(network.crashed_peers().reversed())
+      }
+      :outage(is_on) => network.set_faults(Faults { loss: if is_on { 100 } else { 0 } })
+      :round => network.run_checked_round(edit ages)
+      :two_rounds => for _ in 0..2 { network.run_checked_round(edit ages) }
+    }
+  }
+
+  for _ in 0..=patience { network.run_checked_round(edit ages) }
 }

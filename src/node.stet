@@ -30,7 +30,7 @@ pub type Node {
 
   pub readonly patience: Patience,
   request: Request? = none,
-  contact: Peer? = none,  // the member that it was told to join through
+  pub readonly contact: Peer? = none,  // the member that it was last told to join through
   piece: Piece,
   ticks: Size = 0,
   rng: Rng,

@@ -81,6 +81,19 @@ test "a newcomer whose only contact crashes is reported as cut off" {
   expect outcome.rounds == 6 + 50 + 4 * 5  // the patience and a round, 50 more, and every spare
 }
 
+// The survivors outnumber the newcomers, since a newcomer in the largest piece gets no help.
+test "no newcomer is lost, whichever members crash before they can answer" (
+  victims: Set<Few>,
+  newcomers: Few,
+  seed: Int,
+) {
+  var network = usual_network(20, seed)
+  run(edit network, 20)
+  network.join(newcomers)
+  network.crash(victims.map(peer => Peer(peer)))
+  expect settle(edit network).is_repaired
+}
+
 test "even one link that's only known at one end is a violation" {
   var network = usual_network(2, 1)
   run(edit network, 1)
