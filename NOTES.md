@@ -13,8 +13,6 @@
 - **Should `--active 2` be allowed?** It is, for small studies. But the network is then a ring or a
   line, and uniting two pieces can split them. It can split again after `settle` has found it repaired,
   and past about 80 nodes it never stops doing so. The alternative is a minimum of 3.
-- **Should a newcomer get a second contact?** It gets one, and stays cut off if that crashes before it
-  answers and doesn't return. The simulator could name several, or introduce it again.
 - **Should `settle` wait longer?** With small lists, it can give up on pieces that would unite later.
   It could wait until no piece knows of another, but with `--active 2` that might never happen.
 
@@ -26,11 +24,15 @@
 5. Once the network settles, every link is known at both ends, with the same generation.
 6. A node whose neighbor goes silent drops it, and asks a spare to take its place.
 7. The same seed and the same script give the same run.
+8. A node gets a new contact exactly when its check calls for one.
 
 ## Other rules that a user would notice
 - A restart empties both lists. Messages that were sent before the crash can still arrive after it.
 - A node that starts when no other is live founds the network.
-- Besides its two lists, a node remembers the one contact that it joined through, until it crashes.
+- Besides its two lists, a node remembers the last contact that it was given, until it crashes.
+- A new contact goes to the front of the node's spares, and a full list gives up a spare for it.
+- A contact that has crashed and restarted by the time of the check isn't replaced. A founder has no
+  contact, and so no check.
 - A node asks one spare at a time, repeats the request each round, and gives up after its patience.
   A refusal ends the wait, and so does a scout from another piece. A disconnect doesn't, so the node
   asks again, and marks the peer as a suspect if it gets no link or refusal in time.

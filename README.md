@@ -53,6 +53,13 @@ A `#` starts a comment. The options are `--active` (5) and `--passive` (30) for 
 102 if it's refused memory. Nothing but memory limits the number of nodes.
 A run of 100,000 nodes takes about 160 MB, and a fifth of a second for each round.
 
+**Stranded newcomers.** A node is checked once, when as many rounds as the patience have run since
+`join` or `restart` gave it a contact. If at the end of that round its contact is down and it's outside
+the largest piece, it gets a random node of that piece as its new contact. Of equal pieces, the one
+with the lowest id counts as largest. The node keeps its lists, and the same check follows for the new
+contact. A crash cancels a node's check, and no other node gets this help. Both traces show a new
+contact as `round 2: node 2 is introduced to 1`.
+
 ## The nodes' rules
 They're in src/node.stet, and the messages are in src/messages.stet.
 - **Linking.** A node with a free slot asks its spares in turn. A full node refuses, unless the asker
@@ -64,7 +71,7 @@ They're in src/node.stet, and the messages are in src/messages.stet.
 - **Shuffles.** Every five rounds, a node swaps a sample of its contacts with the node at the end of
   a random walk. A newcomer's contact starts such walks for it.
 - **Splits.** Heartbeats carry the lowest id in each piece of the network. Nodes compare that with
-  their spares and their first contact, and link if it differs (src/piece.stet).
+  their spares and their contact, and link if it differs (src/piece.stet).
 
 ## What's proved, checked and tested
 **Proved of a node,** whatever messages it gets and in whatever order:
@@ -110,6 +117,7 @@ the monitor of generations, and the commands, reports and traces. The census's c
 pieces that "repaired" also depends on, are compared with a plain version's on generated runs.
 
 Staying in one piece is likely, but not guaranteed. Survivors that know nothing of each other stay
-apart, and so does a newcomer whose only contact crashes. `settle` then says "NOT fully repaired".
+apart, and a contact that crashes after the newcomer's check isn't replaced. `settle` may then say
+"NOT fully repaired".
 With small lists, it can also say that of pieces that only need more time. With `--active 2`, even a
 network without faults can split itself, and one of more than about 80 nodes keeps doing so (NOTES.md).

@@ -151,8 +151,9 @@ test "a run in which a generation falls exits with 1" with scenarios {
 }
 
 test "a network that stays split is reported, and breaks no rule" with scenarios {
+  input = "join 3\nrun 5\nloss 100%\njoin 1 via node 0\nrun 5\ncrash node 0\nsettle"
   with_tool(() => {
-    result = run_command("", input: "join 3\nrun 5\njoin 1 via node 0\ncrash node 0\nsettle")
+    result = run_command("", input: input)
     expect result.exit_code == 0
     expect result.stdout.lines()[2]
       == "settled in 76 rounds: NOT fully repaired, and every link is known at both ends"
@@ -215,4 +216,37 @@ test "a new contact that crashes is replaced in its turn" with scenarios {
 
     """
   expect_output("--patience 1", input, expected)
+}
+
+test "a contact that crashes after the check isn't replaced" with scenarios {
+  input =
+    "join 2\nrun 1\nloss 100%\njoin 1 via node 0\nrun 1\n" + "loss 0%\ncrash node 0\nsettle\nshow\n"
+  expected = """
+     round    live  crashed   links  one-sided  pieces  largest  spares  dead-spares
+        57       2        1       0          0       2        1       2            2
+    settled in 55 rounds: NOT fully repaired, and every link is known at both ends
+    node 0: crashed
+    node 1: active [] passive [0?]
+    node 2: active [] passive [0?]
+    messages: 136 sent, 3 lost, 0 repeated, 0 delayed; stale disconnects ignored: 0
+
+    """
+  expect_output("--patience 1", input, expected)
+}
+
+// Nodes 3, 2 and 1 restart in that order, and with this seed all their contacts then crash.
+test "new contacts are traced last in their round, in order of node" with scenarios {
+  level = each("links", "messages")
+  input = "join 40\nrun 1\ncrash node 1\ncrash node 2\ncrash node 3\n"
+    + "restart node 3\nrestart node 2\nrestart node 1\n"
+    + List.filled_by(36, at => "crash node {4 + at}\n").join("")
+    + "trace {level}\nloss 100%\nrun 1"
+  with_tool(() => {
+    trace = run_command("--patience 1", input: input).stdout.cut_text("messages:").0
+    expect trace.lines().last_items(3) == [
+      "round 2: node 1 is introduced to 0",
+      "round 2: node 2 is introduced to 0",
+      "round 2: node 3 is introduced to 0",
+    ]
+  })
 }

@@ -24,7 +24,7 @@ pub type Message =
   | shuffle(origin: Peer, sample: List<Peer>, hops: u8)
   // Gives a sample of the sender's contacts, in return for a shuffle or to welcome a newcomer.
   | contacts(sample: List<Peer>)
-  // Tells a spare, or the first contact, which piece of the network the sender is in.
+  // Tells a spare, or the contact, which piece of the network the sender is in.
   | scout(piece: Peer)
 
 pub data Envelope { to: Peer, message: Message }

@@ -1,10 +1,12 @@
 // A simulated network of nodes, which runs in rounds. In each, every live node's timer fires once,
-// and then the messages that are due are delivered, along with the replies that they cause.
+// and then the messages that are due are delivered, along with the replies that they cause. Last,
+// the newcomers whose time has come are checked, and get a new contact if they're stranded.
 import random { Rng }
 import ./agreement {
   all_converge, dead_links_fade, have_ticked, highest_sent, is_posted, order_is_ignored,
   same_are_live, senders_are_live, ticks_to_drop,
 }
+import ./census
 import ./messages { Envelope }
 import ./monitor { Monitor, ends_of }
 import ./node { Event, Node, Patience }
@@ -24,6 +26,7 @@ pub type Network {
   pub readonly wire: Wire,
   pub readonly monitor: Monitor = Monitor.new(),
   pub tracing: trace.Level = :off,
+  checks: Map<Peer, Int> = Map(),  // the round at whose end each newcomer will be checked
   rng: Rng,
 }
   // Each node has its own id, and the limits and the patience that the network was given.
@@ -76,9 +79,15 @@ pub fn Network.start(edit self, peers: [Peer], contact: Peer? = none) {
     :down(saved) = @hosts[peer] else panic("only a node that's down can be started")
     rng = random.new(@rng.next())
     @hosts[peer] = :up(Node.start(peer, @settings.limits, @settings.patience, saved, rng))
-    if (contact else @rng.choice(members)) is some(member) { @dispatch(peer, :introduce(member)) }
+    if (contact else @rng.choice(members)) is some(member) { @introduce(peer, member) }
     members.push(peer)
   }
+}
+
+// Gives a node a contact to join through, and sets the time of its check.
+fn Network.introduce(edit self, peer: Peer, contact: Peer) {
+  @dispatch(peer, :introduce(contact))
+  @checks[peer] = @wire.round + @settings.patience
 }
 
 // What a node has already sent stays on the wire, and may arrive after it restarts.
@@ -86,6 +95,7 @@ pub fn Network.crash(edit self, peers: [Peer]) {
   for peer in peers {
     :up(crashed) = @hosts[peer] else panic("only a live node can crash")
     @hosts[peer] = :down(crashed.counter)
+    _ = @checks.swap_remove(peer)
   }
 }
 
@@ -137,6 +147,30 @@ pub fn Network.run_round(edit self) {
     trace.print_packet(@tracing, @wire.round, packet, fate)
     @dispatch(packet.to, :receive(packet.from, packet.message))
   }
+
+  @check_newcomers()
+}
+
+// A real newcomer would try another member if its contact crashed, so each stranded one is given
+// a new contact. No other node is, since whether survivors find each other is what's being studied.
+fn Network.check_newcomers(edit self) {
+  now = @wire.round
+  orphans = @checks.keys().filter(peer => @checks[peer] == now and @has_lost_contact(peer))
+  @checks.retain((_, round) => round != now)
+  if orphans.is_empty() { return }
+
+  largest = Set.of(census.pieces(@hosts)[0])
+  members = largest.keys().sorted()
+  for peer in orphans.sorted() {
+    if largest.has(peer) { continue }
+    contact = members[@rng.below(members.size)]
+    trace.print_introduction(@tracing, now, peer, contact)
+    @introduce(peer, contact)
+  }
+}
+
+fn Network.has_lost_contact(self, peer: Peer) -> Bool {
+  @hosts[peer] is :up(member) and member.contact is some(contact) and not @is_up(contact)
 }
 
 // A node that's down misses the event.

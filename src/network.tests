@@ -138,3 +138,28 @@ test "a node gets a new contact exactly when its check calls for one" (
 
   for _ in 0..=patience { network.run_checked_round(edit ages) }
 }
+
+test "new contacts are spread over the largest piece" {
+  var network = network_of(5)
+  network.run(30)
+  network.join(40, contact: 0)
+  network.crash([0])
+  network.run(3)
+  contacts = network.contacts().filter((peer, _) => peer >= 5).values()
+  expect Set.of(contacts).keys().sorted() == [1, 2, 3, 4]
+}
+
+test "a stranded newcomer keeps the links that it has, and brings its piece along" {
+  var network = network_of(5)
+  network.run(30)
+  network.join(1, contact: 0)
+  network.join(1, contact: 5)
+  network.crash([0])
+  network.run(2)
+  links = network.generations_of(5)
+  network.run(1)
+  expect network.contacts()[5] != 0 and network.contacts()[6] == 5
+  expect links.has(6) and network.generations_of(5) == links
+  network.run(1)
+  expect census.of(network).pieces == [6]
+}

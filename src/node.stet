@@ -632,7 +632,7 @@ fn Node.learn(edit self, sender: Peer, sample: [Peer]) {
   @view.learn(sender, edit @rng)
 }
 
-// Some scouts go to the node's first contact. If the request to join was lost while others joined
+// Some scouts go to the node's contact. If the request to join was lost while others joined
 // through this node, that contact may be all that their piece knows of the rest.
 fn Node.send_scout(edit self, edit outbox: List<Envelope>) {
   claim adds_only_gossip(old outbox, outbox)

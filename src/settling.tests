@@ -71,10 +71,12 @@ test "full pieces unite even with the least patience" {
   expect settle(edit network).is_repaired
 }
 
-test "a newcomer whose only contact crashes is reported as cut off" {
+test "a newcomer whose contact crashes after its check is reported as cut off" {
   var network = usual_network(3, 1)
   run(edit network, 5)
+  network.set_faults(Faults { loss: 100 })
   network.join(1, contact: 0)
+  run(edit network, 5)
   network.crash([0])
   outcome = settle(edit network)
   expect not outcome.is_repaired and census.of(network).pieces == [2, 1]

@@ -17,6 +17,11 @@ pub fn print_packet(level: Level, round: Int, packet: Packet, fate: Fate) {
   )
 }
 
+pub fn print_introduction(level: Level, round: Int, newcomer: Peer, contact: Peer) {
+  if level is :off { return }
+  Console.print("round {round}: node {newcomer} is introduced to {contact}")
+}
+
 // Takes a node's links from before and after an event.
 pub fn print_changes(
   level: Level,
