@@ -18,3 +18,6 @@ expect_repair() {
 
 # Some newcomers' contacts crash before they can answer.
 expect_repair 'join 200\nrun 60\njoin 40\ncrash 20%\nsettle'
+
+# With lists this small, pieces take a long time to find each other.
+expect_repair 'join 200\nsettle' --active 3 --passive 1
