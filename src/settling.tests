@@ -210,3 +210,53 @@ test "whatever happens, connections get later generations, and settle with both 
     network.run_round()
   }
 }
+
+// Whether some live node has a live node of another piece as a spare, or as its contact.
+fn has_acquainted_pieces(network: Network) -> Bool {
+  for members in census.pieces(network.hosts) {
+    for owner in members {
+      :up(member) = network.hosts[owner] else panic("a piece has only live nodes")
+      var known = member.view.passive.map(spare => spare.peer)
+      if member.contact is some(contact) { known.push(contact) }
+      if known.any(peer => network.is_up(peer) and not members.has(peer)) { return true }
+    }
+  }
+
+  false
+}
+
+// A slow `settle`, which follows README.md's words. The network must have had no faults.
+fn plain_settle(edit network: Network) -> Outcome {
+  patience = network.settings.patience
+  wait = 50 + patience * min(network.settings.limits.passive, network.hosts.size)
+  var rounds: Size = patience + 1
+  run(edit network, rounds)
+  for _ in 0..40 {
+    for _ in 0..wait {
+      if inspect(network) { return Outcome { rounds, is_repaired: true } }
+      network.run_round()
+      rounds += 1
+    }
+
+    if not has_acquainted_pieces(network) { break }
+  }
+
+  Outcome { rounds, is_repaired: inspect(network) }
+}
+
+type Sixteen = Int where 0 <= it < 16
+
+// With so few spares, pieces are slow to meet, and a crash can leave them strangers.
+test "settle waits for as long as one piece knows of another, and no longer" (
+  victims: Set<Sixteen>,
+  has_two_spares: Bool,
+  seed: Int,
+) {
+  limits = Limits { active: 3, passive: if has_two_spares { 2 } else { 1 } }
+  var network = Network.new(Settings { limits, patience: 1, seed })
+  network.join(16)
+  run(edit network, 3)
+  network.crash(victims.map(peer => Peer(peer)))
+  var twin = copy network
+  expect settle(edit network) == plain_settle(edit twin)
+}
