@@ -13,8 +13,6 @@
 - **Should `--active 2` be allowed?** It is, for small studies. But the network is then a ring or a
   line, and uniting two pieces can split them. It can split again after `settle` has found it repaired,
   and past about 80 nodes it never stops doing so. The alternative is a minimum of 3.
-- **Should `settle` wait longer?** With small lists, it can give up on pieces that would unite later.
-  It could wait until no piece knows of another, but with `--active 2` that might never happen.
 
 ## Rules that must always hold
 1. Neither of a node's lists exceeds its limit or holds the node itself, and no peer is in both.
@@ -25,6 +23,7 @@
 6. A node whose neighbor goes silent drops it, and asks a spare to take its place.
 7. The same seed and the same script give the same run.
 8. A node gets a new contact exactly when its check calls for one.
+9. `settle` never gives up before its last wait while one piece knows of another.
 
 ## Other rules that a user would notice
 - A restart empties both lists. Messages that were sent before the crash can still arrive after it.
@@ -41,8 +40,10 @@
 - A node that's granted a link after it has filled up keeps the link, and drops another neighbor.
 - A piece that's cut off can take over 50 rounds to notice, if its nodes are all full.
 - `settle` waits for every late message, and then for the patience and one more round. It goes on until
-  the network is in one piece and no node lacks two neighbors that it could have. It gives up after
-  50 more rounds plus the time to ask every spare, and exits with 0 either way.
+  the network is in one piece and no node lacks two neighbors that it could have. It exits with 0
+  even if it gives up.
+- The time to ask every spare is the patience times `--passive`, or times the number of nodes, crashed
+  ones included, if that's less.
 - The faults that were set before `settle` apply again after it.
 - A percentage of nodes is rounded down.
 - The whole script is read before any of it runs. A command that names the wrong node stops the run.

@@ -60,6 +60,10 @@ with the lowest id counts as largest. The node keeps its lists, and the same che
 contact. A crash cancels a node's check, and no other node gets this help. Both traces show a new
 contact as `round 2: node 2 is introduced to 1`.
 
+**Settling.** `settle` stops as soon as it finds the network repaired. It waits for that for 50 rounds
+plus the time to ask every spare. It then waits again for as long if any live node has a live node of
+another piece as a spare, suspect or not, or as its contact. It stops after 40 waits in all.
+
 ## The nodes' rules
 They're in src/node.stet, and the messages are in src/messages.stet.
 - **Linking.** A node with a free slot asks its spares in turn. A full node refuses, unless the asker
@@ -118,6 +122,6 @@ pieces that "repaired" also depends on, are compared with a plain version's on g
 
 Staying in one piece is likely, but not guaranteed. Survivors that know nothing of each other stay
 apart, and a contact that crashes after the newcomer's check isn't replaced. `settle` may then say
-"NOT fully repaired".
-With small lists, it can also say that of pieces that only need more time. With `--active 2`, even a
+"NOT fully repaired". It also says that of pieces that need more than its 40 waits.
+With `--active 2`, even a
 network without faults can split itself, and one of more than about 80 nodes keeps doing so (NOTES.md).

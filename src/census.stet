@@ -86,3 +86,21 @@ pub fn pieces(hosts: [Host]) -> List<List<Peer>> {
   found.sort_by(members => -members.size)
   found
 }
+
+// Whether any live node has a live node of another piece as a spare or as its contact. Its scouts
+// may then still unite the two.
+pub fn one_piece_knows_another(hosts: [Host]) -> Bool {
+  pieces(hosts).any(members => knows_outsider(hosts, members))
+}
+
+fn knows_outsider(hosts: [Host], members: [Peer]) -> Bool {
+  inside = Set.of(members)
+  for owner in members {
+    :up(member) = hosts[owner] else continue
+    if member.acquaintances().any(peer => hosts[peer] is :up(_) and not inside.has(peer)) {
+      return true
+    }
+  }
+
+  false
+}

@@ -1,5 +1,7 @@
+import random
 import ./network { Settings }
-import ./view { Limits }
+import ./node { Event, Node }
+import ./view { Limits, Spare }
 import ./wire { Faults }
 
 // Four nodes that are all linked to each other.
@@ -45,6 +47,28 @@ test "pieces are listed largest first, and equal ones by their lowest id" {
   network.run_round()
   expect sorted_pieces(network) == [[4, 6, 8], [1, 7], [2, 9], [3]]
 }
+
+// A node with room for one spare, which has taken these events.
+fn node_after(id: Peer, events: [Event]) -> Node {
+  var member = Node.start(id, Limits { active: 3, passive: 1 }, 1, 0, random.new(1))
+  for event in events { _ = member.handle(event) }
+  member
+}
+
+test "a piece knows another by a spare, a suspect or a contact, but only if that's live" {
+  (events, spare): (List<Event>, Spare) = each(
+    ([:receive(1, :contacts([]))], Spare { peer: 1 }),
+    ([:receive(1, :contacts([])), :tick, :tick], Spare { peer: 1, is_suspect: true }),
+    ([:introduce(1), :receive(2, :contacts([]))], Spare { peer: 2 }),
+  )
+
+  member = node_after(0, events)
+  expect member.view.passive == [spare]
+  expect one_piece_knows_another([:up(member), :up(node_after(1, [])), :down(0)])
+  expect not one_piece_knows_another([:up(member), :down(0), :down(0), :up(node_after(3, []))])
+}
+
+expect not one_piece_knows_another(clique().hosts)
 
 // A link as one end holds it.
 data Held { owner: Peer, peer: Peer, generation: Generation }

@@ -156,6 +156,13 @@ pub fn Node.start(
   Node { view: View.new(id, limits), counter: saved, patience, piece: Piece.new(id), rng }
 }
 
+// The peers that the node sends scouts to: its spares, suspect or not, and its contact.
+pub fn Node.acquaintances(self) -> List<Peer> {
+  var peers = @view.passive.map(spare => spare.peer)
+  if @contact is some(contact) { peers.push(contact) }
+  peers
+}
+
 pub fn Node.handle(edit self, event: Event) -> List<Envelope> {
   claim @view.owner == old @view.owner and @view.limits == old @view.limits
   claim @patience == old @patience

@@ -8,6 +8,8 @@ import ./rules { are_links_mutual, is_live, lacks_neighbors, live_nodes_agree }
 import ./view { Peer }
 import ./wire { Faults }
 
+const max_waits = 40  // for a repair, counting the first
+
 // A network is repaired when it's in one piece, and no node lacks more than one neighbor. That
 // isn't certain to happen, since the survivors of a crash may know nothing of each other.
 pub data Outcome { rounds: Size, is_repaired: Bool }
@@ -59,12 +61,20 @@ pub fn settle(edit network: Network) -> Outcome {
     network.run_round()
   }
 
-  deadline = network.wire.round + piece.ticks_to_rename + rounds_to_ask_every_spare(network)
+  wait = piece.ticks_to_rename + rounds_to_ask_every_spare(network)
+  var deadline = network.wire.round + wait
+  last_deadline = network.wire.round + max_waits * wait
   loop {
     invariant network.wire.is_calm() and network.wire.is_empty()
     invariant dead_links_end_within(network, 0) and live_nodes_agree(network.hosts)
 
     is_repaired = inspect(network)
+    if network.wire.round == deadline
+        and deadline < last_deadline
+        and census.one_piece_knows_another(network.hosts) {
+      deadline += wait
+    }
+
     if is_repaired or network.wire.round == deadline {
       network.set_faults(faults)
       return Outcome { rounds: network.wire.round - first_round, is_repaired }

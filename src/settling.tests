@@ -260,3 +260,12 @@ test "settle waits for as long as one piece knows of another, and no longer" (
   var twin = copy network
   expect settle(edit network) == plain_settle(edit twin)
 }
+
+// With two links each, a network of this size keeps splitting itself.
+test "settle gives up after 40 waits, even if one piece still knows of another" {
+  limits = Limits { active: 2, passive: 2 }
+  var network = Network.new(Settings { limits, patience: 1, seed: 1 })
+  network.join(90)
+  expect settle(edit network) == Outcome { rounds: 2 + 40 * (50 + 2), is_repaired: false }
+  expect has_acquainted_pieces(network)
+}
