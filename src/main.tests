@@ -261,3 +261,11 @@ test "settle waits again for pieces that are still healing" with scenarios {
     """
   expect_output("--active 3 --passive 1 --seed 19", "join 30\nsettle\n", expected)
 }
+
+test "fewer than three links for each node is a mistake in the options" with scenarios {
+  active = each(1, 2)
+  with_tool(() => {
+    expect run_command("--active {active}", input: "join 200\nsettle\n")
+      == mistake("--active must be 3 to 65535 (see --help)")
+  })
+}
