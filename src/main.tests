@@ -269,3 +269,22 @@ test "fewer than three links for each node is a mistake in the options" with sce
       == mistake("--active must be 3 to 65535 (see --help)")
   })
 }
+
+type Crowd = Int where 1 <= it <= 40
+
+// Links still change just after a repair, and a piece that this cuts off can take 50 rounds to
+// notice.
+test "with any --active that's allowed, a network without faults comes to stay in one piece" (
+  crowd: Crowd,
+  seed: u16,
+) with scenarios {
+  input = "join {crowd}\nsettle\nrun 150\nrun 40 report every 1"
+  with_tool(() => {
+    for active in 1..=4 {
+      result = run_command("--active {active} --seed {seed}", input: input)
+      if result.stderr.contains("--active must be") { continue }
+      rows = result.stdout.lines()[3..43]
+      expect rows.all(row => row.words().get(5) == "1")  // This column counts the pieces.
+    }
+  })
+}
