@@ -10,9 +10,6 @@
   newer grant that follows them. Ruling these out would take a longer handshake.
 - **What survives a crash?** Generations can't rise across restarts unless something does. Each node
   is taken to have a disk that holds one counter, written before the node sends anything.
-- **Should `--active 2` be allowed?** It is, for small studies. But the network is then a ring or a
-  line, and uniting two pieces can split them. It can split again after `settle` has found it repaired,
-  and past about 80 nodes it never stops doing so. The alternative is a minimum of 3.
 
 ## Rules that must always hold
 1. Neither of a node's lists exceeds its limit or holds the node itself, and no peer is in both.

@@ -48,9 +48,10 @@ connect, and `largest` is the size of the biggest. `dead-spares` are spares that
 | `trace links`, `trace messages`, `trace off` | Prints links opening and closing, or every message too |
 
 A `#` starts a comment. The options are `--active` (5) and `--passive` (30) for the lists' limits,
-`--patience` (5) for the rounds that a silent peer is given, and `--seed` (1). The program exits with
-2 for a mistake in the options or the script, with 1 if a run breaks a rule that it checks, and with
-102 if it's refused memory. Nothing but memory limits the number of nodes.
+`--patience` (5) for the rounds that a silent peer is given, and `--seed` (1). `--active` is 3 to
+65535, since with two links each, even a network without faults keeps splitting itself.
+The program exits with 2 for a mistake in the options or the script, with 1 if a run breaks a rule that
+it checks, and with 102 if it's refused memory. Nothing but memory limits the number of nodes.
 A run of 100,000 nodes takes about 160 MB, and a fifth of a second for each round.
 
 **Stranded newcomers.** A node is checked once, when as many rounds as the patience have run since
@@ -123,5 +124,3 @@ pieces that "repaired" also depends on, are compared with a plain version's on g
 Staying in one piece is likely, but not guaranteed. Survivors that know nothing of each other stay
 apart, and a contact that crashes after the newcomer's check isn't replaced. `settle` may then say
 "NOT fully repaired". It also says that of pieces that need more than its 40 waits.
-With `--active 2`, even a
-network without faults can split itself, and one of more than about 80 nodes keeps doing so (NOTES.md).

@@ -10,12 +10,16 @@ import ./network { Settings }
 import ./node { Patience }
 import ./script { Mistake }
 import ./session
-import ./view { ActiveLimit, Limits, PassiveLimit }
+import ./view { Limits, PassiveLimit }
+
+// The nodes' rules work with two links each, but the network is then a ring or a line, and uniting
+// two pieces can split them.
+type ActiveOption = Int where 3 <= it <= 65_535
 
 // Runs a script on a simulated network of peers. With no SCRIPT, it reads standard input.
 data Options {
   script: cli.File?,
-  active: ActiveLimit = 5,     // the most neighbors that a node has
+  active: ActiveOption = 5,    // the most neighbors that a node has
   passive: PassiveLimit = 30,  // the most spares that a node keeps
   patience: Patience = 5,      // rounds that a node waits for a silent peer
   seed: Int = 1,               // decides every random choice

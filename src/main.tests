@@ -60,7 +60,7 @@ fn longest_list(shown: Str, kind: Str) -> Int? {
 }
 
 test "the lists fill up to the limits that the options give, and no further" with scenarios {
-  (active, passive) = each((2, 1), (3, 7))
+  (active, passive) = each((3, 1), (3, 7), (4, 7))
   with_tool(() => {
     shown =
       run_command("--active {active} --passive {passive}", input: "join 20\nrun 20\nshow").stdout
@@ -91,15 +91,15 @@ test "a trace of messages shows what becomes of each" with scenarios {
 }
 
 test "a trace of links shows why each closes, and the disconnects that are stale" with scenarios {
-  input = "trace links\ndelay 50% up to 3\njoin 1\njoin 3 via node 0\nrun 7"
+  input = "trace links\ndelay 50% up to 3\njoin 1\njoin 4 via node 0\nrun 7"
   with_tool(() => {
-    lines = run_command("--active 2 --seed 5", input: input).stdout
+    lines = run_command("--active 3 --seed 294", input: input).stdout
     expect lines.lines().filter(line => line.contains("node 0") and line.contains(" 1@")) == [
-      "round 1: node 0 opens 1@3",
-      "round 2: node 0 closes 1@3: making room for 2",
-      "round 4: node 0 opens 1@5",
-      "round 6: node 0 ignores a stale disconnect of 1@3",
-      "round 6: node 0 closes 1@5: disconnected",
+      "round 2: node 0 opens 1@4",
+      "round 3: node 0 closes 1@4: making room for 4",
+      "round 3: node 0 opens 1@6",
+      "round 6: node 0 ignores a stale disconnect of 1@4",
+      "round 7: node 0 closes 1@6: disconnected",
     ]
     expect lines.ends_with("stale disconnects ignored: 1\n") and not lines.contains("->")
   })
