@@ -1,20 +1,13 @@
 # Notes
 
 ## Open questions
-- **What counts as a connection?** The spec wants each new one to have a later generation. Here a
-  connection is a link that both ends have taken up. One end can also grant a link that the other
-  never takes, as when a request is repeated late or two requests cross. Such a link is later than
-  every link that the granting end has had with that peer, though the peer may have granted a later
-  one. It's withdrawn or superseded by the time the network settles, but a full node will have dropped
-  a neighbor for it. A node can also take up a late grant and then its disconnect, and so turn down a
-  newer grant that follows them. Ruling these out would take a longer handshake.
-- **What survives a crash?** Generations can't rise across restarts unless something does. Each node
-  is taken to have a disk that holds one counter, written before the node sends anything.
+None.
 
 ## Rules that must always hold
 1. Neither of a node's lists exceeds its limit or holds the node itself, and no peer is in both.
 2. A disconnect from an older generation never cuts a newer link.
-3. Each new connection between two nodes has a later generation, even across restarts.
+3. Each new connection between two nodes has a later generation, even across restarts. A connection is
+   a link that both ends have taken up.
 4. A node that drops a neighbor, to make room or for any other reason of its own, tells it.
 5. Once the network settles, every link is known at both ends, with the same generation.
 6. A node whose neighbor goes silent drops it, and asks a spare to take its place.
@@ -23,6 +16,8 @@
 9. `settle` never gives up before its last wait while one piece knows of another.
 
 ## Other rules that a user would notice
+- One counter survives a crash. Each node is taken to have a disk that holds it, written before the
+  node sends anything.
 - A restart empties both lists. Messages that were sent before the crash can still arrive after it.
 - A node that starts when no other is live founds the network.
 - Besides its two lists, a node remembers the last contact that it was given, until it crashes.
@@ -35,6 +30,11 @@
 - A spare that doesn't answer is kept, but isn't passed on in shuffles, and is the first to be evicted.
   With `--passive 1`, a peer that has gone silent is forgotten if the one spare there isn't a suspect.
 - A node that's granted a link after it has filled up keeps the link, and drops another neighbor.
+- One end can grant a link that the other never takes, as when a request is repeated late or two
+  requests cross. It's later than every link that the granting end has had with that peer, though the
+  peer may have granted a later one. It's withdrawn or superseded by the time the network settles, but
+  a full node will have dropped a neighbor for it.
+- A node that takes up a late grant and then its disconnect may turn down a newer grant that follows.
 - A piece that's cut off can take over 50 rounds to notice, if its nodes are all full.
 - `settle` waits for every late message, and then for the patience and one more round. It goes on until
   the network is in one piece and no node lacks two neighbors that it could have. It exits with 0
