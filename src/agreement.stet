@@ -173,6 +173,16 @@ pub spec fn same_are_live(before: [Host], after: [Host]) -> Bool {
   every peer: Peer { is_live(after, peer) == is_live(before, peer) }
 }
 
+// Whether the same nodes are live, and each holds the same links, with as long left to run.
+pub spec fn links_stand_still(before: [Host], after: [Host]) -> Bool {
+  after.size == before.size and same_are_live(before, after) and every owner: Peer {
+    every peer: Peer {
+      stage(after, owner, peer) == stage(before, owner, peer)
+        and ticks_to_drop(after, owner, peer) == ticks_to_drop(before, owner, peer)
+    }
+  }
+}
+
 pub spec fn senders_are_live(hosts: [Host], packets: [Packet]) -> Bool {
   every packet in packets { is_live(hosts, packet.from) }
 }

@@ -3,8 +3,8 @@
 // the newcomers whose time has come are checked, and get a new contact if they're stranded.
 import random { Rng }
 import ./agreement {
-  all_converge, dead_links_fade, have_ticked, highest_sent, is_posted, order_is_ignored,
-  same_are_live, senders_are_live, ticks_to_drop,
+  all_converge, dead_links_fade, have_ticked, highest_sent, is_posted, links_stand_still,
+  order_is_ignored, same_are_live, senders_are_live, ticks_to_drop,
 }
 import ./census
 import ./messages { Envelope }
@@ -86,6 +86,10 @@ pub fn Network.start(edit self, peers: [Peer], contact: Peer? = none) {
 
 // Gives a node a contact to join through, and sets the time of its check.
 fn Network.introduce(edit self, peer: Peer, contact: Peer) {
+  claim fails or Network.dispatch never failed
+  claim links_stand_still(old @hosts, @hosts) and identical(@wire, old @wire)
+  claim @settings == old @settings
+
   @dispatch(peer, :introduce(contact))
   @checks[peer] = @wire.round + @settings.patience
 }
@@ -154,6 +158,12 @@ pub fn Network.run_round(edit self) {
 // A real newcomer would try another member if its contact crashed, so each stranded one is given
 // a new contact. No other node is, since whether survivors find each other is what's being studied.
 fn Network.check_newcomers(edit self) {
+  claim fails or Network.dispatch never failed
+
+  // A new contact changes no link and sends nothing, so the nodes agree as well as they did.
+  claim links_stand_still(old @hosts, @hosts) and identical(@wire, old @wire)
+  claim @settings == old @settings
+
   now = @wire.round
   orphans = @checks.keys().filter(peer => @checks[peer] == now and @has_lost_contact(peer))
   @checks.retain((_, round) => round != now)
@@ -162,6 +172,8 @@ fn Network.check_newcomers(edit self) {
   largest = Set.of(census.pieces(@hosts)[0])
   members = largest.keys().sorted()
   for peer in orphans.sorted() {
+    invariant links_stand_still(old @hosts, @hosts) and identical(@wire, old @wire)
+
     if largest.has(peer) { continue }
     contact = members[@rng.below(members.size)]
     trace.print_introduction(@tracing, now, peer, contact)
@@ -208,6 +220,10 @@ fn Network.dispatch(edit self, peer: Peer, event: Event) {
     }
   }
 
+  claim if event is :introduce(_) {
+    links_stand_still(old @hosts, @hosts) and identical(@wire, old @wire)
+  }
+
   if edit @hosts[peer] is :up(target) {
     before = ends_of(target.view)
     outbox = target.handle(event)
@@ -221,6 +237,7 @@ fn Network.dispatch(edit self, peer: Peer, event: Event) {
 // Puts a node's messages on the wire.
 fn post(edit wire: Wire, tracing: trace.Level, from: Peer, take outbox: List<Envelope>) {
   claim wire.faults == old wire.faults
+  claim if (old outbox).is_empty() { identical(wire, old wire) }
   claim if (old wire).is_calm() {
     wire.is_calm() and is_posted(old wire.due, wire.due, from, old outbox)
   }

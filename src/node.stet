@@ -312,6 +312,11 @@ pub fn Node.handle(edit self, event: Event) -> List<Envelope> {
 
   claim if event is :introduce(_) { @request == old @request }
 
+  // An introduction changes no link, and the node does nothing about it before its next tick.
+  claim if event is :introduce(_) {
+    result.is_empty() and every peer: Peer { @stage(peer) == (old self).stage(peer) }
+  }
+
   // A node doesn't turn to a neighbor that it has just dropped, if it had a spare worth asking.
   claim if event is :tick and old @request is none and (old @view).has_trusted_spare() {
     if @request is some(request) { not (old @view.active).has(request.peer) }
