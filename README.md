@@ -105,6 +105,8 @@ They're in src/node.stet, and the messages are in src/messages.stet.
 - Every node runs with its own id, and with the network's limits and patience.
 - The census counts no one-sided link exactly when there's none. `settle` only finds the network
   repaired if no node lacks two neighbors that it could have.
+- `settle` makes all 40 waits before it gives up on a network in which the census finds that one piece
+  knows of another. Finding that is only tested.
 - If the monitor or a `settle` finds a broken rule, the program exits with 1.
 
 **Where the proofs stop.** They cover calls that return, so it isn't proved that a round or a `settle`
@@ -119,7 +121,8 @@ link is known at both ends. The compiler checks that a run can't use the clock o
 **Only tested:** joining, shuffles, when a request is marked as urgent, the order of spares, repair
 after crashes and outages, the reuniting of pieces, the rates of faults, that a seed repeats its run,
 the monitor of generations, and the commands, reports and traces. The census's counts, including the
-pieces that "repaired" also depends on, are compared with a plain version's on generated runs.
+pieces that "repaired" also depends on, are compared with a plain version's on generated runs. So are
+which nodes get a new contact and when, and the round in which `settle` stops.
 
 Staying in one piece is likely, but not guaranteed. Survivors that know nothing of each other stay
 apart, and a contact that crashes after the newcomer's check isn't replaced. `settle` may then say

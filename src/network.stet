@@ -107,6 +107,7 @@ pub fn Network.run_round(edit self) {
   spec is_quiet = (old @wire).is_calm() and (old @wire).is_empty()
 
   claim @wire.faults == old @wire.faults and @settings == old @settings
+  claim @wire.round == old @wire.round + 1 and @hosts.size == old @hosts.size
 
   // A round doesn't hide what the monitor finds.
   claim fails or Network.dispatch never failed

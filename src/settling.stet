@@ -38,6 +38,11 @@ pub fn settle(edit network: Network) -> Outcome {
     last inspect returned verdict and verdict == result.is_repaired
   }
 
+  // It only gives up on pieces that know of each other if it has made all 40 waits.
+  claim if succeeds and not result.is_repaired and census.one_piece_knows_another(network.hosts) {
+    result.rounds > 40 * (50 + rounds_to_ask_every_spare(network))
+  }
+
   // It doesn't hide a rule that's broken while it waits.
   claim fails or Network.run_round never failed
 
@@ -47,7 +52,7 @@ pub fn settle(edit network: Network) -> Outcome {
 
   // A late heartbeat renews a link to a crashed node, so the wait starts once the last has arrived.
   while not network.wire.is_empty() {
-    invariant network.wire.faults == Faults {}
+    invariant network.wire.faults == Faults {} and network.wire.round >= first_round
 
     network.run_round()
   }
@@ -56,6 +61,7 @@ pub fn settle(edit network: Network) -> Outcome {
   for waited in 0..patience + 1 {
     invariant network.wire.is_calm() and network.wire.is_empty()
     invariant dead_links_end_within(network, patience + 1 - waited)
+    invariant network.wire.round >= first_round + waited
     invariant waited == 0 or live_nodes_agree(network.hosts)
 
     network.run_round()
@@ -67,6 +73,7 @@ pub fn settle(edit network: Network) -> Outcome {
   loop {
     invariant network.wire.is_calm() and network.wire.is_empty()
     invariant dead_links_end_within(network, 0) and live_nodes_agree(network.hosts)
+    invariant wait == 50 + rounds_to_ask_every_spare(network)
 
     is_repaired = inspect(network)
     if network.wire.round == deadline
