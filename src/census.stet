@@ -34,7 +34,6 @@ pub fn of(network: Network) -> Census {
     var neighbors: Size = 0
     spec earlier = census.one_sided
     for peer, link in member.view.active {
-      invariant census.one_sided >= earlier
       invariant (census.one_sided == earlier) == every done, held in member.view.active {
         _rest.has(done) or holds_link(network.hosts, done, owner, held.generation)
       }

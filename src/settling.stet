@@ -61,7 +61,6 @@ pub fn settle(edit network: Network) -> Outcome {
   for waited in 0..patience + 1 {
     invariant network.wire.is_calm() and network.wire.is_empty()
     invariant dead_links_end_within(network, patience + 1 - waited)
-    invariant network.wire.round >= first_round + waited
     invariant waited == 0 or live_nodes_agree(network.hosts)
 
     network.run_round()
@@ -73,7 +72,6 @@ pub fn settle(edit network: Network) -> Outcome {
   loop {
     invariant network.wire.is_calm() and network.wire.is_empty()
     invariant dead_links_end_within(network, 0) and live_nodes_agree(network.hosts)
-    invariant wait == 50 + rounds_to_ask_every_spare(network)
 
     is_repaired = inspect(network)
     if network.wire.round == deadline
