@@ -105,8 +105,8 @@ They're in src/node.stet, and the messages are in src/messages.stet.
 - Every node runs with its own id, and with the network's limits and patience.
 - The census counts no one-sided link exactly when there's none. `settle` only finds the network
   repaired if no node lacks two neighbors that it could have.
-- `settle` makes all 40 waits before it gives up on a network in which the census finds that one piece
-  knows of another. Finding that is only tested.
+- If the census finds that one piece knows of another, `settle` doesn't give up until it has run for
+  longer than 40 waits take. Finding that, and the time to ask every spare, are only tested.
 - If the monitor or a `settle` finds a broken rule, the program exits with 1.
 
 **Where the proofs stop.** They cover calls that return, so it isn't proved that a round or a `settle`

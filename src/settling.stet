@@ -38,7 +38,7 @@ pub fn settle(edit network: Network) -> Outcome {
     last inspect returned verdict and verdict == result.is_repaired
   }
 
-  // It only gives up on pieces that know of each other if it has made all 40 waits.
+  // It only gives up on pieces that know of each other once it has run for longer than 40 waits.
   claim if succeeds and not result.is_repaired and census.one_piece_knows_another(network.hosts) {
     result.rounds > 40 * (50 + rounds_to_ask_every_spare(network))
   }
