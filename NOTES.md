@@ -9,11 +9,14 @@ None.
 3. Each new connection between two nodes has a later generation, even across restarts. A connection is
    a link that both ends have taken up.
 4. A node that drops a neighbor, to make room or for any other reason of its own, tells it.
-5. Once the network settles, every link is known at both ends, with the same generation.
+5. Once the network settles, partitioned or not, every link is known at both ends, with the same
+   generation, and none crosses a partition.
 6. A node whose neighbor goes silent drops it, and asks a spare to take its place.
 7. The same seed and the same script give the same run.
 8. A node gets a new contact exactly when its check calls for one.
-9. `settle` never gives up before its last wait while one piece knows of another.
+9. `settle` never gives up before its last wait while one piece knows of another that no partition
+   separates it from.
+10. No message is delivered across a partition, and no other is blocked. No node is told of one.
 
 ## Other rules that a user would notice
 - One counter survives a crash. Each node is taken to have a disk that holds it, written before the
@@ -37,12 +40,19 @@ None.
 - A node that takes up a late grant and then its disconnect may turn down a newer grant that follows.
 - A piece that's cut off can take over 50 rounds to notice, if its nodes are all full.
 - `settle` waits for every late message, and then for the patience and one more round. It goes on until
-  the network is in one piece and no node lacks two neighbors that it could have. It exits with 0
-  even if it gives up.
+  the network is in one piece and no node lacks two neighbors that it could have. During a partition,
+  it asks that of each side. It exits with 0 even if it gives up.
 - The time to ask every spare is the patience times `--passive`, or times the number of nodes, crashed
-  ones included, if that's less.
+  ones and those of every side included, if that's less.
 - The faults that were set before `settle` apply again after it.
 - A percentage of nodes is rounded down.
 - The whole script is read before any of it runs. A command that names the wrong node stops the run.
+- A range is checked by its two ends, so the message for one that runs past the last node names an end.
+- A message to a crashed node is missed, and not blocked, whatever its side. One from a node that has
+  since crashed is judged by the side that the node is on when it arrives.
+- A newcomer takes its contact's side only as it joins. A new contact from its check doesn't move it,
+  even after `heal`.
+- Nodes that restart in one command count as live for those that follow them in it. So if a whole side
+  restarts, the first node joins through another side, and the rest through their own.
 - Reports and traces don't change a run. A trace doesn't show a crash, or the links that a node
   loses by its own crash.
