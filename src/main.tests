@@ -288,3 +288,25 @@ test "with any --active that's allowed, a network without faults comes to stay i
     }
   })
 }
+
+test "a node's side is shown, whether it's live or crashed, and after healing" with scenarios {
+  input = "join 4\ncrash node 2\npartition nodes 1 to 2\npartition node 3\nheal\nshow"
+  with_tool(() => {
+    expect run_command("", input: input).stdout.lines()[..4].map(line => line.cut(':').0)
+      == ["node 0", "node 1 (side 1)", "node 2 (side 1)", "node 3 (side 2)"]
+  })
+}
+
+test "a partition of a missing node stops the run, and a backward range prevents it"
+    with scenarios {
+  with_tool(() => {
+    expect run_command("", input: "partition node 0") == mistake("line 1: there's no node 0")
+    expect run_command("", input: "join 3\npartition nodes 1 to 3\n")
+      == mistake("line 2: there's no node 3")
+    expect run_command("", input: "join 3\npartition nodes 0 to 4294967295")
+      == mistake("line 2: there's no node 4294967295")
+    expect run_command("", input: "join 3\nreport\npartition nodes 2 to 1\n") == mistake(
+      "line 3: expected partition node ID, partition nodes LOW to HIGH, or partition PERCENT%"
+    )
+  })
+}

@@ -10,6 +10,7 @@ import ./census
 import ./messages { Envelope }
 import ./monitor { Monitor, ends_of }
 import ./node { Event, Node, Patience }
+import ./partition { Partition }
 import ./rules { live_nodes_agree, stage }
 import ./trace
 import ./view { Generation, Limits, Peer }
@@ -25,6 +26,7 @@ pub type Network {
   pub readonly hosts: List<Host> = [],  // A node's id is its position here.
   pub readonly wire: Wire,
   pub readonly monitor: Monitor = Monitor.new(),
+  pub partition: Partition = Partition.new(),
   pub tracing: trace.Level = :off,
   checks: Map<Peer, Int> = Map(),  // the round at whose end each newcomer will be checked
   rng: Rng,

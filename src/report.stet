@@ -1,6 +1,6 @@
 // Words what the simulator has found, for the person who runs it.
 import ./census
-import ./network { Host, Network }
+import ./network { Network }
 import ./settling { Outcome }
 import ./view { Peer }
 
@@ -40,13 +40,15 @@ pub fn settled(outcome: Outcome) -> Text {
 }
 
 // A neighbor is written as PEER@GENERATION, and a spare that's a suspect as PEER?.
-pub fn lists(peer: Peer, host: Host) -> Text {
-  :up(member) = host else return "node {peer}: crashed"
+pub fn lists(network: Network, peer: Peer) -> Text {
+  side = network.partition.side_of(peer)
+  name = if side == 0 { "node {peer}" } else { "node {peer} (side {side})" }
+  :up(member) = network.hosts[peer] else return "{name}: crashed"
   neighbors = member.view.active.keys()
     .sorted()
     .map(neighbor => "{neighbor}@{member.view.active[neighbor].generation}")
   spares = member.view.passive.map(spare => "{spare.peer}{if spare.is_suspect { "?" } else { "" }}")
-  "node {peer}: active [{neighbors.join(" ")}] passive [{spares.join(" ")}]"
+  "{name}: active [{neighbors.join(" ")}] passive [{spares.join(" ")}]"
 }
 
 pub fn totals(network: Network) -> Text {

@@ -9,10 +9,15 @@ pub type Interval = u32 where it >= 1
 // One node, or a random share of those that the command applies to.
 pub type Selection = node(Peer) | share(Percent)
 
+// The nodes that a partition moves: a range that includes both ends, or a share of the live ones.
+pub type Group = range(first: Peer, last: Peer) | share(Percent)
+
 pub type Command =
   | join(count: u32, contact: Peer?)
   | crash(Selection)
   | restart(Selection)
+  | partition(Group)
+  | heal
   | loss(Percent)
   | repeat(Percent)
   | delay(Percent, max_rounds: Delay)
@@ -28,18 +33,20 @@ pub data Line { number: Int, command: Command }
 pub data Mistake { line_number: Int, message: Text }
 
 // Each command's first word, and how it's written.
-table Verb | usage: Str {
-  join     | "join COUNT [via node ID]"
-  crash    | "crash node ID, or crash PERCENT%"
-  restart  | "restart node ID, or restart PERCENT%"
-  loss     | "loss PERCENT%"
-  repeat   | "repeat PERCENT%"
-  delay    | "delay PERCENT% up to ROUNDS"
-  run      | "run ROUNDS [report every ROUNDS]"
-  settle   | "settle"
-  report   | "report"
-  show     | "show [node ID]"
-  trace    | "trace off, trace links, or trace messages"
+table Verb  | usage: Str {
+  join      | "join COUNT [via node ID]"
+  crash     | "crash node ID, or crash PERCENT%"
+  restart   | "restart node ID, or restart PERCENT%"
+  partition | "partition node ID, partition nodes LOW to HIGH, or partition PERCENT%"
+  heal      | "heal"
+  loss      | "loss PERCENT%"
+  repeat    | "repeat PERCENT%"
+  delay     | "delay PERCENT% up to ROUNDS"
+  run       | "run ROUNDS [report every ROUNDS]"
+  settle    | "settle"
+  report    | "report"
+  show      | "show [node ID]"
+  trace     | "trace off, trace links, or trace messages"
 }
 
 pub fn parse(text: Str) -> List<Line> {
@@ -67,6 +74,8 @@ fn parse_command(verb: Verb, operands: [Str]) -> Command? {
     (:join, [count, "via", "node", id]) => :join(try parse_number(count), try parse_peer(id))
     (:crash, _) => :crash(try parse_selection(operands))
     (:restart, _) => :restart(try parse_selection(operands))
+    (:partition, _) => :partition(try parse_group(operands))
+    (:heal, []) => :heal
     (:loss, [chance]) => :loss(try parse_percent(chance))
     (:repeat, [chance]) => :repeat(try parse_percent(chance))
     (:delay, [chance, "up", "to", rounds]) =>
@@ -89,6 +98,20 @@ fn parse_selection(words: [Str]) -> Selection? {
     [share] => :share(try parse_percent(share))
     else => none
   }
+}
+
+fn parse_group(words: [Str]) -> Group? {
+  match words {
+    ["node", id] => parse_range(id, id)
+    ["nodes", low, "to", high] => parse_range(low, high)
+    [share] => :share(try parse_percent(share))
+    else => none
+  }
+}
+
+fn parse_range(low: Str, high: Str) -> Group? {
+  (first, last) = (try parse_peer(low), try parse_peer(high))
+  if first <= last { :range(first, last) } else { none }
 }
 
 fn parse_number(word: Str) -> u32? { u32.of(try word.parse_digits(10)) }

@@ -4,28 +4,38 @@ fn command_in(line: Str) -> Command? {
 }
 
 test command_in {
-  "join 20"               => :join(20, none)
-  "join 3 via node 0"     => :join(3, 0)
-  "crash node 7"          => :crash(:node(7))
-  "restart 100%"          => :restart(:share(100))
-  "loss 0%"               => :loss(0)
-  "repeat 5%"             => :repeat(5)
-  "delay 30% up to 8"     => :delay(30, 8)
-  "run 10"                => :run(10, none)
-  "run 10 report every 2" => :run(10, 2)
-  "settle"                => :settle
-  "report"                => :report
-  "show"                  => :show(none)
-  "show node 4"           => :show(4)
-  "trace links"           => :trace(:links)
-  "trace all"             => none
-  "join -1"               => none
-  "join 4294967296"       => none
-  "crash 7"               => none
-  "loss 101%"             => none
-  "delay 30% up to 0"     => none
-  "run 10 report every 0" => none
-  "settle now"            => none
+  "join 20"                 => :join(20, none)
+  "join 3 via node 0"       => :join(3, 0)
+  "crash node 7"            => :crash(:node(7))
+  "restart 100%"            => :restart(:share(100))
+  "partition node 3"        => :partition(:range(3, 3))
+  "partition nodes 3 to 3"  => :partition(:range(3, 3))
+  "partition nodes 9 to 10" => :partition(:range(9, 10))
+  "partition 30%"           => :partition(:share(30))
+  "heal"                    => :heal
+  "loss 0%"                 => :loss(0)
+  "repeat 5%"               => :repeat(5)
+  "delay 30% up to 8"       => :delay(30, 8)
+  "run 10"                  => :run(10, none)
+  "run 10 report every 2"   => :run(10, 2)
+  "settle"                  => :settle
+  "report"                  => :report
+  "show"                    => :show(none)
+  "show node 4"             => :show(4)
+  "trace links"             => :trace(:links)
+  "trace all"               => none
+  "join -1"                 => none
+  "join 4294967296"         => none
+  "crash 7"                 => none
+  "crash nodes 1 to 2"      => none
+  "partition"               => none
+  "partition nodes 2 to 1"  => none
+  "partition 101%"          => none
+  "heal node 1"             => none
+  "loss 101%"               => none
+  "delay 30% up to 0"       => none
+  "run 10 report every 0"   => none
+  "settle now"              => none
 }
 
 expect parse("# a comment\n\n  settle\t# another\r\n") == [Line { number: 3, command: :settle }]

@@ -3,10 +3,10 @@ import random { Rng }
 import ./monitor { Violation }
 import ./network { Network, Settings }
 import ./report
-import ./script { Command, Line, Mistake, Selection }
+import ./script { Command, Group, Line, Mistake, Selection }
 import ./settling
 import ./view { Peer }
-import ./wire { Faults }
+import ./wire { Faults, Percent }
 
 type Session {
   network: Network,
@@ -49,6 +49,8 @@ fn Session.perform(edit self, command: Command) {
       @network.crash(@select(selection, @network.live_peers(), "has already crashed"))
     :restart(selection) =>
       @network.start(@select(selection, @network.crashed_peers(), "hasn't crashed"))
+    :partition(group) => @network.partition.split_off(@members_of(group))
+    :heal => @network.partition.heal()
     :loss(loss) => @network.set_faults(Faults { ..faults, loss })
     :repeat(repeat) => @network.set_faults(Faults { ..faults, repeat })
     :delay(delay, max_delay) => @network.set_faults(Faults { ..faults, delay, max_delay })
@@ -65,13 +67,15 @@ fn Session.perform(edit self, command: Command) {
     :trace(level) => @network.tracing = level
     :show(some(peer)) => {
       @check_exists(peer)
-      Console.print(report.lists(peer, @network.hosts[peer]))
+      Console.print(report.lists(@network, peer))
     }
-    :show(none) => for peer, host in @network.hosts { Console.print(report.lists(peer, host)) }
+    :show(none) => for peer in 0..@network.hosts.size {
+      Console.print(report.lists(@network, peer))
+    }
   }
 }
 
-// A share is rounded down. `otherwise` says what's wrong with a node that isn't a candidate.
+// `otherwise` says what's wrong with a node that isn't a candidate.
 fn Session.select(
   edit self,
   selection: Selection,
@@ -83,8 +87,24 @@ fn Session.select(
       @check_among(peer, candidates, otherwise)
       [peer]
     }
-    :share(percent) => @rng.sample(candidates, candidates.size * percent / 100)
+    :share(percent) => @pick_share(candidates, percent)
   }
+}
+
+fn Session.members_of(edit self, group: Group) -> List<Peer> {
+  match group {
+    :range(first, last) => {
+      @check_exists(first)
+      @check_exists(last)
+      List.filled_by(last - first + 1, offset => Peer(first + offset))
+    }
+    :share(percent) => @pick_share(@network.live_peers(), percent)
+  }
+}
+
+// A share is rounded down.
+fn Session.pick_share(edit self, candidates: [Peer], percent: Percent) -> List<Peer> {
+  @rng.sample(candidates, candidates.size * percent / 100)
 }
 
 fn Session.check_among(self, peer: Peer, candidates: [Peer], otherwise: Str) {

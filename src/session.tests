@@ -25,3 +25,11 @@ test "the seed decides which nodes are in a share" {
   expect session_after("join 20\ncrash 50%", seed: 1).network.crashed_peers()
     != session_after("join 20\ncrash 50%", seed: 2).network.crashed_peers()
 }
+
+test "a partition's share is the nodes that a crash would have picked" (share: Percent, seed: Int) {
+  start = "join 20\ncrash 25%\n"
+  cut = session_after("{start}partition {share}%", seed).network
+  survivors = session_after("{start}crash {share}%", seed).network.live_peers()
+  expect cut.live_peers().filter(peer => cut.partition.side_of(peer) == 0) == survivors
+  expect cut.crashed_peers().all(peer => cut.partition.side_of(peer) == 0)
+}

@@ -1,0 +1,23 @@
+// Which side of a partition each node is on. Only the simulator knows, and no node is told.
+import ./view { Peer }
+
+pub type Side = Int where it >= 0
+
+pub type Partition {
+  pub readonly is_in_force: Bool = false,  // Once it's healed, its sides are only for reports.
+  newest_side: Side = 0,
+  moved: Map<Peer, Side> = Map(),  // the nodes that aren't on side 0
+}
+
+pub fn Partition.new() -> Partition { Partition {} }
+
+pub fn Partition.side_of(self, peer: Peer) -> Side { @moved.get(peer) else 0 }
+
+// Moves these nodes to a new side. If no partition is in force, everyone starts from side 0.
+pub fn Partition.split_off(edit self, peers: [Peer]) {
+  if not @is_in_force { self = Partition { is_in_force: true } }
+  @newest_side += 1
+  for peer in peers { @moved[peer] = @newest_side }
+}
+
+pub fn Partition.heal(edit self) { @is_in_force = false }
