@@ -310,3 +310,52 @@ test "a partition of a missing node stops the run, and a backward range prevents
     )
   })
 }
+
+test "a late message is blocked by a later cut, or gets through after healing" with scenarios {
+  input = "join 2\nrun 1\ndelay 100% up to 1\nrun 1\n"
+    + "partition node 1\ntrace messages\nrun 1\nheal\nrun 1\n"
+  expected = """
+    round 3: 1 -> 0 blocked: linked @2, piece 0
+    round 3: 0 -> 1 blocked: linked @2, piece 0
+    round 4: 1 -> 0 delivered: linked @2, piece 0
+    round 4: 0 -> 1 delivered: linked @2, piece 0
+    messages: 11 sent, 0 lost, 0 repeated, 6 delayed, 2 blocked; stale disconnects ignored: 0
+
+    """
+  expect_output("", input, expected)
+}
+
+test "each copy of a message is blocked, unless it's lost or its receiver is down" with scenarios {
+  (commands, counts) = each(
+    ("repeat 100%", "7 sent, 0 lost, 2 repeated, 0 delayed, 4 blocked"),
+    ("loss 100%", "7 sent, 2 lost, 0 repeated, 0 delayed, 0 blocked"),
+    ("crash node 1", "6 sent, 0 lost, 0 repeated, 0 delayed, 0 blocked"),
+  )
+
+  input = "join 2\nrun 1\npartition node 1\n{commands}\nrun 1"
+  expect_output("", input, "messages: {counts}; stale disconnects ignored: 0\n")
+}
+
+test "a message from a node that has since crashed is judged by that node's side" with scenarios {
+  input = "join 2\nrun 1\ndelay 100% up to 1\nrun 1\n"
+    + "crash node 1\npartition node 1\ntrace messages\nrun 1"
+  with_tool(() => {
+    expect run_command("", input: input).stdout.lines()[..2] == [
+      "round 3: 1 -> 0 blocked: linked @2, piece 0",
+      "round 3: 0 -> 1 missed: linked @2, piece 0",
+    ]
+  })
+}
+
+test "a partition that separates no one changes only the last line" with scenarios {
+  start = "loss 20%\nrepeat 20%\ndelay 30% up to 5\njoin 12\nrun 10\ntrace messages\n"
+  end = "crash 50%\nrun 5\nrestart 100%\nrun 5\nsettle"
+  with_tool(() => {
+    plain = run_command("", input: start + "heal\n" + end).stdout
+    expect run_command("", input: start + end).stdout == plain
+    for commands in ["partition nodes 0 to 11\n", "partition nodes 0 to 5\nheal\n"] {
+      expect run_command("", input: start + commands + end).stdout
+        == plain.replace(" delayed;", " delayed, 0 blocked;")
+    }
+  })
+}

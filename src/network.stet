@@ -27,6 +27,7 @@ pub type Network {
   pub readonly wire: Wire,
   pub readonly monitor: Monitor = Monitor.new(),
   pub partition: Partition = Partition.new(),
+  pub readonly blocked: Size = 0,  // the packets that partitions have stopped
   pub tracing: trace.Level = :off,
   checks: Map<Peer, Int> = Map(),  // the round at whose end each newcomer will be checked
   rng: Rng,
@@ -150,12 +151,28 @@ pub fn Network.run_round(edit self) {
       order_is_ignored(due, @wire.due + [packet], a, b)
     }
 
-    fate: trace.Fate = if @is_up(packet.to) { :delivered } else { :missed }
-    trace.print_packet(@tracing, @wire.round, packet, fate)
-    @dispatch(packet.to, :receive(packet.from, packet.message))
+    @deliver(packet)
   }
 
   @check_newcomers()
+}
+
+// The sides count as they are when a packet arrives, and not as they were when it was sent.
+fn Network.deliver(edit self, packet: Packet) {
+  fate: trace.Fate = if not @is_up(packet.to) {
+    :missed
+  } else if @partition.separates(packet.from, packet.to) {
+    :blocked
+  } else {
+    :delivered
+  }
+
+  trace.print_packet(@tracing, @wire.round, packet, fate)
+  if fate is :blocked {
+    @blocked += 1
+  } else {
+    @dispatch(packet.to, :receive(packet.from, packet.message))
+  }
 }
 
 // A real newcomer would try another member if its contact crashed, so each stranded one is given

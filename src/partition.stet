@@ -13,6 +13,14 @@ pub fn Partition.new() -> Partition { Partition {} }
 
 pub fn Partition.side_of(self, peer: Peer) -> Side { @moved.get(peer) else 0 }
 
+// Whether a partition is in force, and has these two nodes on different sides.
+pub fn Partition.separates(self, a: Peer, b: Peer) -> Bool {
+  @is_in_force and @side_of(a) != @side_of(b)
+}
+
+// Whether there has ever been a partition, healed or not.
+pub fn Partition.has_happened(self) -> Bool { @newest_side > 0 }
+
 // Moves these nodes to a new side. If no partition is in force, everyone starts from side 0.
 pub fn Partition.split_off(edit self, peers: [Peer]) {
   if not @is_in_force { self = Partition { is_in_force: true } }

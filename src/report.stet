@@ -53,6 +53,8 @@ pub fn lists(network: Network, peer: Peer) -> Text {
 
 pub fn totals(network: Network) -> Text {
   traffic = network.wire.traffic
+  blocked = if network.partition.has_happened() { ", {network.blocked} blocked" } else { "" }
   "messages: {traffic.sent} sent, {traffic.lost} lost, {traffic.repeated} repeated, "
-    + "{traffic.delayed} delayed; stale disconnects ignored: {network.monitor.stale_disconnects}"
+    + "{traffic.delayed} delayed{blocked}; "
+    + "stale disconnects ignored: {network.monitor.stale_disconnects}"
 }

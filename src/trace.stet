@@ -8,7 +8,8 @@ import ./wire { Packet }
 // Each level includes the one before it.
 pub type Level = off | links | messages
 
-pub type Fate = delivered | lost | missed  // A node that's down misses its messages.
+// A node that's down misses its messages, and a partition blocks those that would cross it.
+pub type Fate = delivered | lost | missed | blocked
 
 pub fn print_packet(level: Level, round: Int, packet: Packet, fate: Fate) {
   if level is not :messages { return }
