@@ -1,5 +1,6 @@
 // Measures the whole network from outside, as no node could.
 import ./network { Host, Network }
+import ./partition { Side }
 import ./rules { are_links_mutual, are_links_returned, holds_link, lacks_neighbors }
 import ./view { Generation, Peer }
 
@@ -12,6 +13,14 @@ pub data Census {
   spares: Size = 0,
   dead_spares: Size = 0,    // those that name a crashed node
   pieces: List<Size> = [],  // the size of each part that links connect, largest first
+}
+
+pub data SideCensus {
+  side: Side,
+  live: Size = 0,
+  pieces: Size = 0,      // by the links within the side
+  links_out: Size = 0,   // held at both ends, to a node of another side
+  spares_out: Size = 0,  // those that name a live node of another side
 }
 
 pub fn of(network: Network) -> Census {
@@ -57,13 +66,40 @@ pub fn of(network: Network) -> Census {
   census
 }
 
+// Measures each side that has live nodes, in order, whether or not the partition has been healed.
+pub fn of_sides(network: Network) -> List<SideCensus> {
+  partition = network.partition
+  var found = Map<Side, SideCensus>()
+  for members in pieces_within(network.hosts, peer => partition.side_of(peer)) {
+    side = partition.side_of(members[0])
+    edit census = found.get_or_insert(side, SideCensus { side })
+    census.live += members.size
+    census.pieces += 1
+    for owner in members {
+      :up(member) = network.hosts[owner] else panic("a piece has only live nodes")
+      census.links_out += member.view.active.count((peer, link) => {
+        partition.side_of(peer) != side and holds(network.hosts, peer, owner, link.generation)
+      })
+
+      census.spares_out += member.view.passive.count(spare => {
+        partition.side_of(spare.peer) != side and network.is_up(spare.peer)
+      })
+    }
+  }
+
+  found.values().sorted_by(census => census.side)
+}
+
 fn holds(hosts: [Host], owner: Peer, peer: Peer, generation: Generation) -> Bool {
   hosts[owner] is :up(member) and member.view.active.get(peer)?.generation == generation
 }
 
 // The live nodes of each part that links connect, largest first. Of equal pieces, the one with the
 // lowest id comes first.
-pub fn pieces(hosts: [Host]) -> List<List<Peer>> {
+pub fn pieces(hosts: [Host]) -> List<List<Peer>> { pieces_within(hosts, _ => 0) }
+
+// The same, but without the links that lead from one side to another.
+pub fn pieces_within(hosts: [Host], side_of: fn(Peer) -> Side) -> List<List<Peer>> {
   var found = List<List<Peer>>(), is_seen = List.filled(hosts.size, false)
   for start in 0..hosts.size {
     if is_seen[start] { continue }
@@ -73,7 +109,8 @@ pub fn pieces(hosts: [Host]) -> List<List<Peer>> {
       :up(member) = hosts[owner] else continue
       members.push(owner)
       for peer, link in member.view.active {
-        if is_seen[peer] or not holds(hosts, peer, owner, link.generation) { continue }
+        if is_seen[peer] or side_of(peer) != side_of(start) { continue }
+        if not holds(hosts, peer, owner, link.generation) { continue }
         is_seen[peer] = true
         frontier.push(peer)
       }

@@ -91,9 +91,10 @@ fn mutual_links(network: Network) -> List<Held> {
 }
 
 fn plain_pieces(network: Network) -> List<List<Peer>> {
-  live = network.live_peers()
-  mutual = mutual_links(network)
+  pieces_among(network.live_peers(), mutual_links(network))
+}
 
+fn pieces_among(live: [Peer], mutual: [Held]) -> List<List<Peer>> {
   // Each node ends up labeled with the lowest id that it can reach.
   var labels = Map.of(live, peer => (peer, peer))
   for _ in live {
@@ -177,4 +178,51 @@ test "a link is one-sided at each end if the two hold different generations" {
   }
 
   expect disagreements > 0  // Otherwise this run never met the case.
+}
+
+// A slow census of one side, which follows README.md's words.
+fn plain_side(network: Network, side: Side) -> SideCensus {
+  inside = network.live_peers().filter(peer => network.partition.side_of(peer) == side)
+  outside = network.live_peers().filter(peer => not inside.has(peer))
+  links = mutual_links(network).filter(end => inside.has(end.owner))
+  var spares = List<Spare>()
+  for owner, host in network.hosts {
+    if inside.has(owner) and host is :up(member) { spares.append(member.view.passive) }
+  }
+
+  SideCensus {
+    side,
+    live: inside.size,
+    pieces: pieces_among(inside, links.filter(end => inside.has(end.peer))).size,
+    links_out: links.count(end => outside.has(end.peer)),
+    spares_out: spares.count(spare => outside.has(spare.peer)),
+  }
+}
+
+type Upheaval = crash_or_restart(StormyPeer) | split_off(Set<StormyPeer>) | heal
+type Upheavals = List<Upheaval> where it.size <= 20
+
+test "the census of sides agrees with a plain one, as the network is cut and healed" (
+  seed: Int,
+  steps: Upheavals,
+) {
+  var network = stormy_network(seed)
+  for step in steps {
+    match step {
+      :crash_or_restart(peer) => if network.is_up(peer) {
+        network.crash([peer])
+      } else {
+        network.start([peer])
+      }
+      :split_off(peers) => network.partition.split_off(peers.map(peer => Peer(peer)))
+      :heal => network.partition.heal()
+    }
+
+    for _ in 0..3 {
+      sides = List.filled_by(steps.size + 1, side => plain_side(network, side))
+      expect of_sides(network) == sides.filter(state => state.live > 0)
+      expect of(network) == plain_census(network)
+      network.run_round()
+    }
+  }
 }

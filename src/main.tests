@@ -359,3 +359,26 @@ test "a partition that separates no one changes only the last line" with scenari
     }
   })
 }
+
+test "a link across a cut goes silent, and its ends become spares" with scenarios {
+  input = "join 2\nrun 1\npartition node 1\nsides\ntrace messages\nrun 2\nshow\nsides\n"
+  expected = """
+    side 0: live 1, pieces 1, links out 1, spares out 0
+    side 1: live 1, pieces 1, links out 1, spares out 0
+    round 2: 1 -> 0 blocked: linked @2, piece 0
+    round 2: 0 -> 1 blocked: linked @2, piece 0
+    round 3: node 0 closes 1@2: silent
+    round 3: node 1 closes 0@2: silent
+    round 3: 1 -> 0 blocked: disconnect @2
+    round 3: 0 -> 1 blocked: disconnect @2
+    round 3: 1 -> 0 blocked: request after 3, joining
+    round 3: 0 -> 1 blocked: request after 3, joining
+    node 0: active [] passive [1?]
+    node 1 (side 1): active [] passive [0?]
+    side 0: live 1, pieces 1, links out 0, spares out 1
+    side 1: live 1, pieces 1, links out 0, spares out 1
+    messages: 11 sent, 0 lost, 0 repeated, 0 delayed, 6 blocked; stale disconnects ignored: 0
+
+    """
+  expect_output("--patience 1", input, expected)
+}

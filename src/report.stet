@@ -1,5 +1,5 @@
 // Words what the simulator has found, for the person who runs it.
-import ./census
+import ./census { SideCensus }
 import ./network { Network }
 import ./settling { Outcome }
 import ./view { Peer }
@@ -32,6 +32,11 @@ fn in_columns(cells: [Text]) -> Text {
   List
     .filled_by(cells.size, at => cells[at].pad_start(max(columns[at].size, min_column_width)))
     .join("  ")
+}
+
+pub fn side_line(state: SideCensus) -> Text {
+  "side {state.side}: live {state.live}, pieces {state.pieces}, "
+    + "links out {state.links_out}, spares out {state.spares_out}"
 }
 
 pub fn settled(outcome: Outcome) -> Text {

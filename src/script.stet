@@ -24,6 +24,7 @@ pub type Command =
   | run(rounds: u32, report_every: Interval?)
   | settle
   | report
+  | sides
   | show(Peer?)
   | trace(Level)
 
@@ -45,6 +46,7 @@ table Verb  | usage: Str {
   run       | "run ROUNDS [report every ROUNDS]"
   settle    | "settle"
   report    | "report"
+  sides     | "sides"
   show      | "show [node ID]"
   trace     | "trace off, trace links, or trace messages"
 }
@@ -85,6 +87,7 @@ fn parse_command(verb: Verb, operands: [Str]) -> Command? {
       :run(try parse_number(rounds), try Interval.of(try parse_number(interval)))
     (:settle, []) => :settle
     (:report, []) => :report
+    (:sides, []) => :sides
     (:trace, [level]) => :trace(try Level.from_name(level))
     (:show, []) => :show(none)
     (:show, ["node", id]) => :show(try parse_peer(id))

@@ -20,6 +20,7 @@ test command_in {
   "run 10 report every 2"   => :run(10, 2)
   "settle"                  => :settle
   "report"                  => :report
+  "sides"                   => :sides
   "show"                    => :show(none)
   "show node 4"             => :show(4)
   "trace links"             => :trace(:links)

@@ -1,5 +1,6 @@
 // Carries out a script's commands on a network, and prints what they ask for.
 import random { Rng }
+import ./census
 import ./monitor { Violation }
 import ./network { Network, Settings }
 import ./report
@@ -64,6 +65,7 @@ fn Session.perform(edit self, command: Command) {
       Console.print(report.settled(outcome))
     }
     :report => @print_row()
+    :sides => for state in census.of_sides(@network) { Console.print(report.side_line(state)) }
     :trace(level) => @network.tracing = level
     :show(some(peer)) => {
       @check_exists(peer)
