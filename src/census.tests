@@ -20,7 +20,7 @@ test "a link to a node that has crashed, or restarted and forgotten it, is one-s
   network.crash([3])
   expect of(network) == Census { live: 3, crashed: 1, links: 3, one_sided: 3, pieces: [3] }
 
-  network.start([3])
+  network.restart([3])
   expect of(network)
     == Census { live: 4, links: 3, one_sided: 3, wanting: 1, spares: 1, pieces: [3, 1] }
 }
@@ -152,7 +152,7 @@ test "the census agrees with a plain one, as nodes crash and restart" (
 ) {
   var network = stormy_network(seed)
   for peer in victims {
-    if network.is_up(peer) { network.crash([peer]) } else { network.start([peer]) }
+    if network.is_up(peer) { network.crash([peer]) } else { network.restart([peer]) }
     for _ in 0..3 {
       expect of(network) == plain_census(network)
       expect sorted_pieces(network) == plain_pieces(network)
@@ -212,7 +212,7 @@ test "the census of sides agrees with a plain one, as the network is cut and hea
       :crash_or_restart(peer) => if network.is_up(peer) {
         network.crash([peer])
       } else {
-        network.start([peer])
+        network.restart([peer])
       }
       :split_off(peers) => network.partition.split_off(peers.map(peer => Peer(peer)))
       :heal => network.partition.heal()

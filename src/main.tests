@@ -382,3 +382,26 @@ test "a link across a cut goes silent, and its ends become spares" with scenario
     """
   expect_output("--patience 1", input, expected)
 }
+
+test "sides last through crashes, restarts and healing, and newcomers take them" with scenarios {
+  input = "join 1\njoin 2 via node 0\nsides\ncrash node 2\npartition nodes 1 to 2\n"
+    + "restart node 2\nshow node 2\npartition 0%\ncrash node 1\npartition node 1\nshow node 1\n"
+    + "crash node 2\nrestart node 1\njoin 1 via node 1\nshow\n"
+    + "heal\nheal\nsides\npartition node 0\nsides\n"
+  expected = """
+    side 0: live 3, pieces 3, links out 0, spares out 0
+    node 2 (side 1): active [] passive [1]
+    node 1 (side 3): crashed
+    node 0: active [] passive []
+    node 1 (side 3): active [] passive [0]
+    node 2 (side 1): crashed
+    node 3 (side 3): active [] passive [1]
+    side 0: live 1, pieces 1, links out 0, spares out 0
+    side 3: live 2, pieces 2, links out 0, spares out 1
+    side 0: live 2, pieces 2, links out 0, spares out 1
+    side 1: live 1, pieces 1, links out 0, spares out 0
+    messages: 0 sent, 0 lost, 0 repeated, 0 delayed, 0 blocked; stale disconnects ignored: 0
+
+    """
+  expect_output("", input, expected)
+}

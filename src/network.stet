@@ -10,7 +10,7 @@ import ./census
 import ./messages { Envelope }
 import ./monitor { Monitor, ends_of }
 import ./node { Event, Node, Patience }
-import ./partition { Partition }
+import ./partition { Partition, Side }
 import ./rules { live_nodes_agree, stage }
 import ./trace
 import ./view { Generation, Limits, Peer }
@@ -67,24 +67,47 @@ pub fn Network.crashed_peers(self) -> List<Peer> { @peers().filter(peer => not @
 
 fn Network.peers(self) -> List<Peer> { List.filled_by(@hosts.size, peer => Peer(peer)) }
 
-// Adds newcomers, which all join through `contact` if there is one.
-pub fn Network.join(edit self, count: Size, contact: Peer? = none) {
-  first = @hosts.size
-  @hosts.grow_by(count, :down(0))
-  @start(List.filled_by(count, offset => Peer(first + offset)), contact)
-}
-
-// Starts nodes that are down. Without a `contact`, each joins through a random live node, which may
+// Adds newcomers. Without a `contact`, each joins through a random live node of any side, which may
 // be one that has only just started. If there's none, it founds the network.
-pub fn Network.start(edit self, peers: [Peer], contact: Peer? = none) {
+pub fn Network.join(edit self, count: Size, contact: Peer? = none) {
   var members = @live_peers()
-  for peer in peers {
-    :down(saved) = @hosts[peer] else panic("only a node that's down can be started")
-    rng = random.new(@rng.next())
-    @hosts[peer] = :up(Node.start(peer, @settings.limits, @settings.patience, saved, rng))
-    if (contact else @rng.choice(members)) is some(member) { @introduce(peer, member) }
+  first: Peer = @hosts.size
+  @hosts.grow_by(count, :down(0))
+  for peer in first..first + count {
+    @start(peer)
+    if (contact else @rng.choice(members)) is some(member) {
+      @partition.admit(peer, member)
+      @introduce(peer, member)
+    }
+
     members.push(peer)
   }
+}
+
+// Starts crashed nodes, which join as newcomers do. But each keeps its side, and during a partition
+// it joins through a node of that side if one is live.
+pub fn Network.restart(edit self, peers: [Peer]) {
+  var members = @live_peers(), members_by_side = Map<Side, List<Peer>>()
+  if @partition.is_in_force {
+    members_by_side = members.group_by(peer => @partition.side_of(peer))
+  }
+
+  for peer in peers {
+    @start(peer)
+    side = @partition.side_of(peer)
+    if @rng.choice(members_by_side.get(side) else members) is some(member) {
+      @introduce(peer, member)
+    }
+
+    members.push(peer)
+    if @partition.is_in_force { members_by_side.get_or_insert(side, []).push(peer) }
+  }
+}
+
+fn Network.start(edit self, peer: Peer) {
+  :down(saved) = @hosts[peer] else panic("only a node that's down can be started")
+  rng = random.new(@rng.next())
+  @hosts[peer] = :up(Node.start(peer, @settings.limits, @settings.patience, saved, rng))
 }
 
 // Gives a node a contact to join through, and sets the time of its check.

@@ -56,7 +56,7 @@ test "when both ends restart, their next link still has a later generation" {
   network.run(1)
   first = network.generations_of(0)[1]
   network.crash([0, 1])
-  network.start([0, 1])
+  network.restart([0, 1])
   expect network.generations_of(0).is_empty()
   network.run(1)
   expect network.generations_of(0)[1] > first
@@ -67,7 +67,7 @@ test "the monitor notices if the saved counters are lost" {
   var network = network_of(2)
   network.run(1)
   network.hosts = [:down(0), :down(0)]
-  network.start([0, 1])
+  network.restart([0, 1])
   expect network.run_round() fails :generation_fell(0, 1, 2, 2)
 }
 
@@ -123,12 +123,12 @@ test "a node gets a new contact exactly when its check calls for one" (
       :crash(peer) => if network.is_up(peer) { network.crash([peer]) }
       :reboot(peer) => {
         if network.is_up(peer) { network.crash([peer]) }
-        network.start([peer])
+        network.restart([peer])
         ages[peer] = 0
       }
       :restart_all => {
         for peer in network.crashed_peers() { ages[peer] = 0 }
-        network.start(network.crashed_peers().reversed())
+        network.restart(network.crashed_peers().reversed())
       }
       :outage(is_on) => network.set_faults(Faults { loss: if is_on { 100 } else { 0 } })
       :round => network.run_checked_round(edit ages)
@@ -162,4 +162,65 @@ test "a stranded newcomer keeps the links that it has, and brings its piece alon
   expect links.has(6) and network.generations_of(5) == links
   network.run(1)
   expect census.of(network).pieces == [6]
+}
+
+test "a newcomer picks its contact as ever, and takes its side, also after healing" (
+  is_healed: Bool,
+  seed: Int,
+) {
+  var network = network_of(6, seed), whole = network_of(6, seed)
+  network.partition.split_off([0, 1])
+  network.partition.split_off([2, 3])
+  if is_healed { network.partition.heal() }
+  network.join(20)
+  whole.join(20)
+  expect network.contacts() == whole.contacts()
+  for peer in 6..26 {
+    expect network.partition.side_of(peer) == network.partition.side_of(network.contacts()[peer])
+  }
+}
+
+test "a founder is on side 0, even if every node before it is on another" {
+  var network = network_of(2)
+  network.partition.split_off([0, 1])
+  network.crash([0, 1])
+  network.join(2)
+  expect network.partition.side_of(2) == 0 and network.partition.side_of(3) == 0
+}
+
+test "during a partition, a node restarts through its own side if that has a live node" (
+  moved: Set<Few>,
+  victims: Set<Few>,
+  seed: Int,
+) {
+  var network = network_of(8, seed)
+  network.partition.split_off(moved.map(peer => Peer(peer)))
+  network.crash(victims.map(peer => Peer(peer)))
+  var live = network.live_peers()
+  network.restart(victims.map(peer => Peer(peer)))
+  for peer in victims {
+    expect network.partition.side_of(peer) == if moved.has(peer) { 1 } else { 0 }
+    own = live.filter(other => network.partition.side_of(other) == network.partition.side_of(peer))
+    if network.contacts().get(peer) is some(contact) {
+      expect if own.is_empty() { live.has(contact) } else { own.has(contact) }
+    } else {
+      expect live.is_empty()
+    }
+
+    live.push(peer)
+  }
+}
+
+test "contacts for restarts are spread over the side, and over all sides after healing" {
+  (is_healed, expected): (Bool, List<Peer>) = each((false, [2, 3]), (true, [0, 1, 2, 3]))
+  var network = network_of(5), contacts = Set<Peer>()
+  network.partition.split_off([2, 3, 4])
+  if is_healed { network.partition.heal() }
+  for _ in 0..40 {
+    network.crash([4])
+    network.restart([4])
+    contacts.add(network.contacts()[4])
+  }
+
+  expect contacts.keys().sorted() == expected
 }

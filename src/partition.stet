@@ -28,4 +28,9 @@ pub fn Partition.split_off(edit self, peers: [Peer]) {
   for peer in peers { @moved[peer] = @newest_side }
 }
 
+// Puts a newcomer on its contact's side.
+pub fn Partition.admit(edit self, newcomer: Peer, contact: Peer) {
+  if @moved.get(contact) is some(side) { @moved[newcomer] = side }
+}
+
 pub fn Partition.heal(edit self) { @is_in_force = false }

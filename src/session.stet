@@ -49,7 +49,7 @@ fn Session.perform(edit self, command: Command) {
     :crash(selection) =>
       @network.crash(@select(selection, @network.live_peers(), "has already crashed"))
     :restart(selection) =>
-      @network.start(@select(selection, @network.crashed_peers(), "hasn't crashed"))
+      @network.restart(@select(selection, @network.crashed_peers(), "hasn't crashed"))
     :partition(group) => @network.partition.split_off(@members_of(group))
     :heal => @network.partition.heal()
     :loss(loss) => @network.set_faults(Faults { ..faults, loss })

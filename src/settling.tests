@@ -23,7 +23,7 @@ test "a network repairs itself after half of it crashes, and again when that hal
   expect settle(edit network).is_repaired and census.of(network).pieces == [30]
   expect network.wire.faults == bad_weather
 
-  network.start(network.crashed_peers())
+  network.restart(network.crashed_peers())
   run(edit network, 10)
   expect settle(edit network).is_repaired and census.of(network).pieces == [60]
   expect network.monitor.stale_disconnects > 0
@@ -189,10 +189,10 @@ test "whatever happens, connections get later generations, and settle with both 
     match step {
       :join => network.join(1)
       :crash(peer) => if network.is_up(peer) { network.crash([peer]) }
-      :restart(peer) => if not network.is_up(peer) { network.start([peer]) }
+      :restart(peer) => if not network.is_up(peer) { network.restart([peer]) }
       :reboot(peer) => if network.is_up(peer) {
         network.crash([peer])
-        network.start([peer])
+        network.restart([peer])
       }
       :run(rounds) => for _ in 0..=rounds {
         network.run_round()
