@@ -1,6 +1,6 @@
 // Measures the whole network from outside, as no node could.
 import ./network { Host, Network }
-import ./partition { Side }
+import ./partition { Partition, Side }
 import ./rules { are_links_mutual, are_links_returned, holds_link, lacks_neighbors }
 import ./view { Generation, Peer }
 
@@ -121,6 +121,18 @@ pub fn pieces_within(hosts: [Host], side_of: fn(Peer) -> Side) -> List<List<Peer
 
   found.sort_by(members => -members.size)
   found
+}
+
+// The largest piece of each side that has live nodes, in order of id. Unless a partition is in
+// force, the whole network is side 0.
+pub fn largest_pieces(hosts: [Host], partition: Partition) -> Map<Side, List<Peer>> {
+  var largest = Map<Side, List<Peer>>()
+  for members in pieces_within(hosts, peer => partition.side_in_force(peer)) {
+    side = partition.side_in_force(members[0])
+    if not largest.has(side) { largest[side] = members.sorted() }
+  }
+
+  largest
 }
 
 // Whether any live node has a live node of another piece as a spare or as its contact. Its scouts

@@ -405,3 +405,36 @@ test "sides last through crashes, restarts and healing, and newcomers take them"
     """
   expect_output("", input, expected)
 }
+
+test "a newcomer that's cut off from its contact gets one on its own side" with scenarios {
+  input = "join 1\njoin 3 via node 0\npartition nodes 2 to 3\ntrace links\nrun 2\nshow\nsides\n"
+  expected = """
+    round 1: node 0 opens 1@2
+    round 1: node 1 opens 0@2
+    round 1: node 3 is introduced to 2
+    round 2: node 2 opens 3@3
+    round 2: node 3 opens 2@3
+    node 0: active [1@2] passive []
+    node 1: active [0@2] passive []
+    node 2 (side 1): active [3@3] passive [0?]
+    node 3 (side 1): active [2@3] passive [0?]
+    side 0: live 2, pieces 1, links out 0, spares out 0
+    side 1: live 2, pieces 1, links out 0, spares out 2
+    messages: 13 sent, 0 lost, 0 repeated, 0 delayed, 3 blocked; stale disconnects ignored: 0
+
+    """
+  expect_output("--patience 1", input, expected)
+}
+
+// When nodes 1 and 2 are checked, the outage has left them with just their links to node 0.
+test "a newcomer's check doesn't count a link across the cut" with scenarios {
+  input = "join 1\njoin 2 via node 0\nrun 1\n"
+    + "partition nodes 1 to 2\nloss 100%\ntrace links\nrun 1\nsides"
+  with_tool(() => {
+    expect run_command("--patience 2", input: input).stdout.lines()[..3] == [
+      "round 2: node 2 is introduced to 1",
+      "side 0: live 1, pieces 1, links out 2, spares out 0",
+      "side 1: live 2, pieces 2, links out 2, spares out 0",
+    ]
+  })
+}

@@ -57,6 +57,11 @@ pub fn Network.set_faults(edit self, faults: Faults) { @wire.faults = faults }
 
 pub fn Network.is_up(self, peer: Peer) -> Bool { @hosts[peer] is :up(_) }
 
+// Whether `to` is live, and no partition lies between the two.
+pub fn Network.can_reach(self, from: Peer, to: Peer) -> Bool {
+  @is_up(to) and not @partition.separates(from, to)
+}
+
 pub fn Network.live_peers(self) -> List<Peer> {
   claim result.size == @hosts.count(host => host is :up(_))
 
@@ -212,12 +217,13 @@ fn Network.check_newcomers(edit self) {
   @checks.retain((_, round) => round != now)
   if orphans.is_empty() { return }
 
-  largest = Set.of(census.pieces(@hosts)[0])
-  members = largest.keys().sorted()
+  largest = census.largest_pieces(@hosts, @partition)
+  in_largest = Set.of(largest.values().flatten())
   for peer in orphans.sorted() {
     invariant links_stand_still(old @hosts, @hosts) and identical(@wire, old @wire)
 
-    if largest.has(peer) { continue }
+    if in_largest.has(peer) { continue }
+    members = largest[@partition.side_in_force(peer)]
     contact = members[@rng.below(members.size)]
     trace.print_introduction(@tracing, now, peer, contact)
     @introduce(peer, contact)
@@ -225,7 +231,7 @@ fn Network.check_newcomers(edit self) {
 }
 
 fn Network.has_lost_contact(self, peer: Peer) -> Bool {
-  @hosts[peer] is :up(member) and member.contact is some(contact) and not @is_up(contact)
+  @hosts[peer] is :up(member) and member.contact is some(contact) and not @can_reach(peer, contact)
 }
 
 // A node that's down misses the event.

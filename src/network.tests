@@ -81,18 +81,32 @@ fn Network.contacts(self) -> Map<Peer, Peer> {
   contacts
 }
 
+// The hosts as a node's check sees them: during a partition, those of other sides count as down.
+fn Network.hosts_seen_by(self, peer: Peer) -> List<Host> {
+  var hosts = copy @hosts
+  for other in 0..hosts.size {
+    if @partition.is_in_force and @partition.side_of(other) != @partition.side_of(peer) {
+      hosts[other] = :down(0)
+    }
+  }
+
+  hosts
+}
+
 // Runs a round, and expects new contacts for just the nodes whose checks call for them. `ages` has
 // the rounds that have run since each node started, or last got a contact.
 fn Network.run_checked_round(edit self, edit ages: List<Int>) {
   before = @contacts()
+  sides = copy @partition
   @run_round()
   after = @contacts()
-  expect after.keys() == before.keys()
+  expect after.keys() == before.keys() and @partition == sides
 
   for peer, contact in before {
-    largest = census.pieces(@hosts)[0]
+    hosts = @hosts_seen_by(peer)
+    largest = census.pieces(hosts)[0]
     ages[peer] += 1
-    if ages[peer] == @settings.patience and not @is_up(contact) and not largest.has(peer) {
+    if ages[peer] == @settings.patience and hosts[contact] is :down(_) and not largest.has(peer) {
       expect largest.has(after[peer])
       ages[peer] = 0
     } else {
@@ -103,7 +117,18 @@ fn Network.run_checked_round(edit self, edit ages: List<Int>) {
 
 type Few = Int where 0 <= it <= 7
 type ShortPatience = Int where 1 <= it <= 3
-type Churn = join | crash(Few) | reboot(Few) | restart_all | outage(Bool) | round | two_rounds
+
+type Churn =
+  | join
+  | crash(Few)
+  | reboot(Few)
+  | restart_all
+  | outage(Bool)
+  | split_off(Set<Few>)
+  | heal
+  | round
+  | two_rounds
+
 type Churns = List<Churn> where it.size <= 40
 
 test "a node gets a new contact exactly when its check calls for one" (
@@ -131,6 +156,8 @@ test "a node gets a new contact exactly when its check calls for one" (
         network.restart(network.crashed_peers().reversed())
       }
       :outage(is_on) => network.set_faults(Faults { loss: if is_on { 100 } else { 0 } })
+      :split_off(peers) => network.partition.split_off(peers.map(peer => Peer(peer)))
+      :heal => network.partition.heal()
       :round => network.run_checked_round(edit ages)
       :two_rounds => for _ in 0..2 { network.run_checked_round(edit ages) }
     }

@@ -13,6 +13,11 @@ pub fn Partition.new() -> Partition { Partition {} }
 
 pub fn Partition.side_of(self, peer: Peer) -> Side { @moved.get(peer) else 0 }
 
+// A node's side as far as messages go, so 0 for everyone once the partition is healed.
+pub fn Partition.side_in_force(self, peer: Peer) -> Side {
+  if @is_in_force { @side_of(peer) } else { 0 }
+}
+
 // Whether a partition is in force, and has these two nodes on different sides.
 pub fn Partition.separates(self, a: Peer, b: Peer) -> Bool {
   @is_in_force and @side_of(a) != @side_of(b)
