@@ -9,10 +9,11 @@ pub data Census {
   crashed: Size = 0,
   links: Size = 0,      // held at both ends, with the same generation
   one_sided: Size = 0,  // held by a live node, but not by its peer
-  wanting: Size = 0,    // nodes with two or more free slots that other live nodes could fill
+  wanting: Size = 0,    // nodes with two or more free slots that the live nodes in reach could fill
   spares: Size = 0,
   dead_spares: Size = 0,    // those that name a crashed node
   pieces: List<Size> = [],  // the size of each part that links connect, largest first
+  sides: Size = 1,          // how many a partition divides the live nodes into
 }
 
 pub data SideCensus {
@@ -31,7 +32,8 @@ pub fn of(network: Network) -> Census {
   }
 
   var census = Census { live: network.live_peers().size, crashed: network.crashed_peers().size }
-  possible_neighbors = min(network.settings.limits.active, census.live - 1)
+  side_sizes = live_by_side(network)
+  census.sides = max(side_sizes.size, 1)
   for owner, host in network.hosts {
     invariant (census.one_sided == 0)
       == every done in 0..owner { are_links_returned(network.hosts, done) }
@@ -57,6 +59,8 @@ pub fn of(network: Network) -> Census {
       }
     }
 
+    others = side_sizes[network.partition.side_in_force(owner)] - 1
+    possible_neighbors = min(network.settings.limits.active, others)
     if possible_neighbors - neighbors >= 2 { census.wanting += 1 }
     census.spares += member.view.passive.size
     census.dead_spares += member.view.passive.count(spare => not network.is_up(spare.peer))
@@ -64,6 +68,17 @@ pub fn of(network: Network) -> Census {
 
   census.pieces = pieces(network.hosts).map(members => members.size)
   census
+}
+
+// Counts the live nodes of each side that has any. Unless a partition is in force, all are on
+// side 0.
+pub fn live_by_side(network: Network) -> Map<Side, Int> {
+  var counts = Map<Side, Int>()
+  for peer in 0..network.hosts.size {
+    if network.is_up(peer) { counts.increment(network.partition.side_in_force(peer)) }
+  }
+
+  counts
 }
 
 // Measures each side that has live nodes, in order, whether or not the partition has been healed.
@@ -135,18 +150,20 @@ pub fn largest_pieces(hosts: [Host], partition: Partition) -> Map<Side, List<Pee
   largest
 }
 
-// Whether any live node has a live node of another piece as a spare or as its contact. Its scouts
-// may then still unite the two.
-pub fn one_piece_knows_another(hosts: [Host]) -> Bool {
-  pieces(hosts).any(members => knows_outsider(hosts, members))
+// Whether any live node has a live node of another piece as a spare or as its contact, with no
+// partition between them. Its scouts may then still unite the two.
+pub fn one_piece_knows_another(hosts: [Host], partition: Partition) -> Bool {
+  pieces(hosts).any(members => knows_outsider(hosts, partition, members))
 }
 
-fn knows_outsider(hosts: [Host], members: [Peer]) -> Bool {
+fn knows_outsider(hosts: [Host], partition: Partition, members: [Peer]) -> Bool {
   inside = Set.of(members)
   for owner in members {
     :up(member) = hosts[owner] else continue
-    if member.acquaintances().any(peer => hosts[peer] is :up(_) and not inside.has(peer)) {
-      return true
+    for peer in member.acquaintances() {
+      if hosts[peer] is :up(_) and not inside.has(peer) and not partition.separates(owner, peer) {
+        return true
+      }
     }
   }
 

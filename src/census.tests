@@ -55,7 +55,7 @@ fn node_after(id: Peer, events: [Event]) -> Node {
   member
 }
 
-test "a piece knows another by a spare, a suspect or a contact, but only if that's live" {
+test "a piece knows another by a spare, a suspect or a contact, if that's live and in reach" {
   (events, spare): (List<Event>, Spare) = each(
     ([:receive(1, :contacts([]))], Spare { peer: 1 }),
     ([:receive(1, :contacts([])), :tick, :tick], Spare { peer: 1, is_suspect: true }),
@@ -64,11 +64,21 @@ test "a piece knows another by a spare, a suspect or a contact, but only if that
 
   member = node_after(0, events)
   expect member.view.passive == [spare]
-  expect one_piece_knows_another([:up(member), :up(node_after(1, [])), :down(0)])
-  expect not one_piece_knows_another([:up(member), :down(0), :down(0), :up(node_after(3, []))])
+  pair: List<Host> = [:up(member), :up(node_after(1, [])), :down(0)]
+  strangers: List<Host> = [:up(member), :down(0), :down(0), :up(node_after(3, []))]
+  var partition = Partition.new()
+  expect one_piece_knows_another(pair, partition)
+  expect not one_piece_knows_another(strangers, partition)
+
+  partition.split_off([0, 1])
+  expect one_piece_knows_another(pair, partition)
+  partition.split_off([1])
+  expect not one_piece_knows_another(pair, partition)
+  partition.heal()
+  expect one_piece_knows_another(pair, partition)
 }
 
-expect not one_piece_knows_another(clique().hosts)
+expect not one_piece_knows_another(clique().hosts, Partition.new())
 
 // A link as one end holds it.
 data Held { owner: Peer, peer: Peer, generation: Generation }
@@ -118,6 +128,8 @@ fn plain_census(network: Network) -> Census {
 
   held = held_links(network)
   mutual = mutual_links(network)
+  partition = network.partition
+  sides = Set.of(live.map(peer => partition.side_of(peer)))
   Census {
     live: live.size,
     crashed: network.hosts.size - live.size,
@@ -125,12 +137,14 @@ fn plain_census(network: Network) -> Census {
     one_sided: held.size - mutual.size,
     wanting: live.count(owner => {
       neighbors = mutual.count(end => end.owner == owner)
-      strangers = live.size - 1 - neighbors
+      own_side = live.count(peer => partition.side_of(peer) == partition.side_of(owner))
+      strangers = (if partition.is_in_force { own_side } else { live.size }) - 1 - neighbors
       neighbors + 2 <= network.settings.limits.active and strangers >= 2
     }),
     spares: spares.size,
     dead_spares: spares.count(peer => not live.has(peer)),
     pieces: plain_pieces(network).map(members => members.size),
+    sides: if partition.is_in_force and sides.size > 1 { sides.size } else { 1 },
   }
 }
 

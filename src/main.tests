@@ -438,3 +438,48 @@ test "a newcomer's check doesn't count a link across the cut" with scenarios {
     ]
   })
 }
+
+test "a partitioned network settles on each side, and as one after healing" with scenarios {
+  input = "join 1\njoin 3 via node 0\nrun 10\n"
+    + "partition nodes 2 to 3\nsettle\nsides\nheal\nsettle\nsides\n"
+  expected = """
+     round    live  crashed   links  one-sided  pieces  largest  spares  dead-spares
+        13       4        0       2          0       2        2       8            0
+    settled in 3 rounds on 2 sides: repaired, and every link is known at both ends
+    side 0: live 2, pieces 1, links out 0, spares out 4
+    side 1: live 2, pieces 1, links out 0, spares out 4
+        16       4        0       6          0       1        4       0            0
+    settled in 3 rounds: repaired, and every link is known at both ends
+    side 0: live 2, pieces 1, links out 4, spares out 0
+    side 1: live 2, pieces 1, links out 4, spares out 0
+    messages: 268 sent, 0 lost, 0 repeated, 0 delayed, 31 blocked; stale disconnects ignored: 0
+
+    """
+  expect_output("--patience 2", input, expected)
+}
+
+test "the verdict counts just the sides that have live nodes" with scenarios {
+  (commands, verdict) = each(
+    ("partition node 1\npartition 0%\npartition node 2", "6 rounds on 3 sides: repaired"),
+    ("partition node 1\npartition node 2\ncrash node 0", "6 rounds on 2 sides: repaired"),
+    ("partition node 1\ncrash node 1", "6 rounds: repaired"),
+    ("partition 100%\ncrash 100%", "6 rounds: repaired"),
+  )
+
+  with_tool(() => {
+    expect run_command("", input: "join 3\nrun 5\n{commands}\nsettle").stdout.lines()[2]
+      == "settled in {verdict}, and every link is known at both ends"
+  })
+}
+
+// Nodes 1 and 2 know only node 0, which earns them no second wait.
+test "a side whose nodes know nothing of each other stays in pieces" with scenarios {
+  input = "loss 100%\njoin 1\njoin 2 via node 0\nrun 5\npartition nodes 1 to 2\nsettle\nsides"
+  with_tool(() => {
+    expect run_command("", input: input).stdout.lines()[2..5] == [
+      "settled in 71 rounds on 2 sides: NOT fully repaired, and every link is known at both ends",
+      "side 0: live 1, pieces 1, links out 0, spares out 0",
+      "side 1: live 2, pieces 2, links out 0, spares out 2",
+    ]
+  })
+}

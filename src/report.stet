@@ -39,9 +39,11 @@ pub fn side_line(state: SideCensus) -> Text {
     + "links out {state.links_out}, spares out {state.spares_out}"
 }
 
-pub fn settled(outcome: Outcome) -> Text {
+pub fn settled(network: Network, outcome: Outcome) -> Text {
+  sides = census.live_by_side(network).size
+  on_sides = if sides > 1 { " on {sides} sides" } else { "" }
   repair = if outcome.is_repaired { "repaired" } else { "NOT fully repaired" }
-  "settled in {outcome.rounds} rounds: {repair}, and every link is known at both ends"
+  "settled in {outcome.rounds} rounds{on_sides}: {repair}, and every link is known at both ends"
 }
 
 // A neighbor is written as PEER@GENERATION, and a spare that's a suspect as PEER?.

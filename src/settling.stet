@@ -10,8 +10,9 @@ import ./wire { Faults }
 
 const max_waits = 40  // for a repair, counting the first
 
-// A network is repaired when it's in one piece, and no node lacks more than one neighbor. That
-// isn't certain to happen, since the survivors of a crash may know nothing of each other.
+// A network is repaired when it's in one piece, and no node lacks more than one neighbor. During
+// a partition, that's asked of each side. It isn't certain to happen, since the survivors of a
+// crash or a cut may know nothing of each other.
 pub data Outcome { rounds: Size, is_repaired: Bool }
 
 spec fn has_enough_neighbors(network: Network) -> Bool {
@@ -39,7 +40,9 @@ pub fn settle(edit network: Network) -> Outcome {
   }
 
   // It only gives up on pieces that know of each other once it has run for longer than 40 waits.
-  claim if succeeds and not result.is_repaired and census.one_piece_knows_another(network.hosts) {
+  claim if succeeds
+      and not result.is_repaired
+      and census.one_piece_knows_another(network.hosts, network.partition) {
     result.rounds > 40 * (50 + rounds_to_ask_every_spare(network))
   }
 
@@ -76,7 +79,7 @@ pub fn settle(edit network: Network) -> Outcome {
     is_repaired = inspect(network)
     if network.wire.round == deadline
         and deadline < last_deadline
-        and census.one_piece_knows_another(network.hosts) {
+        and census.one_piece_knows_another(network.hosts, network.partition) {
       deadline += wait
     }
 
@@ -93,13 +96,16 @@ pub fn settle(edit network: Network) -> Outcome {
 fn inspect(network: Network) -> Bool {
   claim succeeds == are_links_mutual(network.hosts)
   claim if succeeds {
-    result == (has_enough_neighbors(network) and census.of(network).pieces.size <= 1)
+    result
+      == (has_enough_neighbors(network)
+        and census.of(network).pieces.size <= census.of(network).sides)
   }
 
   state = census.of(network)
   if state.one_sided > 0 { fail Violation.one_sided_links(state.one_sided) }
 
-  state.pieces.size <= 1 and state.wanting == 0
+  // The links across a partition have run out by now, so each side has at least one piece.
+  state.pieces.size <= state.sides and state.wanting == 0
 }
 
 // This is how long a node takes if none of its spares answers.

@@ -135,6 +135,8 @@ type Step =
   | reboot(Few)
   | run(Few)
   | faults(Percent, Percent, Percent, Few)
+  | split_off(Set<Few>)
+  | heal
 
 type Steps = List<Step> where it.size <= 40
 
@@ -145,6 +147,14 @@ fn live_views(network: Network) -> Map<Peer, View> {
   }
 
   views
+}
+
+// The live nodes on a node's side, or all of them if no partition is in force.
+fn own_side(network: Network, owner: Peer) -> List<Peer> {
+  partition = network.partition
+  network.live_peers().filter(peer => {
+    not partition.is_in_force or partition.side_of(peer) == partition.side_of(owner)
+  })
 }
 
 // Follows the links that both ends hold, without the help of the monitor or the census.
@@ -200,6 +210,8 @@ test "whatever happens, connections get later generations, and settle with both 
       }
       :faults(loss, repeat, delay, rounds) =>
         network.set_faults(Faults { loss, repeat, delay, max_delay: u32(1 + 3 * rounds) })
+      :split_off(peers) => network.partition.split_off(peers.map(peer => Peer(peer)))
+      :heal => network.partition.heal()
     }
   }
 
@@ -207,22 +219,33 @@ test "whatever happens, connections get later generations, and settle with both 
   _ = settle(edit network)
   for _ in 0..5 {
     expect history.check(network)
+    expect history.open.all(((owner, peer)) => own_side(network, owner).has(peer))
     network.run_round()
   }
 }
 
-// Whether some live node has a live node of another piece as a spare, or as its contact.
+// Whether some live node has a live node of its side but another piece as a spare or contact.
 fn has_acquainted_pieces(network: Network) -> Bool {
   for members in census.pieces(network.hosts) {
     for owner in members {
       :up(member) = network.hosts[owner] else panic("a piece has only live nodes")
       var known = member.view.passive.map(spare => spare.peer)
       if member.contact is some(contact) { known.push(contact) }
-      if known.any(peer => network.is_up(peer) and not members.has(peer)) { return true }
+      side = own_side(network, owner)
+      if known.any(peer => side.has(peer) and not members.has(peer)) { return true }
     }
   }
 
   false
+}
+
+// Whether each side is in one piece, and no node lacks two neighbors that its side could give it.
+fn plain_is_repaired(network: Network) -> Bool {
+  pieces = census.pieces(network.hosts).map(members => members.sorted())
+  live_views(network).all((owner, view) => {
+    side = own_side(network, owner)
+    pieces.has(side) and view.active.size + 2 > min(view.limits.active, side.size - 1)
+  })
 }
 
 // A slow `settle`, which follows README.md's words. The network must have had no faults.
@@ -233,7 +256,7 @@ fn plain_settle(edit network: Network) -> Outcome {
   run(edit network, rounds)
   for _ in 0..40 {
     for _ in 0..wait {
-      if inspect(network) { return Outcome { rounds, is_repaired: true } }
+      if plain_is_repaired(network) { return Outcome { rounds, is_repaired: true } }
       network.run_round()
       rounds += 1
     }
@@ -241,7 +264,7 @@ fn plain_settle(edit network: Network) -> Outcome {
     if not has_acquainted_pieces(network) { break }
   }
 
-  Outcome { rounds, is_repaired: inspect(network) }
+  Outcome { rounds, is_repaired: plain_is_repaired(network) }
 }
 
 type Sixteen = Int where 0 <= it < 16
@@ -258,6 +281,26 @@ test "settle waits for as long as one piece knows of another, and no longer" (
   run(edit network, 3)
   network.crash(victims.map(peer => Peer(peer)))
   var twin = copy network
+  expect settle(edit network) == plain_settle(edit twin)
+}
+
+test "settle waits for each side of a partition, and for the whole once it's healed" (
+  first_cut: Set<Sixteen>,
+  second_cut: Set<Sixteen>,
+  victims: Set<Sixteen>,
+  seed: Int,
+) {
+  limits = Limits { active: 3, passive: 3 }
+  var network = Network.new(Settings { limits, patience: 1, seed })
+  network.join(16)
+  run(edit network, 10)
+  for cut in [first_cut, second_cut] { network.partition.split_off(cut.map(peer => Peer(peer))) }
+  network.crash(victims.map(peer => Peer(peer)))
+  var twin = copy network
+  expect settle(edit network) == plain_settle(edit twin)
+
+  network.partition.heal()
+  twin.partition.heal()
   expect settle(edit network) == plain_settle(edit twin)
 }
 
