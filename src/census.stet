@@ -31,9 +31,10 @@ pub fn of(network: Network) -> Census {
       == every owner in 0..network.hosts.size { not lacks_neighbors(network, owner) }
   }
 
-  var census = Census { live: network.live_peers().size, crashed: network.crashed_peers().size }
   side_sizes = live_by_side(network)
-  census.sides = max(side_sizes.size, 1)
+  live = side_sizes.sum()
+  sides = max(side_sizes.count(size => size > 0), 1)
+  var census = Census { live, crashed: network.hosts.size - live, sides }
   for owner, host in network.hosts {
     invariant (census.one_sided == 0)
       == every done in 0..owner { are_links_returned(network.hosts, done) }
@@ -70,12 +71,11 @@ pub fn of(network: Network) -> Census {
   census
 }
 
-// Counts the live nodes of each side that has any. Unless a partition is in force, all are on
-// side 0.
-pub fn live_by_side(network: Network) -> Map<Side, Int> {
-  var counts = Map<Side, Int>()
-  for peer in 0..network.hosts.size {
-    if network.is_up(peer) { counts.increment(network.partition.side_in_force(peer)) }
+// How many live nodes each side has. Unless a partition is in force, they're all on side 0.
+fn live_by_side(network: Network) -> List<Size> {
+  var counts = List.filled(network.partition.newest_side + 1, Size(0))
+  for peer, host in network.hosts {
+    if host is :up(_) { counts[network.partition.side_in_force(peer)] += 1 }
   }
 
   counts

@@ -5,7 +5,7 @@ pub type Side = Int where it >= 0
 
 pub type Partition {
   pub readonly is_in_force: Bool = false,  // Once it's healed, its sides are only for reports.
-  newest_side: Side = 0,
+  pub readonly newest_side: Side = 0,
   moved: Map<Peer, Side> = Map(),  // the nodes that aren't on side 0
 }
 

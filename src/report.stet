@@ -40,7 +40,7 @@ pub fn side_line(state: SideCensus) -> Text {
 }
 
 pub fn settled(network: Network, outcome: Outcome) -> Text {
-  sides = census.live_by_side(network).size
+  sides = census.of(network).sides
   on_sides = if sides > 1 { " on {sides} sides" } else { "" }
   repair = if outcome.is_repaired { "repaired" } else { "NOT fully repaired" }
   "settled in {outcome.rounds} rounds{on_sides}: {repair}, and every link is known at both ends"
