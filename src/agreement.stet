@@ -7,10 +7,13 @@
 // 1. Each node's tick announces every link that it holds, so each pair then `converges`.
 // 2. Each delivery `keeps_in_step`, so each pair still converges, in whatever order messages come.
 // 3. The round ends with nothing on its way, and a pair that converges then agrees.
-// A node that's down sends nothing, so each round also brings the links to it nearer their end.
+// That holds for each pair that no partition separates, since none of its messages is blocked.
+// Nothing comes from a node that's down or across a partition, so each round also brings the links
+// to such a node nearer their end.
 import ./messages { Envelope, Message }
 import ./network { Host }
-import ./rules { is_live, stage }
+import ./partition { Partition }
+import ./rules { is_in_reach, is_live, stage }
 import ./view { Peer }
 import ./wire { Packet }
 
@@ -114,11 +117,13 @@ spec fn pair_converges(hosts: [Host], due: [Packet], a: Peer, b: Peer) -> Bool {
   )
 }
 
-// Whether all live nodes converge, given the packets that are on their way.
-pub spec fn all_converge(hosts: [Host], due: [Packet]) -> Bool {
+// Whether all live nodes in reach of each other converge, given the packets that are on their way.
+pub spec fn all_converge(hosts: [Host], partition: Partition, due: [Packet]) -> Bool {
   every a: Peer {
     every b: Peer {
-      if a != b and is_live(hosts, a) and is_live(hosts, b) { pair_converges(hosts, due, a, b) }
+      if a != b and is_live(hosts, a) and is_in_reach(hosts, partition, a, b) {
+        pair_converges(hosts, due, a, b)
+      }
     }
   }
 }
@@ -157,13 +162,18 @@ pub spec fn ticks_to_drop(hosts: [Host], owner: Peer, peer: Peer) -> Int {
   if hosts.get(owner) is some(:up(member)) { member.ticks_to_drop(peer) } else { 0 }
 }
 
-// Whether each link to a node that's down is nearer its end by a tick, for the owners below
+// Whether each link to a node that's out of reach is nearer its end by a tick, for the owners below
 // `count`, and no further from it for the rest.
-pub spec fn dead_links_fade(before: [Host], after: [Host], count: Int) -> Bool {
+pub spec fn dead_links_fade(
+  before: [Host],
+  after: [Host],
+  partition: Partition,
+  count: Int,
+) -> Bool {
   every owner: Peer {
     every peer: Peer {
       left = ticks_to_drop(before, owner, peer)
-      is_live(before, peer)
+      is_in_reach(before, partition, owner, peer)
         or ticks_to_drop(after, owner, peer) <= if owner < count { max(left - 1, 0) } else { left }
     }
   }

@@ -1,7 +1,7 @@
 // Measures the whole network from outside, as no node could.
 import ./network { Host, Network }
 import ./partition { Partition, Side }
-import ./rules { are_links_mutual, are_links_returned, holds_link, lacks_neighbors }
+import ./rules { are_links_mutual, are_links_returned, holds_link, lacks_neighbors, live_on_side }
 import ./view { Generation, Peer }
 
 pub data Census {
@@ -30,6 +30,8 @@ pub fn of(network: Network) -> Census {
     (result.wanting == 0)
       == every owner in 0..network.hosts.size { not lacks_neighbors(network, owner) }
   }
+
+  claim network.partition.is_in_force or result.sides == 1
 
   side_sizes = live_by_side(network)
   live = side_sizes.sum()
@@ -73,8 +75,12 @@ pub fn of(network: Network) -> Census {
 
 // How many live nodes each side has. Unless a partition is in force, they're all on side 0.
 fn live_by_side(network: Network) -> List<Size> {
+  claim every side, count in result { count == live_on_side(network, side, network.hosts.size) }
+
   var counts = List.filled(network.partition.newest_side + 1, Size(0))
   for peer, host in network.hosts {
+    invariant every side, count in counts { count == live_on_side(network, side, peer) }
+
     if host is :up(_) { counts[network.partition.side_in_force(peer)] += 1 }
   }
 

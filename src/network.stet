@@ -11,7 +11,7 @@ import ./messages { Envelope }
 import ./monitor { Monitor, ends_of }
 import ./node { Event, Node, Patience }
 import ./partition { Partition, Side }
-import ./rules { live_nodes_agree, stage }
+import ./rules { is_live, live_nodes_agree, stage }
 import ./trace
 import ./view { Generation, Limits, Peer }
 import ./wire { Faults, Packet, Wire }
@@ -119,7 +119,7 @@ fn Network.start(edit self, peer: Peer) {
 fn Network.introduce(edit self, peer: Peer, contact: Peer) {
   claim fails or Network.dispatch never failed
   claim links_stand_still(old @hosts, @hosts) and identical(@wire, old @wire)
-  claim @settings == old @settings
+  claim @settings == old @settings and identical(@partition, old @partition)
 
   @dispatch(peer, :introduce(contact))
   @checks[peer] = @wire.round + @settings.patience
@@ -137,36 +137,44 @@ pub fn Network.crash(edit self, peers: [Peer]) {
 pub fn Network.run_round(edit self) {
   spec is_quiet = (old @wire).is_calm() and (old @wire).is_empty()
 
-  claim @wire.faults == old @wire.faults and @settings == old @settings
+  claim @wire.faults == old @wire.faults
+    and @settings == old @settings
+    and identical(@partition, old @partition)
   claim @wire.round == old @wire.round + 1 and @hosts.size == old @hosts.size
 
   // A round doesn't hide what the monitor finds.
   claim fails or Network.dispatch never failed
 
-  // However the nodes stand, one round without faults or late messages makes the live ones agree.
+  // However the nodes stand, one round without faults or late messages makes the live ones of
+  // each side agree.
   claim if succeeds and is_quiet {
-    live_nodes_agree(@hosts) and @wire.is_calm() and @wire.is_empty()
+    live_nodes_agree(@hosts, @partition) and @wire.is_calm() and @wire.is_empty()
   }
 
-  // It also brings each link to a crashed node nearer its end.
+  // It also brings each link to a crashed node, or across a partition, nearer its end.
   claim same_are_live(old @hosts, @hosts)
-  claim if succeeds and is_quiet { dead_links_fade(old @hosts, @hosts, @hosts.size) }
+  claim if succeeds and is_quiet { dead_links_fade(old @hosts, @hosts, @partition, @hosts.size) }
 
   @wire.start_round()
   for peer in 0..@hosts.size {
     invariant @hosts.size == old @hosts.size
     invariant if is_quiet { @wire.is_calm() and have_ticked(@hosts, @wire.due, peer) }
-    invariant same_are_live(old @hosts, @hosts) and dead_links_fade(old @hosts, @hosts, peer)
+    invariant same_are_live(old @hosts, @hosts)
+      and dead_links_fade(old @hosts, @hosts, @partition, peer)
     invariant if is_quiet { senders_are_live(@hosts, @wire.due) }
 
     @dispatch(peer, :tick)
   }
 
   loop {
-    invariant if is_quiet { @wire.is_calm() and all_converge(@hosts, @wire.due) }
+    invariant if is_quiet {
+      @wire.is_calm() and all_converge(@hosts, @partition, @wire.due)
+    }
+
     invariant @hosts.size == old @hosts.size and same_are_live(old @hosts, @hosts)
     invariant if is_quiet {
-      senders_are_live(@hosts, @wire.due) and dead_links_fade(old @hosts, @hosts, @hosts.size)
+      senders_are_live(@hosts, @wire.due)
+        and dead_links_fade(old @hosts, @hosts, @partition, @hosts.size)
     }
 
     spec due = @wire.due
@@ -187,6 +195,25 @@ pub fn Network.run_round(edit self) {
 
 // The sides count as they are when a packet arrives, and not as they were when it was sent.
 fn Network.deliver(edit self, packet: Packet) {
+  claim fails or Network.dispatch never failed
+
+  // Each of these keeps one of run_round's invariants.
+  claim @wire.faults == old @wire.faults and @wire.round == old @wire.round
+  claim @settings == old @settings and identical(@partition, old @partition)
+  claim @hosts.size == old @hosts.size and same_are_live(old @hosts, @hosts)
+  claim if (old @wire).is_calm() { @wire.is_calm() }
+  claim if succeeds and (old @wire).is_calm() {
+    if all_converge(old @hosts, @partition, old @wire.due + [packet]) {
+      all_converge(@hosts, @partition, @wire.due)
+    }
+  }
+
+  claim if (old @wire).is_calm() and senders_are_live(old @hosts, old @wire.due) {
+    senders_are_live(@hosts, @wire.due)
+  }
+
+  claim if is_live(old @hosts, packet.from) { dead_links_fade(old @hosts, @hosts, @partition, 0) }
+
   fate: trace.Fate = if not @is_up(packet.to) {
     :missed
   } else if @partition.separates(packet.from, packet.to) {
@@ -210,7 +237,7 @@ fn Network.check_newcomers(edit self) {
 
   // A new contact changes no link and sends nothing, so the nodes agree as well as they did.
   claim links_stand_still(old @hosts, @hosts) and identical(@wire, old @wire)
-  claim @settings == old @settings
+  claim @settings == old @settings and identical(@partition, old @partition)
 
   now = @wire.round
   orphans = @checks.keys().filter(peer => @checks[peer] == now and @has_lost_contact(peer))
@@ -239,7 +266,9 @@ fn Network.dispatch(edit self, peer: Peer, event: Event) {
   claim fails or Monitor.observe never failed
 
   // Each of these keeps one of run_round's invariants.
-  claim @wire.faults == old @wire.faults and @settings == old @settings
+  claim @wire.faults == old @wire.faults
+    and @settings == old @settings
+    and identical(@partition, old @partition)
   claim @hosts.size == old @hosts.size
   claim if (old @wire).is_calm() { @wire.is_calm() }
   claim if succeeds
@@ -250,8 +279,8 @@ fn Network.dispatch(edit self, peer: Peer, event: Event) {
   }
 
   claim if succeeds and (old @wire).is_calm() and event is :receive(from, message) {
-    if all_converge(old @hosts, old @wire.due + [Packet { from, to: peer, message }]) {
-      all_converge(@hosts, @wire.due)
+    if all_converge(old @hosts, @partition, old @wire.due + [Packet { from, to: peer, message }]) {
+      all_converge(@hosts, @partition, @wire.due)
     }
   }
 
@@ -263,7 +292,7 @@ fn Network.dispatch(edit self, peer: Peer, event: Event) {
   claim every owner: Peer {
     every other: Peer {
       left = ticks_to_drop(old @hosts, owner, other)
-      (event is :receive(from, _) and from == other)
+      (owner == peer and event is :receive(from, _) and from == other)
         or ticks_to_drop(@hosts, owner, other)
           <= if owner == peer and event is :tick { max(left - 1, 0) } else { left }
     }

@@ -1,8 +1,14 @@
 // The terms in which the rules about a whole network are claimed. Nothing in this file runs.
 import ./network { Host, Network }
+import ./partition { Partition }
 import ./view { Generation, Peer }
 
 pub spec fn is_live(hosts: [Host], peer: Peer) -> Bool { hosts.get(peer) is some(:up(_)) }
+
+// Whether `peer` is live, and no partition lies between it and `owner`.
+pub spec fn is_in_reach(hosts: [Host], partition: Partition, owner: Peer, peer: Peer) -> Bool {
+  is_live(hosts, peer) and not partition.separates(owner, peer)
+}
 
 // Whether `owner` is live, and holds a link to `peer` at this generation.
 pub spec fn holds_link(hosts: [Host], owner: Peer, peer: Peer, generation: Generation) -> Bool {
@@ -23,23 +29,42 @@ pub spec fn are_links_mutual(hosts: [Host]) -> Bool {
   every owner in 0..hosts.size { are_links_returned(hosts, owner) }
 }
 
-// Whether each link between two live nodes is known at both ends, with the same generation.
-pub spec fn live_nodes_agree(hosts: [Host]) -> Bool {
+pub spec fn no_link_crosses(hosts: [Host], partition: Partition) -> Bool {
+  every owner, host in hosts {
+    if host is :up(member) {
+      every peer, _ in member.view.active { not partition.separates(owner, peer) }
+    }
+  }
+}
+
+// Whether each link between two live nodes is known at both ends, with the same generation, unless
+// it crosses a partition.
+pub spec fn live_nodes_agree(hosts: [Host], partition: Partition) -> Bool {
   every owner, host in hosts {
     if host is :up(member) {
       every peer, link in member.view.active {
-        if is_live(hosts, peer) { holds_link(hosts, peer, owner, link.generation) }
+        if is_in_reach(hosts, partition, owner, peer) {
+          holds_link(hosts, peer, owner, link.generation)
+        }
       }
     }
   }
 }
 
-// Whether `owner` is live, and could have at least two more neighbors than it has.
+// How many of the nodes below `count` are live on this side.
+pub spec fn live_on_side(network: Network, side: Int, count: Int) -> Int {
+  range_list(0, count).count(peer => {
+    is_live(network.hosts, peer) and network.partition.side_in_force(peer) == side
+  })
+}
+
+// Whether `owner` is live, and its side could give it at least two more neighbors than it has.
 pub spec fn lacks_neighbors(network: Network, owner: Peer) -> Bool {
   owner < network.hosts.size
     and network.hosts[owner] is :up(member)
     and member.view.active.size + 2 <= network.settings.limits.active
-    and member.view.active.size + 2 < network.hosts.count(host => host is :up(_))
+    and member.view.active.size + 2
+      < live_on_side(network, network.partition.side_in_force(owner), network.hosts.size)
 }
 
 // A node that's down has finished with every generation up to its saved counter.

@@ -4,7 +4,7 @@ import ./census
 import ./monitor { Violation }
 import ./network { Network }
 import ./piece
-import ./rules { are_links_mutual, is_live, lacks_neighbors, live_nodes_agree }
+import ./rules { are_links_mutual, is_in_reach, lacks_neighbors, live_nodes_agree, no_link_crosses }
 import ./view { Peer }
 import ./wire { Faults }
 
@@ -19,11 +19,12 @@ spec fn has_enough_neighbors(network: Network) -> Bool {
   every owner in 0..network.hosts.size { not lacks_neighbors(network, owner) }
 }
 
-// Whether every link to a node that's down will be dropped within this many ticks.
+// Whether every link to a node that's out of reach will be dropped within this many ticks.
 spec fn dead_links_end_within(network: Network, ticks: Int) -> Bool {
   every owner: Peer {
     every peer: Peer {
-      is_live(network.hosts, peer) or ticks_to_drop(network.hosts, owner, peer) <= ticks
+      is_in_reach(network.hosts, network.partition, owner, peer)
+        or ticks_to_drop(network.hosts, owner, peer) <= ticks
     }
   }
 }
@@ -34,6 +35,8 @@ pub fn settle(edit network: Network) -> Outcome {
   // Whatever came before, the wait is long enough, so the check for one-sided links always passes.
   claim inspect never failed
   claim if succeeds { are_links_mutual(network.hosts) }
+  claim if succeeds { no_link_crosses(network.hosts, network.partition) }
+  claim identical(network.partition, old network.partition)
   claim if succeeds and result.is_repaired { has_enough_neighbors(network) }
   claim if succeeds {
     last inspect returned verdict and verdict == result.is_repaired
@@ -64,7 +67,7 @@ pub fn settle(edit network: Network) -> Outcome {
   for waited in 0..patience + 1 {
     invariant network.wire.is_calm() and network.wire.is_empty()
     invariant dead_links_end_within(network, patience + 1 - waited)
-    invariant waited == 0 or live_nodes_agree(network.hosts)
+    invariant waited == 0 or live_nodes_agree(network.hosts, network.partition)
 
     network.run_round()
   }
@@ -74,7 +77,8 @@ pub fn settle(edit network: Network) -> Outcome {
   last_deadline = network.wire.round + max_waits * wait
   loop {
     invariant network.wire.is_calm() and network.wire.is_empty()
-    invariant dead_links_end_within(network, 0) and live_nodes_agree(network.hosts)
+    invariant dead_links_end_within(network, 0)
+      and live_nodes_agree(network.hosts, network.partition)
 
     is_repaired = inspect(network)
     if network.wire.round == deadline
