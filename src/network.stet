@@ -145,6 +145,9 @@ pub fn Network.run_round(edit self) {
   // A round doesn't hide what the monitor finds.
   claim fails or Network.dispatch never failed
 
+  // Nor does it drop a packet that it has taken from the wire.
+  claim after Wire.take_due(_) returned some(packet) { Network.deliver(_, packet) called }
+
   // However the nodes stand, one round without faults or late messages makes the live ones of
   // each side agree.
   claim if succeeds and is_quiet {
@@ -195,6 +198,17 @@ pub fn Network.run_round(edit self) {
 
 // The sides count as they are when a packet arrives, and not as they were when it was sent.
 fn Network.deliver(edit self, packet: Packet) {
+  // A packet for a live node is blocked and counted if it would cross a partition. If it wouldn't,
+  // it's handed to the node.
+  spec is_blocked =
+    is_live(old @hosts, packet.to) and (old @partition).separates(packet.from, packet.to)
+
+  claim @blocked == old @blocked + if is_blocked { 1 } else { 0 }
+  claim if is_blocked {
+    identical(@hosts, old @hosts) and identical(@wire, old @wire)
+  }
+
+  claim is_blocked or Network.dispatch(_, packet.to, :receive(packet.from, packet.message)) called
   claim fails or Network.dispatch never failed
 
   // Each of these keeps one of run_round's invariants.
@@ -263,6 +277,12 @@ fn Network.has_lost_contact(self, peer: Peer) -> Bool {
 
 // A node that's down misses the event.
 fn Network.dispatch(edit self, peer: Peer, event: Event) {
+  // This is the only way to a node, so no message reaches one across a partition.
+  proved require if event is :receive(from, _) and is_live(@hosts, peer) {
+    not @partition.separates(from, peer)
+  }
+
+  claim if is_live(old @hosts, peer) { Node.handle(_, event) called }
   claim fails or Monitor.observe never failed
 
   // Each of these keeps one of run_round's invariants.

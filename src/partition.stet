@@ -8,6 +8,7 @@ pub type Partition {
   pub readonly newest_side: Side = 0,
   moved: Map<Peer, Side> = Map(),  // the nodes that aren't on side 0
 }
+  claim every _, side in @moved { side <= @newest_side }
 
 pub fn Partition.new() -> Partition { Partition {} }
 
@@ -28,6 +29,16 @@ pub fn Partition.has_happened(self) -> Bool { @newest_side > 0 }
 
 // Moves these nodes to a new side. If no partition is in force, everyone starts from side 0.
 pub fn Partition.split_off(edit self, peers: [Peer]) {
+  claim @is_in_force and @newest_side == if old @is_in_force { old @newest_side + 1 } else { 1 }
+  claim every peer: Peer {
+    @side_of(peer) == if peers.has(peer) { @newest_side } else { (old self).side_in_force(peer) }
+  }
+
+  // The nodes that it moves are cut off from all the rest, and not from each other.
+  claim every moved in peers {
+    every other: Peer { @separates(moved, other) == not peers.has(other) }
+  }
+
   if not @is_in_force { self = Partition { is_in_force: true } }
   @newest_side += 1
   for peer in peers { @moved[peer] = @newest_side }
@@ -38,4 +49,12 @@ pub fn Partition.admit(edit self, newcomer: Peer, contact: Peer) {
   if @moved.get(contact) is some(side) { @moved[newcomer] = side }
 }
 
-pub fn Partition.heal(edit self) { @is_in_force = false }
+pub fn Partition.heal(edit self) {
+  claim every a: Peer {
+    every b: Peer {
+      not @separates(a, b) and @side_of(a) == (old self).side_of(a)
+    }
+  }
+
+  @is_in_force = false
+}
