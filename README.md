@@ -3,7 +3,8 @@
 Membership rules for peers that each know only a small part of their network, and a simulator to
 study them in. A node keeps a few two-way links (its *active* list) and a larger reserve of spare
 contacts (its *passive* list). The simulated network loses, delays, repeats and reorders messages,
-and crashes nodes. The design follows HyParView, with a generation number on each link.
+crashes nodes, and can be partitioned. The design follows HyParView, with a generation number on
+each link.
 
 ## Running it
 `stet build` writes the program to tmp/main. It reads a script from a file, or from standard input.
@@ -39,11 +40,14 @@ connect, and `largest` is the size of the biggest. `dead-spares` are spares that
 | `join 20`, `join 20 via node 3` | Adds nodes, numbered from 0. Each joins through a random live node, or the one named |
 | `crash node 3`, `crash 30%` | Crashes one node, or a random share of the live ones |
 | `restart node 3`, `restart 100%` | Restarts crashed nodes, which join through a random live node |
+| `partition node 3`, `partition nodes 10 to 19`, `partition 30%` | Moves nodes, or a random share of the live ones, to a new side of a partition |
+| `heal` | Ends the whole partition |
 | `loss 10%`, `repeat 5%` | Sets the chance that a message is lost, or arrives twice |
 | `delay 20% up to 8` | Sets the chance that a message is late, by 1 to 8 rounds |
 | `run 50`, `run 50 report every 10` | Runs rounds. In each, every node's timer fires once |
 | `settle` | Suspends the faults until late messages have arrived and repairs are done, and reports |
 | `report` | Prints a row of the table above |
+| `sides` | Prints a line for each side that has live nodes |
 | `show`, `show node 3` | Prints lists. `7@12` is a link to node 7 at generation 12, and `9?` a spare that didn't answer |
 | `trace links`, `trace messages`, `trace off` | Prints links opening and closing, or every message too |
 
@@ -64,6 +68,65 @@ contact as `round 2: node 2 is introduced to 1`.
 **Settling.** `settle` stops as soon as it finds the network repaired. It waits for that for 50 rounds
 plus the time to ask every spare. It then waits again for as long if any live node has a live node of
 another piece as a spare, suspect or not, or as its contact. It stops after 40 waits in all.
+
+## Partitions
+This study cuts off 60 of 200 nodes, lets each side repair itself, and heals the cut much later.
+
+```sh
+tmp/main --seed 1 <<'END'
+join 200
+run 60
+partition 30%
+settle
+sides
+run 200
+heal
+settle
+sides
+END
+```
+```text
+ round    live  crashed   links  one-sided  pieces  largest  spares  dead-spares
+   127     200        0     497          0       2      140    5998            0
+settled in 67 rounds on 2 sides: repaired, and every link is known at both ends
+side 0: live 140, pieces 1, links out 0, spares out 302
+side 1: live 60, pieces 1, links out 0, spares out 466
+   333     200        0     490          0       1      200    5993            0
+settled in 6 rounds: repaired, and every link is known at both ends
+side 0: live 140, pieces 1, links out 20, spares out 132
+side 1: live 60, pieces 1, links out 20, spares out 209
+messages: 421583 sent, 0 lost, 0 repeated, 0 delayed, 7398 blocked; stale disconnects ignored: 0
+```
+A side's `pieces` use only the links within it. `links out` are held at both ends and lead to another
+side, and `spares out` are its nodes' spares, suspect or not, that are live on another side. Here the
+sides are one piece again within six rounds of `heal`, but only 20 of the 490 links join them so far.
+
+**Sides.** Nodes start on side 0, and each `partition` takes the next number from 1, even if it moves
+no node. A range includes both ends, and named nodes may be crashed. A percentage picks the nodes that
+`crash` would have. A node keeps its side through crashes and restarts, and a newcomer takes its
+contact's, or side 0 if it has none. After `heal`, sides matter only to `sides` and to `show`, which
+writes `node 3 (side 1):`. The next `partition` puts everyone on side 0, and numbers from 1 again.
+
+**Messages.** No node is told of a cut. After loss, repeats and delay, a message is blocked if it
+arrives for a live node while a partition has its sender on another side. So a late one can be blocked
+by a later cut, or get through after `heal`. `trace messages` says `blocked`, and once any `partition`
+has run, the last line counts each blocked copy. `report` counts a link across the cut for as long as
+both ends hold it.
+
+**During a partition,** which `settle` doesn't suspend:
+- A restarted node joins through a live node of its own side, or of any side if its own has none.
+- A newcomer's check counts a contact on another side as down. It uses the largest piece of the
+  newcomer's own side, by the links within that side.
+- The network is repaired when each side is in one piece, and no node lacks two neighbors that its side
+  could give it. Only a spare or a contact on a node's own side earns another wait. The verdict counts
+  the sides that have live nodes, if there are two or more.
+
+**Limits.**
+- A small side may stay in pieces, since its nodes may know none of the others. With `partition 5%` in
+  the study above, side 1's ten nodes end in three pieces, and `settle` says "NOT fully repaired".
+- Sides that have forgotten each other stay apart after `heal`. Spares on another side stop answering,
+  so they're the first to be evicted, and `spares out` can fall to 0. The only way back is then a node
+  whose contact is live on another side, which `sides` doesn't count.
 
 ## The nodes' rules
 They're in src/node.stet, and the messages are in src/messages.stet.
@@ -95,18 +158,23 @@ They're in src/node.stet, and the messages are in src/messages.stet.
   after exactly as many requests as the patience, one at each tick. A node that had a spare which
   isn't a suspect, and wasn't waiting, doesn't turn to a neighbor that it has just dropped.
 
-**Proved of the simulated network,** whatever faults, crashes and restarts came before:
-- Once `settle` has waited, every link is known at both ends with the same generation. So its check
-  for one-sided links can't fail. One round with no faults and no late messages makes all live nodes
-  agree, and links to crashed nodes run out within the patience and one more round. src/agreement.stet
-  has the argument.
+**Proved of the simulated network,** whatever faults, crashes, restarts and partitions came before:
+- Once `settle` has waited, every link is known at both ends with the same generation, and none crosses
+  a partition. So its check for one-sided links can't fail. One round with no faults and no late
+  messages makes the live nodes of each side agree, and links to crashed nodes or across a partition
+  run out within the patience and one more round. src/agreement.stet has the argument.
+- No message reaches a node across a partition. Every other that arrives for a live node is handed to
+  it, and the count of blocked ones is exact.
+- The nodes that are moved to a new side are cut off from all the rest, and not from each other. After
+  healing, no node is cut off. Which nodes a command moves, and a newcomer's side, are only tested.
 - Each link that a node has with a peer has a later generation than all of its earlier links with
   that peer, even across crashes and restarts.
 - Every node runs with its own id, and with the network's limits and patience.
 - The census counts no one-sided link exactly when there's none. `settle` only finds the network
-  repaired if no node lacks two neighbors that it could have.
-- If the census finds that one piece knows of another, `settle` doesn't give up until it has run for
-  longer than 40 waits take. Finding that, and the time to ask every spare, are only tested.
+  repaired if no node lacks two neighbors that it could have, from its own side during a partition.
+- If the census finds that one piece knows of another, with no partition between them, `settle` doesn't
+  give up until it has run for longer than 40 waits take. Finding that, and the time to ask every
+  spare, are only tested.
 - If the monitor or a `settle` finds a broken rule, the program exits with 1.
 
 **Where the proofs stop.** They cover calls that return, so it isn't proved that a round or a `settle`
@@ -119,10 +187,11 @@ read, or how results are printed.
 link is known at both ends. The compiler checks that a run can't use the clock or the host's randomness.
 
 **Only tested:** joining, shuffles, when a request is marked as urgent, the order of spares, repair
-after crashes and outages, the reuniting of pieces, the rates of faults, that a seed repeats its run,
-the monitor of generations, and the commands, reports and traces. The census's counts, including the
-pieces that "repaired" also depends on, are compared with a plain version's on generated runs. So are
-which nodes get a new contact and when, and the round in which `settle` stops.
+after crashes, outages and cuts, the reuniting of pieces and sides, a restarted node's contact, the
+rates of faults, that a seed repeats its run, the monitor of generations, and the commands, reports
+and traces. The census's counts, including each side's and the pieces that "repaired" also depends on,
+are compared with a plain version's on generated runs. So are which nodes get a new contact and when,
+and the round in which `settle` stops.
 
 Staying in one piece is likely, but not guaranteed. Survivors that know nothing of each other stay
 apart, and a contact that crashes after the newcomer's check isn't replaced. `settle` may then say

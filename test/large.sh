@@ -27,3 +27,28 @@ grep -q 'stale disconnects ignored: [1-9]' first.txt
 
 "$PROGRAM" < script.txt > second.txt
 cmp first.txt second.txt
+
+# The same network is cut in three, with joins, crashes and restarts during the cut, and then healed.
+"$PROGRAM" > cut.txt <<'END'
+loss 10%
+repeat 5%
+delay 20% up to 8
+join 5000
+run 60
+partition nodes 0 to 1999
+partition 30%
+run 5
+join 500
+crash 10%
+restart 100%
+settle
+sides
+heal
+settle
+END
+
+cat cut.txt
+test "$(awk '$1 ~ /^[0-9]+$/ { printf "%s %s %s;", $2, $5, $6 }' cut.txt)" = "5500 0 3;5500 0 1;"
+test "$(grep -c 'pieces 1, links out 0,' cut.txt)" = 3
+grep -q 'rounds on 3 sides: repaired' cut.txt
+grep -q 'rounds: repaired' cut.txt
