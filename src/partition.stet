@@ -21,6 +21,9 @@ pub fn Partition.side_in_force(self, peer: Peer) -> Side {
 
 // Whether a partition is in force, and has these two nodes on different sides.
 pub fn Partition.separates(self, a: Peer, b: Peer) -> Bool {
+  // The sides that `settle` judges are the ones that messages can't leave.
+  claim result == (@side_in_force(a) != @side_in_force(b))
+
   @is_in_force and @side_of(a) != @side_of(b)
 }
 
