@@ -123,7 +123,8 @@ both ends hold it.
 
 **Limits.**
 - A small side may stay in pieces, since its nodes may know none of the others. With `partition 5%` in
-  the study above, side 1's ten nodes end in three pieces, and `settle` says "NOT fully repaired".
+  the study above, the first `settle` leaves side 1's ten nodes in three pieces, and says "NOT fully
+  repaired".
 - Sides that have forgotten each other stay apart after `heal`. Spares on another side stop answering,
   so they're the first to be evicted, and `spares out` can fall to 0. The only way back is then a node
   whose contact is live on another side, which `sides` doesn't count.
