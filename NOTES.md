@@ -1,7 +1,10 @@
 # Notes
 
 ## Open questions
-None.
+- Which peers should a warm restart leave out, when they don't all fit? The ticket makes spares of all
+  the peers in both lists, but those can outnumber `--passive`: 35 against 30 in a large network with
+  the default limits. Rule 1 outranks that, so the node keeps as many as fit, in the ticket's order,
+  and forgets the last ones, suspect or not. The other choice would be to forget suspects first.
 
 ## Rules that must always hold
 1. Neither of a node's lists exceeds its limit or holds the node itself, and no peer is in both.
@@ -17,13 +20,16 @@ None.
 9. `settle` never gives up before its last wait while one piece knows of another that no partition
    separates it from.
 10. No message is delivered across a partition, and no other is blocked. No node is told of one.
+11. A warm restart brings back no link, and no peer that wasn't in the node's lists at its latest crash.
 
 ## Other rules that a user would notice
-- One counter survives a crash. Each node is taken to have a disk that holds it, written before the
-  node sends anything.
-- A restart empties both lists. Messages that were sent before the crash can still arrive after it.
-- A node that starts when no other is live founds the network.
-- Besides its two lists, a node remembers the last contact that it was given, until it crashes.
+- One counter and the peers in both lists survive a crash. Each node is taken to have a disk that holds
+  them, written before the node sends anything.
+- A restart without `warm` empties both lists. Messages that were sent before the crash can still
+  arrive after any restart.
+- A node that starts with empty lists when no other is live founds the network.
+- Besides its two lists, a node remembers the last contact that it was given, until it crashes. A warm
+  restart brings that peer back only if it was in a list, and then as a plain spare.
 - A new contact goes to the front of the node's spares, and a full list gives up a spare for it.
 - A contact that has crashed and restarted by the time of the check isn't replaced. A founder has no
   contact, and so no check.
@@ -53,6 +59,7 @@ None.
 - A newcomer takes its contact's side only as it joins. A new contact from its check doesn't move it,
   even after `heal`.
 - Nodes that restart in one command count as live for those that follow them in it. So if a whole side
-  restarts, the first node joins through another side, and the rest through their own.
+  restarts without `warm`, the first node joins through another side, and the rest through their own.
+  A node that has come back warm can be the contact of a later one whose lists were empty.
 - Reports and traces don't change a run. A trace doesn't show a crash, or the links that a node
   loses by its own crash.
