@@ -37,6 +37,15 @@ pub fn View.new(owner: Peer, limits: Limits) -> View {
   View { owner, limits, active: Map(), passive: [] }
 }
 
+// The view that a warm restart begins with. Its spares are the neighbors, lowest id first, and then
+// the present spares. Those can be more than the passive list may hold, so the last are left out.
+pub fn View.without_links(self) -> View {
+  var passive = @active.keys().sorted().map(peer => Spare { peer })
+  passive.extend(@passive)
+  passive.truncate(@limits.passive)
+  View { owner: @owner, limits: @limits, active: Map(), passive }
+}
+
 pub fn View.free_slots(self) -> Int { @limits.active - @active.size }
 
 pub fn View.has_room_for(self, peer: Peer) -> Bool { @active.has(peer) or @free_slots() > 0 }

@@ -53,3 +53,25 @@ test "a sample has neighbors and spares, but no suspects" (seed: Int) {
   view.link(3, Link { generation: 1, heard_at: 0 })
   expect view.sample(edit rng) == [3, 1]
 }
+
+// Node 0, with the neighbors 7 and 4, and the spares 9, 2? and 5 as far as they fit.
+fn linked_view(passive: PassiveLimit) -> View {
+  var view = View.new(0, Limits { active: 2, passive }), rng = random.new(1)
+  for peer in [7, 4] { view.link(peer, Link { generation: 1, heard_at: 0 }) }
+  for peer in [9, 2, 5].first_items(passive) {
+    view.queue(Spare { peer, is_suspect: peer == 2 }, :back, edit rng)
+  }
+
+  view
+}
+
+test "without links, the neighbors go ahead of the spares, and a suspect stays one" {
+  view = linked_view(each(5, 6)).without_links()
+  expect view.active.is_empty() and view.spare_peers() == [4, 7, 9, 2, 5]
+  expect view.passive.filter(spare => spare.is_suspect) == [Spare { peer: 2, is_suspect: true }]
+}
+
+test "without links, the last peers are left out if they don't all fit" {
+  passive = each(1..=4)
+  expect linked_view(passive).without_links().spare_peers() == [4, 7, 9, 2].first_items(passive)
+}
