@@ -64,8 +64,8 @@ test "a piece knows another by a spare, a suspect or a contact, if that's live a
 
   member = node_after(0, events)
   expect member.view.passive == [spare]
-  pair: List<Host> = [:up(member), :up(node_after(1, [])), :down(0)]
-  strangers: List<Host> = [:up(member), :down(0), :down(0), :up(node_after(3, []))]
+  pair: List<Host> = [:up(member), :up(node_after(1, [])), :down(0, none)]
+  strangers: List<Host> = [:up(member), :down(0, none), :down(0, none), :up(node_after(3, []))]
   var partition = Partition.new()
   expect one_piece_knows_another(pair, partition)
   expect not one_piece_knows_another(strangers, partition)

@@ -13,13 +13,14 @@ import ./node { Event, Node, Patience }
 import ./partition { Partition, Side }
 import ./rules { is_live, live_nodes_agree, stage }
 import ./trace
-import ./view { Generation, Limits, Peer }
+import ./view { Generation, Limits, Peer, View }
 import ./wire { Faults, Packet, Wire }
 
 pub data Settings { limits: Limits, patience: Patience, seed: Int }
 
-// A crash loses everything but the counter, which a node saves after each event.
-pub type Host = up(Node) | down(saved: Generation)
+// A crash loses everything but the counter and the lists, which a node saves after each event. Only
+// a warm restart reads the lists, and a node that has yet to start has none.
+pub type Host = up(Node) | down(saved: Generation, last_view: View?)
 
 pub type Network {
   pub readonly settings: Settings,
@@ -77,9 +78,9 @@ fn Network.peers(self) -> List<Peer> { List.filled_by(@hosts.size, peer => Peer(
 pub fn Network.join(edit self, count: Size, contact: Peer? = none) {
   var members = @live_peers()
   first: Peer = @hosts.size
-  @hosts.grow_by(count, :down(0))
+  @hosts.grow_by(count, :down(0, none))
   for peer in first..first + count {
-    @start(peer)
+    @start(peer, is_warm: false)
     if (contact else @rng.choice(members)) is some(member) {
       @partition.admit(peer, member)
       @introduce(peer, member)
@@ -90,17 +91,18 @@ pub fn Network.join(edit self, count: Size, contact: Peer? = none) {
 }
 
 // Starts crashed nodes, which join as newcomers do. But each keeps its side, and during a partition
-// it joins through a node of that side if one is live.
-pub fn Network.restart(edit self, peers: [Peer]) {
+// it joins through a node of that side if one is live. In a warm restart, a node that knew any
+// peers goes back to those, and gets no contact.
+pub fn Network.restart(edit self, peers: [Peer], is_warm: Bool = false) {
   var members = @live_peers(), members_by_side = Map<Side, List<Peer>>()
   if @partition.is_in_force {
     members_by_side = members.group_by(peer => @partition.side_of(peer))
   }
 
   for peer in peers {
-    @start(peer)
+    @start(peer, is_warm)
     side = @partition.side_of(peer)
-    if @rng.choice(members_by_side.get(side) else members) is some(member) {
+    if @knows_no_one(peer) and @rng.choice(members_by_side.get(side) else members) is some(member) {
       @introduce(peer, member)
     }
 
@@ -109,10 +111,20 @@ pub fn Network.restart(edit self, peers: [Peer]) {
   }
 }
 
-fn Network.start(edit self, peer: Peer) {
-  :down(saved) = @hosts[peer] else panic("only a node that's down can be started")
+fn Network.start(edit self, peer: Peer, is_warm: Bool) {
+  :down(saved, last_view) = @hosts[peer] else panic("only a node that's down can be started")
   rng = random.new(@rng.next())
-  @hosts[peer] = :up(Node.start(peer, @settings.limits, @settings.patience, saved, rng))
+  started = if is_warm and last_view is some(view) {
+    Node.start_warm(view, @settings.patience, saved, rng)
+  } else {
+    Node.start(peer, @settings.limits, @settings.patience, saved, rng)
+  }
+
+  @hosts[peer] = :up(started)
+}
+
+fn Network.knows_no_one(self, peer: Peer) -> Bool {
+  @hosts[peer] is :up(member) and member.view.is_empty()
 }
 
 // Gives a node a contact to join through, and sets the time of its check.
@@ -128,8 +140,10 @@ fn Network.introduce(edit self, peer: Peer, contact: Peer) {
 // What a node has already sent stays on the wire, and may arrive after it restarts.
 pub fn Network.crash(edit self, peers: [Peer]) {
   for peer in peers {
-    :up(crashed) = @hosts[peer] else panic("only a live node can crash")
-    @hosts[peer] = :down(crashed.counter)
+    // Taking the node out saves copying its lists.
+    host = replace(edit @hosts[peer], :down(0, none))
+    :up(crashed) = take host else panic("only a live node can crash")
+    @hosts[peer] = :down(crashed.counter, crashed.view)
     _ = @checks.swap_remove(peer)
   }
 }

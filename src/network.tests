@@ -1,4 +1,5 @@
 import ./census
+import ./view { Spare }
 
 fn network_of(count: Size, seed: Int = 1) -> Network {
   var network =
@@ -56,7 +57,7 @@ test "when both ends restart, their next link still has a later generation" {
   network.run(1)
   first = network.generations_of(0)[1]
   network.crash([0, 1])
-  network.restart([0, 1])
+  network.restart([0, 1], is_warm: each(false, true))
   expect network.generations_of(0).is_empty()
   network.run(1)
   expect network.generations_of(0)[1] > first
@@ -66,7 +67,7 @@ test "when both ends restart, their next link still has a later generation" {
 test "the monitor notices if the saved counters are lost" {
   var network = network_of(2)
   network.run(1)
-  network.hosts = [:down(0), :down(0)]
+  network.hosts = [:down(0, none), :down(0, none)]
   network.restart([0, 1])
   expect network.run_round() fails :generation_fell(0, 1, 2, 2)
 }
@@ -86,7 +87,7 @@ fn Network.hosts_seen_by(self, peer: Peer) -> List<Host> {
   var hosts = copy @hosts
   for other in 0..hosts.size {
     if @partition.is_in_force and @partition.side_of(other) != @partition.side_of(peer) {
-      hosts[other] = :down(0)
+      hosts[other] = :down(0, none)
     }
   }
 
@@ -106,7 +107,9 @@ fn Network.run_checked_round(edit self, edit ages: List<Int>) {
     hosts = @hosts_seen_by(peer)
     largest = census.pieces(hosts)[0]
     ages[peer] += 1
-    if ages[peer] == @settings.patience and hosts[contact] is :down(_) and not largest.has(peer) {
+    if ages[peer] == @settings.patience
+        and hosts[contact] is :down(_, _)
+        and not largest.has(peer) {
       expect largest.has(after[peer])
       ages[peer] = 0
     } else {
@@ -250,4 +253,89 @@ test "contacts for restarts are spread over the side, and over all sides after h
   }
 
   expect contacts.keys().sorted() == expected
+}
+
+fn Network.view_of(self, peer: Peer) -> View {
+  :up(member) = @hosts[peer] else panic("the node is down")
+  member.view
+}
+
+// The spares that a warm restart would give a live node, by README.md's words.
+fn Network.address_book(self, owner: Peer) -> List<Spare> {
+  view = @view_of(owner)
+  var book = List<Spare>()
+  for peer in 0..@hosts.size {
+    if view.active.has(peer) { book.push(Spare { peer }) }
+  }
+
+  for spare in view.passive { book.push(spare) }
+  while book.size > @settings.limits.passive { _ = book.pop() }
+  book
+}
+
+// Restarts a node warm, and expects it to have just `book`, or to start cold if that's empty.
+fn Network.restart_with(edit self, peer: Peer, book: [Spare]) {
+  var cold = copy self
+  cold.restart([peer])
+  @restart([peer], is_warm: true)
+  if book.is_empty() {
+    expect @view_of(peer) == cold.view_of(peer) and @contacts() == cold.contacts()
+    expect @checks == cold.checks and @rng.next() == cold.rng.next()
+  } else {
+    expect @view_of(peer).active.is_empty() and @view_of(peer).passive == book
+    expect not @contacts().has(peer) and not @checks.has(peer)
+    expect @partition == cold.partition
+  }
+}
+
+type Mishap = crash_or_restart(Few, is_warm: Bool) | outage(Bool) | split_off(Set<Few>) | run(Few)
+type Mishaps = List<Mishap> where it.size <= 40
+
+test "a warm restart brings back the peers of the latest crash, whatever has happened since" (
+  steps: Mishaps,
+  passive: Few,
+  seed: Int,
+) {
+  limits = Limits { active: 3, passive: 1 + passive }
+  var network = Network.new(Settings { limits, patience: 2, seed })
+  var books = Map<Peer, List<Spare>>()
+  network.join(8)
+  for step in steps {
+    match step {
+      :crash_or_restart(peer, is_warm) => if network.is_up(peer) {
+        books[peer] = network.address_book(peer)
+        network.crash([peer])
+      } else if is_warm {
+        network.restart_with(peer, books[peer])
+      } else {
+        network.restart([peer])
+      }
+      :outage(is_on) => network.set_faults(Faults { loss: if is_on { 100 } else { 0 } })
+      :split_off(peers) => network.partition.split_off(peers.map(peer => Peer(peer)))
+      :run(rounds) => network.run(rounds)
+    }
+  }
+
+  for peer in network.crashed_peers() { network.restart_with(peer, books[peer]) }
+}
+
+// Node 0 founded the network, and crashes before it hears of anyone.
+test "a node that knew no one can join through one that has just come back warm" (seed: Int) {
+  var network = network_of(1, seed)
+  network.join(3, contact: 0)
+  network.partition.split_off([0, 1])
+  network.crash([0, 1])
+  network.restart([1, 0], is_warm: true)
+  expect network.contacts() == Map.of_pairs([(0, 1), (2, 0), (3, 0)])
+  expect network.checks.has(0) and not network.checks.has(1)
+}
+
+test "a warm restart doesn't bring back the check that a crash canceled" {
+  var network = network_of(5)
+  network.run(30)
+  network.join(1, contact: 0)
+  network.crash([0, 5])
+  network.restart([5], is_warm: true)
+  network.run(20)
+  expect not network.contacts().has(5) and census.of(network).pieces == [4, 1]
 }

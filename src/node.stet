@@ -156,6 +156,12 @@ pub fn Node.start(
   Node { view: View.new(id, limits), counter: saved, patience, piece: Piece.new(id), rng }
 }
 
+// Starts a node that has no links, but has the peers of its view from before its crash as spares.
+pub fn Node.start_warm(last_view: View, patience: Patience, saved: Generation, rng: Rng) -> Node {
+  view = last_view.without_links()
+  Node { view, counter: saved, patience, piece: Piece.new(view.owner), rng }
+}
+
 // The peers that the node sends scouts to: its spares, suspect or not, and its contact.
 pub fn Node.acquaintances(self) -> List<Peer> {
   var peers = @view.passive.map(spare => spare.peer)

@@ -71,7 +71,7 @@ pub spec fn lacks_neighbors(network: Network, owner: Peer) -> Bool {
 pub spec fn stage(hosts: [Host], owner: Peer, peer: Peer) -> Int {
   match hosts.get(owner) {
     some(:up(member)) => member.stage(peer)
-    some(:down(saved)) => 2 * saved + 1
+    some(:down(saved, _)) => 2 * saved + 1
     none => 1
   }
 }

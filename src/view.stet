@@ -46,6 +46,8 @@ pub fn View.without_links(self) -> View {
   View { owner: @owner, limits: @limits, active: Map(), passive }
 }
 
+pub fn View.is_empty(self) -> Bool { @active.is_empty() and @passive.is_empty() }
+
 pub fn View.free_slots(self) -> Int { @limits.active - @active.size }
 
 pub fn View.has_room_for(self, peer: Peer) -> Bool { @active.has(peer) or @free_slots() > 0 }
