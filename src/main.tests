@@ -483,3 +483,112 @@ test "a side whose nodes know nothing of each other stays in pieces" with scenar
     ]
   })
 }
+
+test "a warm restart makes spares of the old neighbors, and then of the old spares" with scenarios {
+  input = "join 8\nrun 20\nshow node 3\ncrash node 3\nshow node 3\nrestart node 3 warm\n"
+    + "show node 3\n"
+  expected = """
+    node 3: active [0@11 1@2 2@7 4@13 6@9] passive [5 7]
+    node 3: crashed
+    node 3: active [] passive [0 1 2 4 6 5 7]
+    messages: 1018 sent, 0 lost, 0 repeated, 0 delayed; stale disconnects ignored: 0
+
+    """
+  expect_output("", input, expected)
+}
+
+test "a warm node keeps its suspects, and isn't told who has crashed since" with scenarios {
+  input = "join 7\nrun 20\ncrash node 2\nrun 10\nshow node 0\ncrash node 0\ncrash node 4\n"
+    + "restart node 0 warm\nshow node 0\n"
+  expected = """
+    node 0: active [3@4 4@8 5@10] passive [1 2? 6]
+    node 0: active [] passive [3 4 5 1 2? 6]
+    messages: 876 sent, 0 lost, 0 repeated, 0 delayed; stale disconnects ignored: 0
+
+    """
+  expect_output("--active 3", input, expected)
+}
+
+test "a warm node keeps its side, and isn't told who is on another" with scenarios {
+  input = "join 4\nrun 10\npartition node 3\ncrash 100%\nrestart 100% warm\nshow\nsides\n"
+  expected = """
+    node 0: active [] passive [1 2 3]
+    node 1: active [] passive [0 2 3]
+    node 2: active [] passive [0 1 3]
+    node 3 (side 1): active [] passive [0 1 2]
+    side 0: live 3, pieces 3, links out 0, spares out 3
+    side 1: live 1, pieces 1, links out 0, spares out 3
+    messages: 170 sent, 0 lost, 0 repeated, 0 delayed, 0 blocked; stale disconnects ignored: 0
+
+    """
+  expect_output("", input, expected)
+}
+
+test "a warm node links again at a later generation" with scenarios {
+  input = "join 2\nrun 1\ncrash node 1\nrestart node 1 warm\nshow\ntrace links\nrun 1\nshow\n"
+  expected = """
+    node 0: active [1@2] passive []
+    node 1: active [] passive [0]
+    round 2: node 0 closes 1@2: superseded
+    round 2: node 0 opens 1@4
+    round 2: node 1 opens 0@4
+    node 0: active [1@4] passive []
+    node 1: active [0@4] passive []
+    messages: 11 sent, 0 lost, 0 repeated, 0 delayed; stale disconnects ignored: 0
+
+    """
+  expect_output("", input, expected)
+}
+
+test "a warm node whose old peers are all down gets no contact, and stays alone" with scenarios {
+  input = "join 2\nrun 1\ncrash 100%\njoin 1\nrestart node 1 warm\ntrace links\nrun 8\nshow\n"
+  expected = """
+    node 0: crashed
+    node 1: active [] passive [0?]
+    node 2: active [] passive []
+    messages: 14 sent, 0 lost, 0 repeated, 0 delayed; stale disconnects ignored: 0
+
+    """
+  expect_output("", input, expected)
+}
+
+test "a cold restart forgets everyone, and a node that knew no one restarts cold" with scenarios {
+  input = "join 3\nrun 10\nshow node 1\ncrash 100%\nrestart node 1\ncrash node 1\njoin 1\n"
+    + "restart node 1 warm\nshow node 1\ncrash node 1\nrestart node 1 warm\nshow node 1\n"
+  expected = """
+    node 1: active [0@2 2@5] passive []
+    node 1: active [] passive [3]
+    node 1: active [] passive [3]
+    messages: 81 sent, 0 lost, 0 repeated, 0 delayed; stale disconnects ignored: 0
+
+    """
+  expect_output("", input, expected)
+}
+
+test "a warm restart keeps no more spares than --passive allows" with scenarios {
+  input = "join 8\nrun 20\nshow node 3\ncrash node 3\nrestart node 3 warm\nshow node 3\n"
+  with_tool(() => {
+    expect run_command("--passive 6", input: input).stdout.lines()[..2] == [
+      "node 3: active [0@11 1@2 2@7 4@13 6@9] passive [5 7]",
+      "node 3: active [] passive [0 1 2 4 6 5]",
+    ]
+  })
+}
+
+test "a warm restart of the wrong node stops the run" with scenarios {
+  with_tool(() => {
+    expect run_command("", input: "join 2\nshow node 0\nrestart node 1 warm\n") == CommandResult {
+      ..mistake("line 3: node 1 hasn't crashed"),
+      stdout: "node 0: active [] passive []\n",
+    }
+
+    expect run_command("", input: "restart node 0 warm") == mistake("line 1: there's no node 0")
+  })
+}
+
+test "another word in place of warm is found before anything runs" with scenarios {
+  with_tool(() => {
+    expect run_command("", input: "join 2\nshow\ncrash node 1\nrestart node 1 hot\n")
+      == mistake("line 4: expected restart node ID [warm], or restart PERCENT% [warm]")
+  })
+}

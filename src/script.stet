@@ -15,7 +15,7 @@ pub type Group = range(first: Peer, last: Peer) | share(Percent)
 pub type Command =
   | join(count: u32, contact: Peer?)
   | crash(Selection)
-  | restart(Selection)
+  | restart(Selection, is_warm: Bool)
   | partition(Group)
   | heal
   | loss(Percent)
@@ -37,7 +37,7 @@ pub data Mistake { line_number: Int, message: Text }
 table Verb  | usage: Str {
   join      | "join COUNT [via node ID]"
   crash     | "crash node ID, or crash PERCENT%"
-  restart   | "restart node ID, or restart PERCENT%"
+  restart   | "restart node ID [warm], or restart PERCENT% [warm]"
   partition | "partition node ID, partition nodes LOW to HIGH, or partition PERCENT%"
   heal      | "heal"
   loss      | "loss PERCENT%"
@@ -75,7 +75,8 @@ fn parse_command(verb: Verb, operands: [Str]) -> Command? {
     (:join, [count]) => :join(try parse_number(count), none)
     (:join, [count, "via", "node", id]) => :join(try parse_number(count), try parse_peer(id))
     (:crash, _) => :crash(try parse_selection(operands))
-    (:restart, _) => :restart(try parse_selection(operands))
+    (:restart, [.., "warm"]) => :restart(try parse_selection(operands[..operands.size - 1]), true)
+    (:restart, _) => :restart(try parse_selection(operands), false)
     (:partition, _) => :partition(try parse_group(operands))
     (:heal, []) => :heal
     (:loss, [chance]) => :loss(try parse_percent(chance))

@@ -7,7 +7,10 @@ test command_in {
   "join 20"                 => :join(20, none)
   "join 3 via node 0"       => :join(3, 0)
   "crash node 7"            => :crash(:node(7))
-  "restart 100%"            => :restart(:share(100))
+  "restart 100%"            => :restart(:share(100), false)
+  "restart node 3"          => :restart(:node(3), false)
+  "restart node 3 warm"     => :restart(:node(3), true)
+  "restart 50% warm"        => :restart(:share(50), true)
   "partition node 3"        => :partition(:range(3, 3))
   "partition nodes 3 to 3"  => :partition(:range(3, 3))
   "partition nodes 9 to 10" => :partition(:range(9, 10))
@@ -29,6 +32,12 @@ test command_in {
   "join 4294967296"         => none
   "crash 7"                 => none
   "crash nodes 1 to 2"      => none
+  "crash node 3 warm"       => none
+  "restart warm"            => none
+  "restart node warm"       => none
+  "restart warm 50%"        => none
+  "restart 50% cold"        => none
+  "restart 50% warm warm"   => none
   "partition"               => none
   "partition nodes 2 to 1"  => none
   "partition 101%"          => none

@@ -48,8 +48,8 @@ fn Session.perform(edit self, command: Command) {
     }
     :crash(selection) =>
       @network.crash(@select(selection, @network.live_peers(), "has already crashed"))
-    :restart(selection) =>
-      @network.restart(@select(selection, @network.crashed_peers(), "hasn't crashed"))
+    :restart(selection, is_warm) =>
+      @network.restart(@select(selection, @network.crashed_peers(), "hasn't crashed"), is_warm)
     :partition(group) => @network.partition.split_off(@members_of(group))
     :heal => @network.partition.heal()
     :loss(loss) => @network.set_faults(Faults { ..faults, loss })

@@ -33,3 +33,10 @@ test "a partition's share is the nodes that a crash would have picked" (share: P
   expect cut.live_peers().filter(peer => cut.partition.side_of(peer) == 0) == survivors
   expect cut.crashed_peers().all(peer => cut.partition.side_of(peer) == 0)
 }
+
+test "a warm restart picks the nodes that a cold one would" (share: Percent, seed: Int) {
+  start = "join 20\nrun 2\ncrash 75%\nrestart {share}%"
+  end = each("", "\ncrash 50%")
+  expect session_after("{start} warm{end}", seed).network.live_peers()
+    == session_after("{start}{end}", seed).network.live_peers()
+}
