@@ -124,8 +124,8 @@ type ShortPatience = Int where 1 <= it <= 3
 type Churn =
   | join
   | crash(Few)
-  | reboot(Few)
-  | restart_all
+  | reboot(Few, is_warm: Bool)
+  | restart_all(is_warm: Bool)
   | outage(Bool)
   | split_off(Set<Few>)
   | heal
@@ -149,14 +149,14 @@ test "a node gets a new contact exactly when its check calls for one" (
         ages.push(0)
       }
       :crash(peer) => if network.is_up(peer) { network.crash([peer]) }
-      :reboot(peer) => {
+      :reboot(peer, is_warm) => {
         if network.is_up(peer) { network.crash([peer]) }
-        network.restart([peer])
+        network.restart([peer], is_warm)
         ages[peer] = 0
       }
-      :restart_all => {
+      :restart_all(is_warm) => {
         for peer in network.crashed_peers() { ages[peer] = 0 }
-        network.restart(network.crashed_peers().reversed())
+        network.restart(network.crashed_peers().reversed(), is_warm)
       }
       :outage(is_on) => network.set_faults(Faults { loss: if is_on { 100 } else { 0 } })
       :split_off(peers) => network.partition.split_off(peers.map(peer => Peer(peer)))

@@ -38,6 +38,16 @@ test "a network comes back from an outage that cut every link" {
   expect settle(edit network).is_repaired and census.of(network).pieces == [30]
 }
 
+test "a network comes back by itself when all of it crashes and restarts warm" {
+  var network = usual_network(60, each(1..=4))
+  network.set_faults(bad_weather)
+  run(edit network, 30)
+  network.crash(network.live_peers())
+  network.restart(network.crashed_peers(), is_warm: true)
+  expect census.of(network).links == 0
+  expect settle(edit network).is_repaired and census.of(network).pieces == [60]
+}
+
 // Newcomers that join through each other form pieces that fill up before they've met.
 test "a crowd that joins at once ends up in one piece, and then leaves its links alone" {
   var network = Network.new(Settings {
@@ -131,8 +141,8 @@ type Few = Int where 0 <= it <= 7
 type Step =
   | join
   | crash(Few)
-  | restart(Few)
-  | reboot(Few)
+  | restart(Few, is_warm: Bool)
+  | reboot(Few, is_warm: Bool)
   | run(Few)
   | faults(Percent, Percent, Percent, Few)
   | split_off(Set<Few>)
@@ -199,10 +209,10 @@ test "whatever happens, connections get later generations, and settle with both 
     match step {
       :join => network.join(1)
       :crash(peer) => if network.is_up(peer) { network.crash([peer]) }
-      :restart(peer) => if not network.is_up(peer) { network.restart([peer]) }
-      :reboot(peer) => if network.is_up(peer) {
+      :restart(peer, is_warm) => if not network.is_up(peer) { network.restart([peer], is_warm) }
+      :reboot(peer, is_warm) => if network.is_up(peer) {
         network.crash([peer])
-        network.restart([peer])
+        network.restart([peer], is_warm)
       }
       :run(rounds) => for _ in 0..=rounds {
         network.run_round()
