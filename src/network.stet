@@ -11,7 +11,9 @@ import ./messages { Envelope }
 import ./monitor { Monitor, ends_of }
 import ./node { Event, Node, Patience }
 import ./partition { Partition, Side }
-import ./rules { is_live, live_nodes_agree, stage }
+import ./rules {
+  has_started_warm, is_live, last_view_of, live_nodes_agree, others_are_untouched, stage,
+}
 import ./trace
 import ./view { Generation, Limits, Peer, View }
 import ./wire { Faults, Packet, Wire }
@@ -39,6 +41,17 @@ pub type Network {
       member.view.owner == id
         and member.view.limits == @settings.limits
         and member.patience == @settings.patience
+    }
+  }
+
+  claim every id, host in @hosts {
+    if host is :down(_, some(view)) { view.owner == id and view.limits == @settings.limits }
+  }
+
+  // A node's saved lists stay as they are for as long as it's down.
+  claim every method {
+    every id, host in old @hosts {
+      if host is :down(_, _) { is_live(@hosts, id) or identical(@hosts[id], host) }
     }
   }
 
@@ -94,12 +107,23 @@ pub fn Network.join(edit self, count: Size, contact: Peer? = none) {
 // it joins through a node of that side if one is live. In a warm restart, a node that knew any
 // peers goes back to those, and gets no contact.
 pub fn Network.restart(edit self, peers: [Peer], is_warm: Bool = false) {
+  // A node that knew any peers comes back warm with no link, no contact and no other peer.
+  claim if succeeds and is_warm {
+    every peer in peers { has_started_warm(old @hosts, @hosts, peer) }
+  }
+
   var members = @live_peers(), members_by_side = Map<Side, List<Peer>>()
   if @partition.is_in_force {
     members_by_side = members.group_by(peer => @partition.side_of(peer))
   }
 
-  for peer in peers {
+  for at, peer in peers {
+    invariant @hosts.size == old @hosts.size
+    invariant every id, host in @hosts { host is :up(_) or identical(host, (old @hosts)[id]) }
+    invariant every done in peers[..at] {
+      is_live(@hosts, done) and if is_warm { has_started_warm(old @hosts, @hosts, done) }
+    }
+
     @start(peer, is_warm)
     side = @partition.side_of(peer)
     if @knows_no_one(peer) and @rng.choice(members_by_side.get(side) else members) is some(member) {
@@ -112,6 +136,10 @@ pub fn Network.restart(edit self, peers: [Peer], is_warm: Bool = false) {
 }
 
 fn Network.start(edit self, peer: Peer, is_warm: Bool) {
+  claim not is_live(old @hosts, peer) and is_live(@hosts, peer)
+  claim if is_warm { has_started_warm(old @hosts, @hosts, peer) }
+  claim others_are_untouched(old @hosts, @hosts, peer)
+
   :down(saved, last_view) = @hosts[peer] else panic("only a node that's down can be started")
   rng = random.new(@rng.next())
   started = if is_warm and last_view is some(view) {
@@ -132,6 +160,7 @@ fn Network.introduce(edit self, peer: Peer, contact: Peer) {
   claim fails or Network.dispatch never failed
   claim links_stand_still(old @hosts, @hosts) and identical(@wire, old @wire)
   claim @settings == old @settings and identical(@partition, old @partition)
+  claim others_are_untouched(old @hosts, @hosts, peer)
 
   @dispatch(peer, :introduce(contact))
   @checks[peer] = @wire.round + @settings.patience
@@ -139,6 +168,13 @@ fn Network.introduce(edit self, peer: Peer, contact: Peer) {
 
 // What a node has already sent stays on the wire, and may arrive after it restarts.
 pub fn Network.crash(edit self, peers: [Peer]) {
+  // Each node saves the lists that it has now.
+  claim every peer in peers {
+    (old @hosts)[peer] is :up(member)
+      and last_view_of(@hosts, peer) is some(view)
+      and identical(view, member.view)
+  }
+
   for peer in peers {
     // Taking the node out saves copying its lists.
     host = replace(edit @hosts[peer], :down(0, none))

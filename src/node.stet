@@ -158,6 +158,9 @@ pub fn Node.start(
 
 // Starts a node that has no links, but has the peers of its view from before its crash as spares.
 pub fn Node.start_warm(last_view: View, patience: Patience, saved: Generation, rng: Rng) -> Node {
+  claim every peer: Peer { result.floor(peer) == saved }
+  claim result.view.is_warm_start_of(last_view) and result.contact is none
+
   view = last_view.without_links()
   Node { view, counter: saved, patience, piece: Piece.new(view.owner), rng }
 }

@@ -1,9 +1,28 @@
 // The terms in which the rules about a whole network are claimed. Nothing in this file runs.
 import ./network { Host, Network }
 import ./partition { Partition }
-import ./view { Generation, Peer }
+import ./view { Generation, Peer, View }
 
 pub spec fn is_live(hosts: [Host], peer: Peer) -> Bool { hosts.get(peer) is some(:up(_)) }
+
+// The lists that a crashed node has saved.
+pub spec fn last_view_of(hosts: [Host], peer: Peer) -> View? {
+  if hosts.get(peer) is some(:down(_, saved)) { saved } else { none }
+}
+
+// Whether `peer`, if it had saved any peers, is now live with just those, and without a contact.
+pub spec fn has_started_warm(before: [Host], after: [Host], peer: Peer) -> Bool {
+  if last_view_of(before, peer) is some(view) and view.active.size + view.passive.size > 0 {
+    after.get(peer) is some(:up(member))
+      and member.view.is_warm_start_of(view)
+      and member.contact is none
+  }
+}
+
+pub spec fn others_are_untouched(before: [Host], after: [Host], peer: Peer) -> Bool {
+  after.size == before.size
+    and every id, host in before { id == peer or identical(after[id], host) }
+}
 
 // Whether `peer` is live, and no partition lies between it and `owner`.
 pub spec fn is_in_reach(hosts: [Host], partition: Partition, owner: Peer, peer: Peer) -> Bool {

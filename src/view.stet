@@ -37,9 +37,22 @@ pub fn View.new(owner: Peer, limits: Limits) -> View {
   View { owner, limits, active: Map(), passive: [] }
 }
 
+// Whether this view has no link, and has just the peers of `last` as spares, as many as fit. A
+// suspect is still a suspect, and no other peer is one.
+pub spec fn View.is_warm_start_of(self, last: View) -> Bool {
+  @active.is_empty()
+    and @passive.size == min(last.active.size + last.passive.size, @limits.passive)
+    and every spare in @passive {
+      last.passive.has(spare) or (last.active.has(spare.peer) and not spare.is_suspect)
+    }
+}
+
 // The view that a warm restart begins with. Its spares are the neighbors, lowest id first, and then
 // the present spares. Those can be more than the passive list may hold, so the last are left out.
 pub fn View.without_links(self) -> View {
+  claim result.owner == @owner and result.limits == @limits
+  claim result.is_warm_start_of(self)
+
   var passive = @active.keys().sorted().map(peer => Spare { peer })
   passive.extend(@passive)
   passive.truncate(@limits.passive)
