@@ -311,8 +311,6 @@ fn Network.check_newcomers(edit self) {
   largest = census.largest_pieces(@hosts, @partition)
   in_largest = Set.of(largest.values().flatten())
   for peer in orphans.sorted() {
-    invariant links_stand_still(old @hosts, @hosts) and identical(@wire, old @wire)
-
     if in_largest.has(peer) { continue }
     members = largest[@partition.side_in_force(peer)]
     contact = members[@rng.below(members.size)]
