@@ -39,7 +39,8 @@ connect, and `largest` is the size of the biggest. `dead-spares` are spares that
 |-|-|
 | `join 20`, `join 20 via node 3` | Adds nodes, numbered from 0. Each joins through a random live node, or the one named |
 | `crash node 3`, `crash 30%` | Crashes one node, or a random share of the live ones |
-| `restart node 3`, `restart 100%` | Restarts crashed nodes, which join through a random live node |
+| `restart node 3`, `restart 100%` | Restarts crashed nodes, which forget everyone and join through a random live node |
+| `restart node 3 warm`, `restart 50% warm` | Restarts the same nodes, which go back to the peers that they knew |
 | `partition node 3`, `partition nodes 10 to 19`, `partition 30%` | Moves nodes, or a random share of the live ones, to a new side of a partition |
 | `heal` | Ends the whole partition |
 | `loss 10%`, `repeat 5%` | Sets the chance that a message is lost, or arrives twice |
@@ -114,7 +115,7 @@ has run, the last line counts each blocked copy. `report` counts a link across t
 both ends hold it.
 
 **During a partition,** which `settle` doesn't suspend:
-- A restarted node joins through a live node of its own side, or of any side if its own has none.
+- A restarted node's contact is a live node of its own side, or of any side if its own has none.
 - A newcomer's check counts a contact on another side as down. It uses the largest piece of the
   newcomer's own side, by the links within that side.
 - The network is repaired when each side is in one piece, and no node lacks two neighbors that its side
@@ -128,6 +129,43 @@ both ends hold it.
 - Sides that have forgotten each other stay apart after `heal`. Spares on another side stop answering,
   so they're the first to be evicted, and `spares out` can fall to 0. The only way back is then a node
   whose contact is live on another side, which `sides` doesn't count.
+
+## Warm restarts
+A real peer keeps an address book on disk. In this study every node crashes, and the network comes
+back from those books alone.
+
+```sh
+tmp/main --seed 1 <<'END'
+join 200
+run 60
+crash 100%
+restart 100% warm
+run 3 report every 1
+settle
+END
+```
+```text
+ round    live  crashed   links  one-sided  pieces  largest  spares  dead-spares
+    61     200        0     181          0      19       23    5918            0
+    62     200        0     333          0       1      200    5785            0
+    63     200        0     439          0       1      200    5757            0
+    69     200        0     494          0       1      200    6000            0
+settled in 6 rounds: repaired, and every link is known at both ends
+messages: 88079 sent, 0 lost, 0 repeated, 0 delayed; stale disconnects ignored: 0
+```
+A node that restarts warm has no links. Its spares are the peers that it had in either list at its
+latest crash: first its old neighbors, lowest id first, and then its old spares, in their order. A
+suspect is still a suspect. The node isn't told which of them have crashed since, or are on another
+side. It gets no contact, and so no newcomer's check. If both of its lists were empty, it restarts just
+as it would without `warm`. A restart without `warm` forgets everyone, so a later warm one brings back
+only what the node has learned since.
+
+**Limits.**
+- A node whose old peers are all out of reach may stay alone, and a few that know only each other may
+  stay apart. With `restart 5% warm` in the study above, the ten nodes end up in three pieces, and
+  `settle` says "NOT fully repaired".
+- No node has more spares than `--passive`, so if its old peers don't all fit, the last ones are left
+  out. With the default limits, a node whose lists were full keeps its 5 neighbors and 25 of its spares.
 
 ## The nodes' rules
 They're in src/node.stet, and the messages are in src/messages.stet.
@@ -170,6 +208,10 @@ They're in src/node.stet, and the messages are in src/messages.stet.
   healing, no node is cut off. Which nodes a command moves, and a newcomer's side, are only tested.
 - Each link that a node has with a peer has a later generation than all of its earlier links with
   that peer, even across crashes and restarts.
+- A crash saves a node's lists, and they stay as they are while it's down. If they held any peer, a warm
+  restart gives the node no link and no contact, and as spares just those peers, as many as fit. Each
+  is a suspect exactly if it was one. Their order, which are left out, and the restart of a node whose
+  lists were empty, are only tested.
 - Every node runs with its own id, and with the network's limits and patience.
 - The census counts no one-sided link exactly when there's none. `settle` only finds the network
   repaired if no node lacks two neighbors that it could have, from its own side during a partition.

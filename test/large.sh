@@ -52,3 +52,21 @@ test "$(awk '$1 ~ /^[0-9]+$/ { printf "%s %s %s;", $2, $5, $6 }' cut.txt)" = "55
 test "$(grep -c 'pieces 1, links out 0,' cut.txt)" = 3
 grep -q 'rounds on 3 sides: repaired' cut.txt
 grep -q 'rounds: repaired' cut.txt
+
+# The same network crashes altogether, and comes back warm in two halves.
+"$PROGRAM" > warm.txt <<'END'
+loss 10%
+repeat 5%
+delay 20% up to 8
+join 5000
+run 60
+crash 100%
+restart 50% warm
+settle
+restart 100% warm
+settle
+END
+
+cat warm.txt
+test "$(awk '$1 ~ /^[0-9]+$/ { printf "%s %s %s;", $2, $5, $6 }' warm.txt)" = "2500 0 1;5000 0 1;"
+test "$(grep -c 'rounds: repaired' warm.txt)" = 2

@@ -1,0 +1,31 @@
+#!/bin/sh
+# Runs README.md's study of an outage, and shows its limits. If this output changes, change it there too.
+set -e
+
+"$PROGRAM" > printed.txt <<'END'
+join 200
+run 60
+crash 100%
+restart 100% warm
+run 3 report every 1
+settle
+END
+
+diff - printed.txt <<'END'
+ round    live  crashed   links  one-sided  pieces  largest  spares  dead-spares
+    61     200        0     181          0      19       23    5918            0
+    62     200        0     333          0       1      200    5785            0
+    63     200        0     439          0       1      200    5757            0
+    69     200        0     494          0       1      200    6000            0
+settled in 6 rounds: repaired, and every link is known at both ends
+messages: 88079 sent, 0 lost, 0 repeated, 0 delayed; stale disconnects ignored: 0
+END
+
+# The few nodes that come back don't all know of each other.
+printf 'join 200\nrun 60\ncrash 100%%\nrestart 5%% warm\nsettle\n' | "$PROGRAM" > few.txt
+test "$(awk '$1 ~ /^[0-9]+$/ { print $2, $6 }' few.txt)" = "10 3"
+grep -q 'rounds: NOT fully repaired' few.txt
+
+# Each node had 30 spares as well as its neighbors, and comes back with 30 in all.
+printf 'join 200\nrun 60\nreport\ncrash 100%%\nrestart 100%% warm\nreport\n' | "$PROGRAM" > full.txt
+test "$(awk '$1 ~ /^[0-9]+$/ { printf "%s %s;", ($4 > 0), $8 }' full.txt)" = "1 6000;0 6000;"
