@@ -187,15 +187,17 @@ They're in src/node.stet, and the messages are in src/messages.stet.
 - A node sends a disconnect to each neighbor that it drops, unless that neighbor disconnected first.
   It only drops one to make room if it's full.
 - A node grants a request if it has a free slot, or if the request is marked as joining or urgent. The
-  asker takes up that grant if it's still waiting for it. No message ends that wait but a scout, the
-  request's own refusal or one that opens the link. So an older disconnect can't spoil that grant.
-- A link is renewed only by a heartbeat from its own peer for its own generation, and always by that.
-  A tick drops exactly the links that have gone longer than the patience since they were opened or
-  renewed.
-- If a tick drops a neighbor, or leaves a node with a free slot and a spare, the node sends a request.
-  That goes to its first spare, unless it's already waiting for a spare or a scout. A wait runs out
-  after exactly as many requests as the patience, one at each tick. A node that had a spare which
-  isn't a suspect, and wasn't waiting, doesn't turn to a neighbor that it has just dropped.
+  grant's generation is later than the one that the request names.
+- A node that's waiting for a peer takes up its grant if the generation is late enough, and an older
+  disconnect can't spoil that. It's only tested that the node asks for a late enough generation.
+- No message ends that wait but the request's own refusal, one that opens the link, or a scout (the
+  message by which nodes compare pieces). With no answer, the node asks once at each tick of its timer,
+  as many times as the patience. It's only tested that it then moves on to another spare.
+- A heartbeat renews a link exactly if it's from that link's peer, for that link's generation. A tick
+  drops exactly the links that have gone longer than the patience since they were opened or renewed.
+- If a tick drops a neighbor, or leaves a node with a free slot and a spare, the node asks for a link.
+  Unless it's already waiting for a peer, it asks its first spare. That isn't a neighbor that it has
+  just dropped, if it wasn't waiting and had a spare that isn't a suspect.
 
 **Proved of the simulated network,** whatever faults, crashes, restarts and partitions came before:
 - Once `settle` has waited, every link is known at both ends with the same generation, and none crosses
@@ -213,12 +215,13 @@ They're in src/node.stet, and the messages are in src/messages.stet.
   is a suspect exactly if it was one. Their order, which are left out, and the restart of a node whose
   lists were empty, are only tested.
 - Every node runs with its own id, and with the network's limits and patience.
-- The census counts no one-sided link exactly when there's none. `settle` only finds the network
-  repaired if no node lacks two neighbors that it could have, from its own side during a partition.
-- If the census finds that one piece knows of another, with no partition between them, `settle` doesn't
-  give up until it has run for longer than 40 waits take. Finding that, and the time to ask every
-  spare, are only tested.
-- If the monitor or a `settle` finds a broken rule, the program exits with 1.
+- The count of one-sided links is 0 exactly when there are none.
+- `settle` only says "repaired" if no node lacks two neighbors that it could have, from its own side
+  during a partition. That the network, or each side, is then in one piece is only tested.
+- While `settle` finds that one piece knows of another, with no partition between them, it doesn't give
+  up until it has run for longer than 40 waits. Finding that, and the time to ask every spare, which is
+  part of a wait, are only tested.
+- If a run's own checks (below) find a broken rule, the program exits with 1.
 
 **Where the proofs stop.** They cover calls that return, so it isn't proved that a round or a `settle`
 ends, or that nothing panics. Agreement is proved for the simulator's rounds, in which every message
@@ -231,10 +234,9 @@ link is known at both ends. The compiler checks that a run can't use the clock o
 
 **Only tested:** joining, shuffles, when a request is marked as urgent, the order of spares, repair
 after crashes, outages and cuts, the reuniting of pieces and sides, a restarted node's contact, the
-rates of faults, that a seed repeats its run, the monitor of generations, and the commands, reports
-and traces. The census's counts, including each side's and the pieces that "repaired" also depends on,
-are compared with a plain version's on generated runs. So are which nodes get a new contact and when,
-and the round in which `settle` stops.
+rates of faults, that a seed repeats its run, the check that generations rise, and the commands, reports
+and traces. The counts that `report` and `sides` print are compared with a plain version's on generated
+runs. So are which nodes get a new contact and when, and the round in which `settle` stops.
 
 Staying in one piece is likely, but not guaranteed. Survivors that know nothing of each other stay
 apart, and a contact that crashes after the newcomer's check isn't replaced. `settle` may then say
