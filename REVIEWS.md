@@ -50,3 +50,76 @@ These follow the written rules, but could mislead a study. Options are the defau
 
 A round of 100,000 nodes took 0.7 s here, where README.md says a fifth of a second. That may be the
 machine. The memory was as it says.
+
+## 2027-01-07, a second look
+Two more bugs: a network without faults that splits itself, and another about speed. No rule of
+NOTES.md was found broken. The program is the same as above, so that review's bug is still open.
+
+### Tried
+- What happens after "repaired". 1,824 faultless networks of 2 to 300 nodes, with various limits, were
+  watched from 200 to 600 rounds after `settle`, and none closed a link. Larger ones, of up to 100,000
+  nodes, were watched from the verdict on (bug 1).
+- Long studies: up to 100,000 rounds of churn (bug 2), rolling restarts, cuts that come and go, long
+  spells of total loss, and the crash and return of node 0.
+- Chance. The rates of faults, the lengths of delays, and the picks of contacts and of a percentage
+  were as described. In long runs dead spares died out, and every live node was still someone's spare.
+- The command line, closed input and output, a UTF-16 script, and a `join` too large for memory. Each
+  ran as it should, or was refused with a message.
+
+### Bug 1: with `--active 3`, a network without faults splits after it's called repaired
+```sh
+printf 'join 1000\nsettle\nrun 1\nreport\n' | tmp/main --active 3 --passive 1 --seed 18
+```
+Nothing is lost, late, crashed or cut, so the network should stay in one piece, or `settle` shouldn't
+yet call it repaired. **It says "repaired" at round 342, and at round 343 the network is in two pieces,
+of 564 and 436 nodes.** It's in two at round 463 as well. The owner called this a fault of `--active 2`
+(the ticket in 9e62f09), and README.md gives it as the reason why 3 is the least allowed. README.md
+does say that one piece isn't guaranteed, but not that a whole network can split by itself.
+
+These are the seeds, of 1 to 20, with which `join N`, `settle` said "repaired" and the network then
+split. The splits that were followed up all healed in the end, some after hundreds of rounds.
+
+| Nodes | Options | Rounds watched | Seeds that split |
+|-|-|-|-|
+| 5,000 | `--active 3` | 200 | 4, 7, 8, 12, 14, 15, 16, 17, 20 |
+| 1,000 | `--active 3` | 200 | 17 |
+| 1,000 | `--active 3 --passive 1` | 500 | 1, 2, 5, 6, 15, 17, 18 |
+| 200 | `--active 3 --passive 1` | 200 | 16 |
+| 5,000 | `--active 4 --passive 1` | 200 | 4 |
+| 5,000 | the defaults, `--active 4`, or `--passive 1` | 200 | none |
+
+### Bug 2: a long study of churn takes minutes, though only 200 nodes are live
+In each round, ten nodes leave for good and ten new ones join:
+
+```sh
+{ printf 'join 200\nrun 60\n'; seq 50000 | sed 's/.*/crash 5%\njoin 10\nrun 1/'; echo report; } | tmp/main
+```
+It should take about half a minute. With `restart 100%` in place of `join 10`, it has as many live
+nodes and rounds, sends more messages, and takes 30 s. **It took 6 min 18 s.** The time grows with the
+square of the study's length: 5,000 rounds took 4.6 s, and 25,000 took 88 s. Unlike the scripts of the
+earlier review, this one names no node. Rounds alone slow down too: `join 200`, `run 50000` took 19 s,
+and 37 s after `join 100000`, `crash 100%`.
+
+### For the owner to decide
+These follow the written rules, but could mislead a study. Options are the defaults unless given.
+1. **Nodes can join through each other in a circle, and stay apart for good.** `join 200`, `crash 30%`,
+   `restart 100%`, `settle` wasn't repaired with 13 of 20 seeds, though every node is live. With
+   `--seed 2` it leaves pieces of 111 and 89, which are the same 3,000 rounds later. In a settled
+   network of 200, crashing and restarting each node in turn did it with 17 of 20 seeds. A `run 1` after
+   the `join`, or after every 50 restarts, avoided it. NOTES.md says that a contact that has restarted
+   isn't replaced, but README.md doesn't warn of this. Should the check look at such a newcomer too?
+2. **Restarting node 0 cuts healthy links all over the network.** Take `join 20000`, `run 60`,
+   `crash node 0`, `run 80`, `restart node 0`, `trace links`, `run 40`. Nodes drop 374 neighbors to make
+   room, against 2 for node 1. With `--active 3` they drop 1,336 against 3, and the network is in up
+   to five pieces. So the cost of a restart depends on the node's id, which only a comment in
+   src/piece.stet hints at.
+3. **Churn by `join` strands nodes, where churn by `restart` doesn't.** Bug 2's script, with 1,000
+   rounds and then `settle`, wasn't repaired with 19 of 20 seeds. With `--seed 2` it left nine pieces,
+   and 33 nodes outside the largest. With `restart 100%` it always was. README.md gives the limits that
+   allow this, but not how readily steady churn meets them.
+4. **A network with no live node is called "repaired",** as after `join 20`, `run 20`, `crash 100%`,
+   `settle`. A study that counts verdicts would score a total outage as a success.
+5. **A full mesh is slow.** `join 500`, `settle` with `--active 499 --passive 500` was stopped after
+   100 s. With 1,000 nodes, a message takes several times as long at `--active 300` as at 5.
+6. **A script whose lines end in CR alone is one line.** If it begins with a comment, nothing runs, and
+   the program exits with 0.
