@@ -1,10 +1,7 @@
 # Notes
 
 ## Open questions
-- Which peers should a warm restart leave out, when they don't all fit? The ticket makes spares of all
-  the peers in both lists, but those can outnumber `--passive`: 35 against 30 in a large network with
-  the default limits. Rule 1 outranks that, so the node keeps as many as fit, in the ticket's order,
-  and forgets the last ones, suspect or not. The other choice would be to forget suspects first.
+None.
 
 ## Rules that must always hold
 1. Neither of a node's lists exceeds its limit or holds the node itself, and no peer is in both.
@@ -25,6 +22,7 @@
 ## Other rules that a user would notice
 - One counter and the peers in both lists survive a crash. Each node is taken to have a disk that holds
   them, written before the node sends anything.
+- If a warm node's old peers outnumber `--passive`, it keeps the first that fit, suspect or not.
 - A restart without `warm` empties both lists. Messages that were sent before the crash can still
   arrive after any restart.
 - A node that starts with empty lists when no other is live founds the network.
