@@ -234,6 +234,40 @@ test "a contact that crashes after the check isn't replaced" with scenarios {
   expect_output("--patience 1", input, expected)
 }
 
+test "a contact that has crashed since it was given counts as down, though it's back"
+    with scenarios {
+  input = "loss 100%\njoin 1\njoin 1 via node 0\njoin 1 via node 1\n"
+    + "crash node 1\nrestart node 1 warm\ntrace links\nrun 4\nshow\n"
+  expected = """
+    round 2: node 2 is introduced to 0
+    node 0: active [] passive []
+    node 1: active [] passive [0?]
+    node 2: active [] passive [0 1?]
+    messages: 10 sent, 10 lost, 0 repeated, 0 delayed; stale disconnects ignored: 0
+
+    """
+  expect_output("--patience 2", input, expected)
+}
+
+test "a founder that's outside the largest piece gets a contact" with scenarios {
+  input = "join 1\njoin 1 via node 0\njoin 1 via node 1\njoin 1 via node 2\n"
+    + "crash node 1\ntrace links\nrun 2\nshow\n"
+  expected = """
+    round 1: node 2 opens 3@2
+    round 1: node 3 opens 2@2
+    round 1: node 0 is introduced to 2
+    round 2: node 2 opens 0@4
+    round 2: node 0 opens 2@4
+    node 0: active [2@4] passive [1 3]
+    node 1: crashed
+    node 2: active [0@4 3@2] passive [1?]
+    node 3: active [2@2] passive [1 0]
+    messages: 15 sent, 0 lost, 0 repeated, 0 delayed; stale disconnects ignored: 0
+
+    """
+  expect_output("--patience 1", input, expected)
+}
+
 // Nodes 3, 2 and 1 restart in that order, and with this seed all their contacts then crash.
 test "new contacts are traced last in their round, in order of node" with scenarios {
   level = each("links", "messages")

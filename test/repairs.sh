@@ -19,5 +19,11 @@ expect_repair() {
 # Some newcomers' contacts crash before they can answer.
 expect_repair 'join 200\nrun 60\njoin 40\ncrash 20%\nsettle'
 
+# Nodes that restart before a round has run can join through each other in a circle.
+expect_repair 'join 200\ncrash 30%\nrestart 100%\nsettle'
+
+# The nodes that joined through the founder crash before they can reach it.
+expect_repair 'join 200\ncrash 20%\nsettle'
+
 # With lists this small, pieces take a long time to find each other.
 expect_repair 'join 200\nsettle' --active 3 --passive 1
