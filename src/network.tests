@@ -94,26 +94,67 @@ fn Network.hosts_seen_by(self, peer: Peer) -> List<Host> {
   hosts
 }
 
-// Runs a round, and expects new contacts for just the nodes whose checks call for them. `ages` has
-// the rounds that have run since each node started, or last got a contact.
-fn Network.run_checked_round(edit self, edit ages: List<Int>) {
-  before = @contacts()
-  sides = copy @partition
-  @run_round()
-  after = @contacts()
-  expect after.keys() == before.keys() and @partition == sides
+// A newcomer or a founder that has yet to be checked. `age` counts the rounds since it started or
+// got its contact, which is lost once it has crashed. A founder's is lost from the start.
+data Unchecked { age: Int = 0, is_contact_lost: Bool = false }
 
-  for peer, contact in before {
-    hosts = @hosts_seen_by(peer)
+// Follows the checks by README.md's words, without looking at the network's own record of them.
+type Watched { network: Network, unchecked: Map<Peer, Unchecked> = Map() }
+
+fn Watched.join(edit self) {
+  @network.join(1)
+  @note_start(@network.hosts.size - 1)
+}
+
+fn Watched.restart(edit self, peers: [Peer], is_warm: Bool) {
+  @network.restart(peers, is_warm)
+  for peer in peers { @note_start(peer) }
+}
+
+// A node that has come back warm has spares but no contact, and isn't checked.
+fn Watched.note_start(edit self, peer: Peer) {
+  if @network.contacts().has(peer) {
+    @unchecked[peer] = Unchecked {}
+  } else if @network.view_of(peer).passive.is_empty() {
+    @unchecked[peer] = Unchecked { is_contact_lost: true }
+  }
+}
+
+fn Watched.crash(edit self, peer: Peer) {
+  if not @network.is_up(peer) { return }
+  @network.crash([peer])
+  _ = @unchecked.swap_remove(peer)
+  for other, contact in @network.contacts() {
+    if contact == peer and edit @unchecked.get(other) is some(node) { node.is_contact_lost = true }
+  }
+}
+
+// Runs a round, and expects new contacts for just the nodes whose checks call for them.
+fn Watched.run_round(edit self) {
+  before = @network.contacts()
+  sides = copy @network.partition
+  @network.run_round()
+  after = @network.contacts()
+  expect @network.partition == sides
+
+  for peer in @network.live_peers() {
+    hosts = @network.hosts_seen_by(peer)
     largest = census.pieces(hosts)[0]
-    ages[peer] += 1
-    if ages[peer] == @settings.patience
-        and hosts[contact] is :down(_, _)
-        and not largest.has(peer) {
-      expect largest.has(after[peer])
-      ages[peer] = 0
+    is_cut_off = before.get(peer) is some(contact) and hosts[contact] is :down(_, _)
+    var needs_help = false
+    if @unchecked.swap_remove(peer) is some(node) {
+      if node.age + 1 < @network.settings.patience {
+        @unchecked[peer] = Unchecked { ..node, age: node.age + 1 }
+      } else {
+        needs_help = (node.is_contact_lost or is_cut_off) and not largest.has(peer)
+      }
+    }
+
+    if needs_help {
+      expect after.get(peer) is some(contact) and largest.has(contact)
+      @unchecked[peer] = Unchecked {}
     } else {
-      expect after[peer] == contact
+      expect after.get(peer) == before.get(peer)
     }
   }
 }
@@ -124,6 +165,7 @@ type ShortPatience = Int where 1 <= it <= 3
 type Churn =
   | join
   | crash(Few)
+  | crash_all
   | reboot(Few, is_warm: Bool)
   | restart_all(is_warm: Bool)
   | outage(Bool)
@@ -139,34 +181,28 @@ test "a node gets a new contact exactly when its check calls for one" (
   patience: ShortPatience,
   seed: Int,
 ) {
-  var network = Network.new(Settings { limits: Limits { active: 3, passive: 2 }, patience, seed })
-  network.join(8)
-  var ages = List.filled(8, 0)
+  settings = Settings { limits: Limits { active: 3, passive: 2 }, patience, seed }
+  var watched = Watched { network: Network.new(settings) }
+  for _ in 0..8 { watched.join() }
   for step in steps {
     match step {
-      :join => {
-        network.join(1)
-        ages.push(0)
-      }
-      :crash(peer) => if network.is_up(peer) { network.crash([peer]) }
+      :join => watched.join()
+      :crash(peer) => watched.crash(peer)
+      :crash_all => for peer in watched.network.live_peers() { watched.crash(peer) }
       :reboot(peer, is_warm) => {
-        if network.is_up(peer) { network.crash([peer]) }
-        network.restart([peer], is_warm)
-        ages[peer] = 0
+        watched.crash(peer)
+        watched.restart([peer], is_warm)
       }
-      :restart_all(is_warm) => {
-        for peer in network.crashed_peers() { ages[peer] = 0 }
-        network.restart(network.crashed_peers().reversed(), is_warm)
-      }
-      :outage(is_on) => network.set_faults(Faults { loss: if is_on { 100 } else { 0 } })
-      :split_off(peers) => network.partition.split_off(peers.map(peer => Peer(peer)))
-      :heal => network.partition.heal()
-      :round => network.run_checked_round(edit ages)
-      :two_rounds => for _ in 0..2 { network.run_checked_round(edit ages) }
+      :restart_all(is_warm) => watched.restart(watched.network.crashed_peers().reversed(), is_warm)
+      :outage(is_on) => watched.network.set_faults(Faults { loss: if is_on { 100 } else { 0 } })
+      :split_off(peers) => watched.network.partition.split_off(peers.map(peer => Peer(peer)))
+      :heal => watched.network.partition.heal()
+      :round => watched.run_round()
+      :two_rounds => for _ in 0..2 { watched.run_round() }
     }
   }
 
-  for _ in 0..=patience { network.run_checked_round(edit ages) }
+  for _ in 0..=patience { watched.run_round() }
 }
 
 test "new contacts are spread over the largest piece" {

@@ -106,6 +106,18 @@ test "no newcomer is lost, whichever members crash before they can answer" (
   expect settle(edit network).is_repaired
 }
 
+test "no node is left apart, whichever crash or restart before a round has run" (
+  victims: Set<Sixteen>,
+  returning: Set<Sixteen>,
+  seed: Int,
+) {
+  var network = usual_network(20, seed)
+  network.crash(victims.map(peer => Peer(peer)))
+  network.restart(returning.intersection(victims).map(peer => Peer(peer)))
+  _ = settle(edit network)
+  expect census.of(network).pieces.size == 1
+}
+
 test "even one link that's only known at one end is a violation" {
   var network = usual_network(2, 1)
   run(edit network, 1)
