@@ -25,12 +25,11 @@ None.
 - If a warm node's old peers outnumber `--passive`, it keeps the first that fit, suspect or not.
 - A restart without `warm` empties both lists. Messages that were sent before the crash can still
   arrive after any restart.
-- A node that starts with empty lists when no other is live founds the network.
+- A node that starts with empty lists when no other is live founds the network, whether it joins or
+  restarts. One that comes back warm with any peer is no founder, and has no check.
 - Besides its two lists, a node remembers the last contact that it was given, until it crashes. A warm
   restart brings that peer back only if it was in a list, and then as a plain spare.
 - A new contact goes to the front of the node's spares, and a full list gives up a spare for it.
-- A contact that has crashed and restarted by the time of the check isn't replaced. A founder has no
-  contact, and so no check.
 - A node asks one spare at a time, repeats the request each round, and gives up after its patience.
   A refusal ends the wait, and so does a scout from another piece. A disconnect doesn't, so the node
   asks again, and marks the peer as a suspect if it gets no link or refusal in time.

@@ -24,13 +24,13 @@ END
 ```
 ```text
  round    live  crashed   links  one-sided  pieces  largest  spares  dead-spares
-   111    1000        0    2491          0       1     1000   30000            0
-settled in 51 rounds: repaired, and every link is known at both ends
-   116     500      500     625       1240      52      148   15000         7502
-   121     500      500     898          6       5      496   14796         7352
-   153     500      500    1222          0       1      500   14998         2449
-settled in 32 rounds: repaired, and every link is known at both ends
-messages: 832143 sent, 40126 lost, 18095 repeated, 76536 delayed; stale disconnects ignored: 99
+   112    1000        0    2496          0       1     1000   30000            0
+settled in 52 rounds: repaired, and every link is known at both ends
+   117     500      500     625       1243      49      150   15000         7447
+   122     500      500     909         10      13      482   14777         7289
+   149     500      500    1227          0       1      500   14995         2693
+settled in 27 rounds: repaired, and every link is known at both ends
+messages: 822020 sent, 40093 lost, 17936 repeated, 76360 delayed; stale disconnects ignored: 103
 ```
 `links` are held at both ends, and `one-sided` ones by only one. `pieces` counts the parts that links
 connect, and `largest` is the size of the biggest. `dead-spares` are spares that have crashed.
@@ -61,10 +61,16 @@ A run of 100,000 nodes takes about 160 MB, and a fifth of a second for each roun
 
 **Stranded newcomers.** A node is checked once, when as many rounds as the patience have run since
 `join` or `restart` gave it a contact. If at the end of that round its contact is down and it's outside
-the largest piece, it gets a random node of that piece as its new contact. Of equal pieces, the one
-with the lowest id counts as largest. The node keeps its lists, and the same check follows for the new
-contact. A crash cancels a node's check, and no other node gets this help. Both traces show a new
-contact as `round 2: node 2 is introduced to 1`.
+the largest piece, it gets a random node of that piece as its new contact. A contact counts as down if
+it has crashed since it was given, even if it's back. A founder, which starts when no other node is
+live, is checked as long after it starts, and counts as having a contact that's down. Of equal pieces,
+the one with the lowest id counts as largest. The node keeps its lists, and the same check follows for
+the new contact. A crash cancels a node's check, and no other node gets this help. Both traces show a
+new contact as `round 2: node 2 is introduced to 1`.
+
+The check has limits. A founder whose check has passed can still be left behind, and a contact that
+crashes after the check isn't replaced. Steady churn by `join` readily strands nodes: after `join 200`,
+`run 60`, and 1,000 times `crash 5%`, `join 10`, `run 1`, `settle` fails to repair 19 of 20 seeds.
 
 **Settling.** `settle` stops as soon as it finds the network repaired. It waits for that for 50 rounds
 plus the time to ask every spare. It then waits again for as long if any live node has a live node of
@@ -239,5 +245,5 @@ and traces. The counts that `report` and `sides` print are compared with a plain
 runs. So are which nodes get a new contact and when, and the round in which `settle` stops.
 
 Staying in one piece is likely, but not guaranteed. Survivors that know nothing of each other stay
-apart, and a contact that crashes after the newcomer's check isn't replaced. `settle` may then say
-"NOT fully repaired". It also says that of pieces that need more than its 40 waits.
+apart, and so may a node that's stranded after its check. `settle` may then say "NOT fully repaired".
+It also says that of pieces that need more than its 40 waits.

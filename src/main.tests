@@ -268,6 +268,17 @@ test "a founder that's outside the largest piece gets a contact" with scenarios 
   expect_output("--patience 1", input, expected)
 }
 
+test "a founder whose check has passed can be left behind" with scenarios {
+  input = "join 1\nrun 1\njoin 1 via node 0\njoin 1 via node 1\njoin 1 via node 2\n"
+    + "crash node 1\nsettle\nshow node 0"
+  with_tool(() => {
+    expect run_command("--patience 1", input: input).stdout.lines()[2..4] == [
+      "settled in 56 rounds: NOT fully repaired, and every link is known at both ends",
+      "node 0: active [] passive []",
+    ]
+  })
+}
+
 // Nodes 3, 2 and 1 restart in that order, and with this seed all their contacts then crash.
 test "new contacts are traced last in their round, in order of node" with scenarios {
   level = each("links", "messages")
@@ -574,13 +585,17 @@ test "a warm node links again at a later generation" with scenarios {
   expect_output("", input, expected)
 }
 
-test "a warm node whose old peers are all down gets no contact, and stays alone" with scenarios {
+test "a warm node whose old peers are all down gets no contact, but a founder finds it"
+    with scenarios {
   input = "join 2\nrun 1\ncrash 100%\njoin 1\nrestart node 1 warm\ntrace links\nrun 8\nshow\n"
   expected = """
+    round 6: node 2 is introduced to 1
+    round 7: node 1 opens 2@5
+    round 7: node 2 opens 1@5
     node 0: crashed
-    node 1: active [] passive [0?]
-    node 2: active [] passive []
-    messages: 14 sent, 0 lost, 0 repeated, 0 delayed; stale disconnects ignored: 0
+    node 1: active [2@5] passive [0?]
+    node 2: active [1@5] passive []
+    messages: 23 sent, 0 lost, 0 repeated, 0 delayed; stale disconnects ignored: 0
 
     """
   expect_output("", input, expected)

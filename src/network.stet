@@ -1,6 +1,7 @@
 // A simulated network of nodes, which runs in rounds. In each, every live node's timer fires once,
 // and then the messages that are due are delivered, along with the replies that they cause. Last,
-// the newcomers whose time has come are checked, and get a new contact if they're stranded.
+// the newcomers and founders whose time has come are checked, and get a contact if they're
+// stranded.
 import random { Rng }
 import ./agreement {
   all_converge, dead_links_fade, have_ticked, highest_sent, is_posted, links_stand_still,
@@ -24,6 +25,10 @@ pub data Settings { limits: Limits, patience: Patience, seed: Int }
 // a warm restart reads the lists, and a node that has yet to start has none.
 pub type Host = up(Node) | down(saved: Generation, last_view: View?)
 
+// A node is checked at the end of `round`. Its contact had crashed `contact_crashes` times when it
+// was given, which shows whether it has crashed since.
+data Check { round: Int, contact_crashes: Size = 0 }
+
 pub type Network {
   pub readonly settings: Settings,
   pub readonly hosts: List<Host> = [],  // A node's id is its position here.
@@ -32,7 +37,8 @@ pub type Network {
   pub partition: Partition = Partition.new(),
   pub readonly blocked: Size = 0,  // the packets that partitions have stopped
   pub tracing: trace.Level = :off,
-  checks: Map<Peer, Int> = Map(),  // the round at whose end each newcomer will be checked
+  crashes: List<Size> = [],  // how many times each node has crashed
+  checks: Map<Peer, Check> = Map(),
   rng: Rng,
 }
   // Each node has its own id, and the limits and the patience that the network was given.
@@ -92,13 +98,12 @@ pub fn Network.join(edit self, count: Size, contact: Peer? = none) {
   var members = @live_peers()
   first: Peer = @hosts.size
   @hosts.grow_by(count, :down(0, none))
+  @crashes.grow_by(count, 0)
   for peer in first..first + count {
     @start(peer, is_warm: false)
-    if (contact else @rng.choice(members)) is some(member) {
-      @partition.admit(peer, member)
-      @introduce(peer, member)
-    }
-
+    chosen = contact else @rng.choice(members)
+    if chosen is some(member) { @partition.admit(peer, member) }
+    @introduce(peer, chosen)
     members.push(peer)
   }
 }
@@ -126,8 +131,9 @@ pub fn Network.restart(edit self, peers: [Peer], is_warm: Bool = false) {
 
     @start(peer, is_warm)
     side = @partition.side_of(peer)
-    if @knows_no_one(peer) and @rng.choice(members_by_side.get(side) else members) is some(member) {
-      @introduce(peer, member)
+    if @knows_no_one(peer) {
+      contact = @rng.choice(members_by_side.get(side) else members)
+      @introduce(peer, contact)
     }
 
     members.push(peer)
@@ -155,15 +161,21 @@ fn Network.knows_no_one(self, peer: Peer) -> Bool {
   @hosts[peer] is :up(member) and member.view.is_empty()
 }
 
-// Gives a node a contact to join through, and sets the time of its check.
-fn Network.introduce(edit self, peer: Peer, contact: Peer) {
+// Gives a node a contact to join through, or none if it's a founder, and sets the time of its
+// check.
+fn Network.introduce(edit self, peer: Peer, contact: Peer?) {
   claim fails or Network.dispatch never failed
   claim links_stand_still(old @hosts, @hosts) and identical(@wire, old @wire)
   claim @settings == old @settings and identical(@partition, old @partition)
   claim others_are_untouched(old @hosts, @hosts, peer)
 
-  @dispatch(peer, :introduce(contact))
-  @checks[peer] = @wire.round + @settings.patience
+  var check = Check { round: @wire.round + @settings.patience }
+  if contact is some(member) {
+    @dispatch(peer, :introduce(member))
+    check.contact_crashes = @crashes[member]
+  }
+
+  @checks[peer] = check
 }
 
 // What a node has already sent stays on the wire, and may arrive after it restarts.
@@ -180,6 +192,7 @@ pub fn Network.crash(edit self, peers: [Peer]) {
     host = replace(edit @hosts[peer], :down(0, none))
     :up(crashed) = take host else panic("only a live node can crash")
     @hosts[peer] = :down(crashed.counter, crashed.view)
+    @crashes[peer] += 1
     _ = @checks.swap_remove(peer)
   }
 }
@@ -295,7 +308,8 @@ fn Network.deliver(edit self, packet: Packet) {
 }
 
 // A real newcomer would try another member if its contact crashed, so each stranded one is given
-// a new contact. No other node is, since whether survivors find each other is what's being studied.
+// a new contact, and so is a stranded founder. No other node is, since whether survivors find each
+// other is what's being studied.
 fn Network.check_newcomers(edit self) {
   claim fails or Network.dispatch never failed
 
@@ -304,8 +318,8 @@ fn Network.check_newcomers(edit self) {
   claim @settings == old @settings and identical(@partition, old @partition)
 
   now = @wire.round
-  orphans = @checks.keys().filter(peer => @checks[peer] == now and @has_lost_contact(peer))
-  @checks.retain((_, round) => round != now)
+  orphans = @checks.keys().filter(peer => @checks[peer].round == now and @has_lost_contact(peer))
+  @checks.retain((_, check) => check.round != now)
   if orphans.is_empty() { return }
 
   largest = census.largest_pieces(@hosts, @partition)
@@ -319,8 +333,12 @@ fn Network.check_newcomers(edit self) {
   }
 }
 
+// A contact that has crashed counts as lost even if it's back, since it may have rejoined through
+// this very node. A founder has none, which counts the same.
 fn Network.has_lost_contact(self, peer: Peer) -> Bool {
-  @hosts[peer] is :up(member) and member.contact is some(contact) and not @can_reach(peer, contact)
+  :up(member) = @hosts[peer] else panic("a crash cancels a node's check")
+  contact = member.contact else return true
+  not @can_reach(peer, contact) or @crashes[contact] > @checks[peer].contact_crashes
 }
 
 // A node that's down misses the event.

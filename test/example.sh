@@ -16,11 +16,11 @@ END
 
 diff - printed.txt <<'END'
  round    live  crashed   links  one-sided  pieces  largest  spares  dead-spares
-   111    1000        0    2491          0       1     1000   30000            0
-settled in 51 rounds: repaired, and every link is known at both ends
-   116     500      500     625       1240      52      148   15000         7502
-   121     500      500     898          6       5      496   14796         7352
-   153     500      500    1222          0       1      500   14998         2449
-settled in 32 rounds: repaired, and every link is known at both ends
-messages: 832143 sent, 40126 lost, 18095 repeated, 76536 delayed; stale disconnects ignored: 99
+   112    1000        0    2496          0       1     1000   30000            0
+settled in 52 rounds: repaired, and every link is known at both ends
+   117     500      500     625       1243      49      150   15000         7447
+   122     500      500     909         10      13      482   14777         7289
+   149     500      500    1227          0       1      500   14995         2693
+settled in 27 rounds: repaired, and every link is known at both ends
+messages: 822020 sent, 40093 lost, 17936 repeated, 76360 delayed; stale disconnects ignored: 103
 END
