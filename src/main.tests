@@ -299,9 +299,9 @@ test "new contacts are traced last in their round, in order of node" with scenar
 test "settle waits again for pieces that are still healing" with scenarios {
   expected = """
      round    live  crashed   links  one-sided  pieces  largest  spares  dead-spares
-       108      30        0      42          0       1       30      29            0
-    settled in 108 rounds: repaired, and every link is known at both ends
-    messages: 14688 sent, 0 lost, 0 repeated, 0 delayed; stale disconnects ignored: 0
+       112      30        0      42          0       1       30      30            0
+    settled in 112 rounds: repaired, and every link is known at both ends
+    messages: 15227 sent, 0 lost, 0 repeated, 0 delayed; stale disconnects ignored: 0
 
     """
   expect_output("--active 3 --passive 1 --seed 19", "join 30\nsettle\n", expected)

@@ -1,0 +1,41 @@
+#!/bin/sh
+# Runs studies in which `settle` has to wait for neighbors to agree on their piece's id.
+set -e
+
+# This network would split in round 343, so it mustn't be called repaired before that.
+printf 'join 1000\nsettle\nrun 200 report every 100\n' | "$PROGRAM" --active 3 --passive 1 --seed 18 > printed.txt
+diff - printed.txt <<'END'
+ round    live  crashed   links  one-sided  pieces  largest  spares  dead-spares
+   474    1000        0    1484          0       1     1000    1000            0
+settled in 474 rounds: repaired, and every link is known at both ends
+   574    1000        0    1488          0       1     1000    1000            0
+   674    1000        0    1488          0       1     1000    1000            0
+messages: 2977200 sent, 0 lost, 0 repeated, 0 delayed; stale disconnects ignored: 0
+END
+
+# This one is in one piece when a wait ends in round 171, and its neighbors earn it another.
+printf 'join 1000\nsettle\n' | "$PROGRAM" --active 3 --passive 1 --seed 6 > printed.txt
+diff - printed.txt <<'END'
+ round    live  crashed   links  one-sided  pieces  largest  spares  dead-spares
+   488    1000        0    1480          0       1     1000    1000            0
+settled in 488 rounds: repaired, and every link is known at both ends
+messages: 2169868 sent, 0 lost, 0 repeated, 0 delayed; stale disconnects ignored: 0
+END
+
+# Nodes that joined through each other in a circle are brought in.
+printf 'join 200\ncrash 30%%\nrestart 100%%\nsettle\n' | "$PROGRAM" --seed 2 > printed.txt
+diff - printed.txt <<'END'
+ round    live  crashed   links  one-sided  pieces  largest  spares  dead-spares
+    11     200        0     494          0       1      200    3847            0
+settled in 11 rounds: repaired, and every link is known at both ends
+messages: 14004 sent, 0 lost, 0 repeated, 0 delayed; stale disconnects ignored: 0
+END
+
+# So is a founder that has been left behind.
+printf 'join 200\ncrash 20%%\nsettle\n' | "$PROGRAM" > printed.txt
+diff - printed.txt <<'END'
+ round    live  crashed   links  one-sided  pieces  largest  spares  dead-spares
+    35     160       40     395          0       1      160    4390           92
+settled in 35 rounds: repaired, and every link is known at both ends
+messages: 34791 sent, 0 lost, 0 repeated, 0 delayed; stale disconnects ignored: 0
+END
