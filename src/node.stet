@@ -165,6 +165,9 @@ pub fn Node.start_warm(last_view: View, patience: Patience, saved: Generation, r
   Node { view, counter: saved, patience, piece: Piece.new(view.owner), rng }
 }
 
+// The id of the piece that the node takes itself to be in, which its heartbeats carry.
+pub fn Node.piece_id(self) -> Peer { @piece.beacon.source }
+
 // The peers that the node sends scouts to: its spares, suspect or not, and its contact.
 pub fn Node.acquaintances(self) -> List<Peer> {
   var peers = @view.passive.map(spare => spare.peer)

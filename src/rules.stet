@@ -70,6 +70,17 @@ pub spec fn live_nodes_agree(hosts: [Host], partition: Partition) -> Bool {
   }
 }
 
+// Whether every two live neighbors go by the same piece id.
+pub spec fn neighbors_share_ids(hosts: [Host]) -> Bool {
+  every host in hosts {
+    if host is :up(member) {
+      every peer, _ in member.view.active {
+        if hosts.get(peer) is some(:up(neighbor)) { neighbor.piece_id() == member.piece_id() }
+      }
+    }
+  }
+}
+
 // How many of the nodes below `count` are live on this side.
 pub spec fn live_on_side(network: Network, side: Int, count: Int) -> Int {
   range_list(0, count).count(peer => {

@@ -4,7 +4,10 @@ import ./census
 import ./monitor { Violation }
 import ./network { Network }
 import ./piece
-import ./rules { are_links_mutual, is_in_reach, lacks_neighbors, live_nodes_agree, no_link_crosses }
+import ./rules {
+  are_links_mutual, is_in_reach, lacks_neighbors, live_nodes_agree, neighbors_share_ids,
+  no_link_crosses,
+}
 import ./view { Peer }
 import ./wire { Faults }
 
@@ -38,14 +41,17 @@ pub fn settle(edit network: Network) -> Outcome {
   claim if succeeds { no_link_crosses(network.hosts, network.partition) }
   claim identical(network.partition, old network.partition)
   claim if succeeds and result.is_repaired { has_enough_neighbors(network) }
+  claim if succeeds and result.is_repaired { neighbors_share_ids(network.hosts) }
   claim if succeeds {
     last inspect returned verdict and verdict == result.is_repaired
   }
 
-  // It only gives up on pieces that know of each other once it has run for longer than 40 waits.
+  // It only gives up on pieces that know of each other, or on neighbors that disagree, once it has
+  // run for longer than 40 waits.
   claim if succeeds
       and not result.is_repaired
-      and census.one_piece_knows_another(network.hosts, network.partition) {
+      and (census.one_piece_knows_another(network.hosts, network.partition)
+        or not neighbors_share_ids(network.hosts)) {
     result.rounds > 40 * (50 + rounds_to_ask_every_spare(network))
   }
 

@@ -261,13 +261,32 @@ fn has_acquainted_pieces(network: Network) -> Bool {
   false
 }
 
-// Whether each side is in one piece, and no node lacks two neighbors that its side could give it.
+// The piece id in the heartbeat that a node would send a neighbor now. A repeated request draws
+// one.
+fn id_told(network: Network, owner: Peer, neighbor: Peer) -> Peer {
+  :up(member) = network.hosts[owner] else panic("a settled network has no link to a crashed node")
+  var asked = copy member
+  :linked(_, beacon) = asked.handle(:receive(neighbor, :request(0, :polite)))[0].message
+    else panic("a neighbor is told of its link")
+  beacon.source
+}
+
+fn has_disagreeing_neighbors(network: Network) -> Bool {
+  live_views(network).any((owner, view) => {
+    view.active.any((peer, _) => id_told(network, owner, peer) != id_told(network, peer, owner))
+  })
+}
+
+// Whether each side is in one piece, no node lacks two neighbors that its side could give it, and
+// neighbors go by the same piece id.
 fn plain_is_repaired(network: Network) -> Bool {
   pieces = census.pieces(network.hosts).map(members => members.sorted())
-  live_views(network).all((owner, view) => {
+  has_grown = live_views(network).all((owner, view) => {
     side = own_side(network, owner)
     pieces.has(side) and view.active.size + 2 > min(view.limits.active, side.size - 1)
   })
+
+  has_grown and not has_disagreeing_neighbors(network)
 }
 
 // A slow `settle`, which follows README.md's words. The network must have had no faults.
@@ -283,7 +302,7 @@ fn plain_settle(edit network: Network) -> Outcome {
       rounds += 1
     }
 
-    if not has_acquainted_pieces(network) { break }
+    if not has_acquainted_pieces(network) and not has_disagreeing_neighbors(network) { break }
   }
 
   Outcome { rounds, is_repaired: plain_is_repaired(network) }
@@ -292,7 +311,7 @@ fn plain_settle(edit network: Network) -> Outcome {
 type Sixteen = Int where 0 <= it < 16
 
 // With so few spares, pieces are slow to meet, and a crash can leave them strangers.
-test "settle waits for as long as one piece knows of another, and no longer" (
+test "settle waits while one piece knows of another or neighbors disagree, and no longer" (
   victims: Set<Sixteen>,
   has_two_spares: Bool,
   seed: Int,
