@@ -15,9 +15,10 @@ None.
 7. The same seed and the same script give the same run.
 8. A node gets a new contact exactly when its check calls for one.
 9. `settle` never gives up before its last wait while one piece knows of another that no partition
-   separates it from.
+   separates it from, or while two neighbors disagree on their piece id.
 10. No message is delivered across a partition, and no other is blocked. No node is told of one.
 11. A warm restart brings back no link, and no peer that wasn't in the node's lists at its latest crash.
+12. `settle` never says "repaired" while two neighbors disagree on their piece id.
 
 ## Other rules that a user would notice
 - One counter and the peers in both lists survive a crash. Each node is taken to have a disk that holds
@@ -42,9 +43,8 @@ None.
   a full node will have dropped a neighbor for it.
 - A node that takes up a late grant and then its disconnect may turn down a newer grant that follows.
 - A piece that's cut off can take over 50 rounds to notice, if its nodes are all full.
-- `settle` waits for every late message, and then for the patience and one more round. It goes on until
-  the network is in one piece and no node lacks two neighbors that it could have. During a partition,
-  it asks that of each side. It exits with 0 even if it gives up.
+- `settle` waits for every late message, and then for the patience and one more round, before it first
+  looks for a repair. It exits with 0 even if it gives up.
 - The time to ask every spare is the patience times `--passive`, or times the number of nodes, crashed
   ones and those of every side included, if that's less.
 - The faults that were set before `settle` apply again after it.

@@ -24,13 +24,13 @@ END
 ```
 ```text
  round    live  crashed   links  one-sided  pieces  largest  spares  dead-spares
-   112    1000        0    2496          0       1     1000   30000            0
-settled in 52 rounds: repaired, and every link is known at both ends
-   117     500      500     625       1243      49      150   15000         7447
-   122     500      500     909         10      13      482   14777         7289
-   149     500      500    1227          0       1      500   14995         2693
-settled in 27 rounds: repaired, and every link is known at both ends
-messages: 822020 sent, 40093 lost, 17936 repeated, 76360 delayed; stale disconnects ignored: 103
+   123    1000        0    2489          0       1     1000   29999            0
+settled in 63 rounds: repaired, and every link is known at both ends
+   128     500      500     623       1242      48      136   14999         7468
+   133     500      500     912          8       8      492   14784         7334
+   171     500      500    1233          0       1      500   14999         1792
+settled in 38 rounds: repaired, and every link is known at both ends
+messages: 926647 sent, 40120 lost, 17896 repeated, 76480 delayed; stale disconnects ignored: 101
 ```
 `links` are held at both ends, and `one-sided` ones by only one. `pieces` counts the parts that links
 connect, and `largest` is the size of the biggest. `dead-spares` are spares that have crashed.
@@ -72,9 +72,18 @@ The check has limits. A founder whose check has passed can still be left behind,
 crashes after the check isn't replaced. Steady churn by `join` readily strands nodes: after `join 200`,
 `run 60`, and 1,000 times `crash 5%`, `join 10`, `run 1`, `settle` fails to repair 19 of 20 seeds.
 
-**Settling.** `settle` stops as soon as it finds the network repaired. It waits for that for 50 rounds
-plus the time to ask every spare. It then waits again for as long if any live node has a live node of
-another piece as a spare, suspect or not, or as its contact. It stops after 40 waits in all.
+**Settling.** `settle` stops as soon as it finds the network repaired at the end of a round: it's in
+one piece, no node lacks two neighbors that it could have, and every two neighbors go by the same piece
+id. That's the id that a node's heartbeats carry, which `trace messages` shows as `piece 0`. It waits
+for that for 50 rounds plus the time to ask every spare. It then waits again for as long if two
+neighbors disagree on that id, or if any live node has a live node of another piece as a spare, suspect
+or not, or as its contact. It stops after 40 waits in all.
+
+A later split is still possible, even without faults. With `--active 3`, `join 200`, `settle` is
+followed by one within 100 rounds with 1 of 400 seeds (`--seed 334`). And in a large network,
+restarting node 0 can cut healthy links: while its id spreads again, nodes take their own piece for
+another, and drop neighbors to link to it. Among 20,000 nodes, after 80 rounds down, that cut 374 links,
+where restarting node 1 cut 2.
 
 ## Partitions
 This study cuts off 60 of 200 nodes, lets each side repair itself, and heals the cut much later.
@@ -124,9 +133,9 @@ both ends hold it.
 - A restarted node's contact is a live node of its own side, or of any side if its own has none.
 - A newcomer's check counts a contact on another side as down. It uses the largest piece of the
   newcomer's own side, by the links within that side.
-- The network is repaired when each side is in one piece, and no node lacks two neighbors that its side
-  could give it. Only a spare or a contact on a node's own side earns another wait. The verdict counts
-  the sides that have live nodes, if there are two or more.
+- The network is repaired when each side is in one piece, no node lacks two neighbors that its side
+  could give it, and neighbors agree on their piece id. A spare or a contact on another side earns no
+  further wait. The verdict counts the sides that have live nodes, if there are two or more.
 
 **Limits.**
 - A small side may stay in pieces, since its nodes may know none of the others. With `partition 5%` in
@@ -155,9 +164,9 @@ END
     61     200        0     181          0      19       23    5918            0
     62     200        0     333          0       1      200    5785            0
     63     200        0     439          0       1      200    5757            0
-    69     200        0     494          0       1      200    6000            0
-settled in 6 rounds: repaired, and every link is known at both ends
-messages: 88079 sent, 0 lost, 0 repeated, 0 delayed; stale disconnects ignored: 0
+    70     200        0     496          0       1      200    5999            0
+settled in 7 rounds: repaired, and every link is known at both ends
+messages: 89334 sent, 0 lost, 0 repeated, 0 delayed; stale disconnects ignored: 0
 ```
 A node that restarts warm has no links. Its spares are the peers that it had in either list at its
 latest crash: first its old neighbors, lowest id first, and then its old spares, in their order. A
@@ -222,11 +231,12 @@ They're in src/node.stet, and the messages are in src/messages.stet.
   lists were empty, are only tested.
 - Every node runs with its own id, and with the network's limits and patience.
 - The count of one-sided links is 0 exactly when there are none.
-- `settle` only says "repaired" if no node lacks two neighbors that it could have, from its own side
-  during a partition. That the network, or each side, is then in one piece is only tested.
-- While `settle` finds that one piece knows of another, with no partition between them, it doesn't give
-  up until it has run for longer than 40 waits. Finding that, and the time to ask every spare, which is
-  part of a wait, are only tested.
+- `settle` only says "repaired" if every two neighbors go by the same piece id, and no node lacks two
+  neighbors that it could have, from its own side during a partition. That the network, or each side,
+  is then in one piece is only tested, and so is that heartbeats carry that id.
+- While two neighbors disagree on their piece id, or `settle` finds that one piece knows of another with
+  no partition between them, it doesn't give up until it has run for longer than 40 waits. Finding such
+  pieces, and the time to ask every spare, which is part of a wait, are only tested.
 - If a run's own checks (below) find a broken rule, the program exits with 1.
 
 **Where the proofs stop.** They cover calls that return, so it isn't proved that a round or a `settle`

@@ -1,7 +1,10 @@
 // Measures the whole network from outside, as no node could.
 import ./network { Host, Network }
 import ./partition { Partition, Side }
-import ./rules { are_links_mutual, are_links_returned, holds_link, lacks_neighbors, live_on_side }
+import ./rules {
+  are_links_mutual, are_links_returned, holds_link, lacks_neighbors, live_on_side,
+  neighbors_share_ids,
+}
 import ./view { Generation, Peer }
 
 pub data Census {
@@ -154,6 +157,18 @@ pub fn largest_pieces(hosts: [Host], partition: Partition) -> Map<Side, List<Pee
   }
 
   largest
+}
+
+// Whether any two live neighbors go by different piece ids. Nodes of one piece may then still take
+// each other for strangers, and cut links to make room for a bridge that isn't needed.
+pub fn neighbors_disagree(network: Network) -> Bool {
+  claim result == not neighbors_share_ids(network.hosts)
+
+  network.hosts.any(host => {
+    host is :up(member) and member.view.active.any((peer, _) => {
+      network.hosts[peer] is :up(neighbor) and neighbor.piece_id() != member.piece_id()
+    })
+  })
 }
 
 // Whether any live node has a live node of another piece as a spare or as its contact, with no

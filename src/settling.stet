@@ -13,9 +13,9 @@ import ./wire { Faults }
 
 const max_waits = 40  // for a repair, counting the first
 
-// A network is repaired when it's in one piece, and no node lacks more than one neighbor. During
-// a partition, that's asked of each side. It isn't certain to happen, since the survivors of a
-// crash or a cut may know nothing of each other.
+// A network is repaired when it's in one piece, no node lacks more than one neighbor, and neighbors
+// go by the same piece id. During a partition, that's asked of each side. It isn't certain to
+// happen, since the survivors of a crash or a cut may know nothing of each other.
 pub data Outcome { rounds: Size, is_repaired: Bool }
 
 spec fn has_enough_neighbors(network: Network) -> Bool {
@@ -89,7 +89,8 @@ pub fn settle(edit network: Network) -> Outcome {
     is_repaired = inspect(network)
     if network.wire.round == deadline
         and deadline < last_deadline
-        and census.one_piece_knows_another(network.hosts, network.partition) {
+        and (census.one_piece_knows_another(network.hosts, network.partition)
+          or census.neighbors_disagree(network)) {
       deadline += wait
     }
 
@@ -108,6 +109,7 @@ fn inspect(network: Network) -> Bool {
   claim if succeeds {
     result
       == (has_enough_neighbors(network)
+        and neighbors_share_ids(network.hosts)
         and census.of(network).pieces.size <= census.of(network).sides)
   }
 
@@ -115,7 +117,7 @@ fn inspect(network: Network) -> Bool {
   if state.one_sided > 0 { fail Violation.one_sided_links(state.one_sided) }
 
   // The links across a partition have run out by now, so each side has at least one piece.
-  state.pieces.size <= state.sides and state.wanting == 0
+  state.pieces.size <= state.sides and state.wanting == 0 and not census.neighbors_disagree(network)
 }
 
 // This is how long a node takes if none of its spares answers.

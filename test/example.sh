@@ -16,11 +16,11 @@ END
 
 diff - printed.txt <<'END'
  round    live  crashed   links  one-sided  pieces  largest  spares  dead-spares
-   112    1000        0    2496          0       1     1000   30000            0
-settled in 52 rounds: repaired, and every link is known at both ends
-   117     500      500     625       1243      49      150   15000         7447
-   122     500      500     909         10      13      482   14777         7289
-   149     500      500    1227          0       1      500   14995         2693
-settled in 27 rounds: repaired, and every link is known at both ends
-messages: 822020 sent, 40093 lost, 17936 repeated, 76360 delayed; stale disconnects ignored: 103
+   123    1000        0    2489          0       1     1000   29999            0
+settled in 63 rounds: repaired, and every link is known at both ends
+   128     500      500     623       1242      48      136   14999         7468
+   133     500      500     912          8       8      492   14784         7334
+   171     500      500    1233          0       1      500   14999         1792
+settled in 38 rounds: repaired, and every link is known at both ends
+messages: 926647 sent, 40120 lost, 17896 repeated, 76480 delayed; stale disconnects ignored: 101
 END

@@ -39,3 +39,8 @@ diff - printed.txt <<'END'
 settled in 35 rounds: repaired, and every link is known at both ends
 messages: 34791 sent, 0 lost, 0 repeated, 0 delayed; stale disconnects ignored: 0
 END
+
+# A later split is still possible, as README.md says.
+printf 'join 200\nsettle\nrun 100 report every 1\n' | "$PROGRAM" --active 3 --seed 334 > later.txt
+grep -q 'rounds: repaired' later.txt
+test -n "$(awk '$1 ~ /^[0-9]+$/ && $6 > 1' later.txt)"

@@ -16,9 +16,9 @@ diff - printed.txt <<'END'
     61     200        0     181          0      19       23    5918            0
     62     200        0     333          0       1      200    5785            0
     63     200        0     439          0       1      200    5757            0
-    69     200        0     494          0       1      200    6000            0
-settled in 6 rounds: repaired, and every link is known at both ends
-messages: 88079 sent, 0 lost, 0 repeated, 0 delayed; stale disconnects ignored: 0
+    70     200        0     496          0       1      200    5999            0
+settled in 7 rounds: repaired, and every link is known at both ends
+messages: 89334 sent, 0 lost, 0 repeated, 0 delayed; stale disconnects ignored: 0
 END
 
 # The few nodes that come back don't all know of each other.
