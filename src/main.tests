@@ -111,6 +111,32 @@ test "an empty network can be run, settled and shown" with scenarios {
   })
 }
 
+test "a network with no live node isn't repaired, even before any has joined" with scenarios {
+  expected = """
+     round    live  crashed   links  one-sided  pieces  largest  spares  dead-spares
+         6       0        0       0          0       0        0       0            0
+    settled in 6 rounds: NOT fully repaired, since no node is live
+        12       0        3       0          0       0        0       0            0
+    settled in 6 rounds: NOT fully repaired, since no node is live
+    messages: 0 sent, 0 lost, 0 repeated, 0 delayed; stale disconnects ignored: 0
+
+    """
+  expect_output("", "settle\njoin 3\ncrash 100%\nsettle\n", expected)
+}
+
+test "the verdict on a total outage names no sides, and counts its own rounds" with scenarios {
+  (commands, rounds) = each(
+    ("partition 100%", 6),
+    ("partition node 1\npartition node 2", 6),
+    ("delay 100% up to 1\nrun 1", 7),
+  )
+
+  with_tool(() => {
+    expect run_command("", input: "join 3\nrun 5\n{commands}\ncrash 100%\nsettle").stdout.lines()[2]
+      == "settled in {rounds} rounds: NOT fully repaired, since no node is live"
+  })
+}
+
 test "mistakes exit with 2" with scenarios {
   with_tool(() => {
     expect run_command("", input: "report\nloss 5") == mistake("line 2: expected loss PERCENT%")
@@ -508,7 +534,6 @@ test "the verdict counts just the sides that have live nodes" with scenarios {
     ("partition node 1\npartition 0%\npartition node 2", "6 rounds on 3 sides: repaired"),
     ("partition node 1\npartition node 2\ncrash node 0", "6 rounds on 2 sides: repaired"),
     ("partition node 1\ncrash node 1", "6 rounds: repaired"),
-    ("partition 100%\ncrash 100%", "6 rounds: repaired"),
   )
 
   with_tool(() => {
