@@ -5,8 +5,8 @@ import ./monitor { Violation }
 import ./network { Network }
 import ./piece
 import ./rules {
-  are_links_mutual, is_in_reach, lacks_neighbors, live_nodes_agree, neighbors_share_ids,
-  no_link_crosses,
+  any_is_live, are_links_mutual, is_in_reach, lacks_neighbors, live_nodes_agree,
+  neighbors_share_ids, no_link_crosses,
 }
 import ./view { Peer }
 import ./wire { Faults }
@@ -40,6 +40,7 @@ pub fn settle(edit network: Network) -> Outcome {
   claim if succeeds { are_links_mutual(network.hosts) }
   claim if succeeds { no_link_crosses(network.hosts, network.partition) }
   claim identical(network.partition, old network.partition)
+  claim if succeeds and result.is_repaired { any_is_live(network.hosts) }
   claim if succeeds and result.is_repaired { has_enough_neighbors(network) }
   claim if succeeds and result.is_repaired { neighbors_share_ids(network.hosts) }
   claim if succeeds {

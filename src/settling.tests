@@ -295,6 +295,7 @@ fn plain_settle(edit network: Network) -> Outcome {
   wait = 50 + patience * min(network.settings.limits.passive, network.hosts.size)
   var rounds: Size = patience + 1
   run(edit network, rounds)
+  if live_views(network).is_empty() { return Outcome { rounds, is_repaired: false } }
   for _ in 0..40 {
     for _ in 0..wait {
       if plain_is_repaired(network) { return Outcome { rounds, is_repaired: true } }
@@ -342,6 +343,18 @@ test "settle waits for each side of a partition, and for the whole once it's hea
 
   network.partition.heal()
   twin.partition.heal()
+  expect settle(edit network) == plain_settle(edit twin)
+}
+
+test "a network is only repaired if a node is live, however few there are" (
+  count: Few,
+  survivors: Few,
+  seed: Int,
+) {
+  var network = usual_network(count, seed)
+  run(edit network, 10)
+  network.crash(network.live_peers().filter(peer => peer >= survivors))
+  var twin = copy network
   expect settle(edit network) == plain_settle(edit twin)
 }
 
