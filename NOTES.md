@@ -18,7 +18,7 @@ None.
    separates it from, or while two neighbors disagree on their piece id.
 10. No message is delivered across a partition, and no other is blocked. No node is told of one.
 11. A warm restart brings back no link, and no peer that wasn't in the node's lists at its latest crash.
-12. `settle` never says "repaired" while two neighbors disagree on their piece id.
+12. `settle` never says "repaired" while two neighbors disagree on their piece id, or no node is live.
 
 ## Other rules that a user would notice
 - One counter and the peers in both lists survive a crash. Each node is taken to have a disk that holds

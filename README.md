@@ -77,7 +77,8 @@ one piece, no node lacks two neighbors that it could have, and every two neighbo
 id. That's the id that a node's heartbeats carry, which `trace messages` shows as `piece 0`. It waits
 for that for 50 rounds plus the time to ask every spare. It then waits again for as long if two
 neighbors disagree on that id, or if any live node has a live node of another piece as a spare, suspect
-or not, or as its contact. It stops after 40 waits in all.
+or not, or as its contact. It stops after 40 waits in all. If no node is live, even before any has joined,
+it makes none of those waits, and says `settled in 6 rounds: NOT fully repaired, since no node is live`.
 
 A later split is still possible, even without faults. With `--active 3`, `join 200`, `settle` is
 followed by one within 100 rounds with 1 of 400 seeds (`--seed 334`). And in a large network,
@@ -231,9 +232,9 @@ They're in src/node.stet, and the messages are in src/messages.stet.
   lists were empty, are only tested.
 - Every node runs with its own id, and with the network's limits and patience.
 - The count of one-sided links is 0 exactly when there are none.
-- `settle` only says "repaired" if every two neighbors go by the same piece id, and no node lacks two
-  neighbors that it could have, from its own side during a partition. That the network, or each side,
-  is then in one piece is only tested, and so is that heartbeats carry that id.
+- `settle` only says "repaired" if a node is live, every two neighbors go by the same piece id, and no
+  node lacks two neighbors that it could have, from its own side during a partition. That the network,
+  or each side, is then in one piece is only tested, and so is that heartbeats carry that id.
 - While two neighbors disagree on their piece id, or `settle` finds that one piece knows of another with
   no partition between them, it doesn't give up until it has run for longer than 40 waits. Finding such
   pieces, and the time to ask every spare, which is part of a wait, are only tested.

@@ -40,10 +40,16 @@ pub fn side_line(state: SideCensus) -> Text {
 }
 
 pub fn settled(network: Network, outcome: Outcome) -> Text {
-  sides = census.of(network).sides
-  on_sides = if sides > 1 { " on {sides} sides" } else { "" }
+  state = census.of(network)
+  on_sides = if state.sides > 1 { " on {state.sides} sides" } else { "" }
   repair = if outcome.is_repaired { "repaired" } else { "NOT fully repaired" }
-  "settled in {outcome.rounds} rounds{on_sides}: {repair}, and every link is known at both ends"
+  remark = if state.live == 0 {
+    "since no node is live"
+  } else {
+    "and every link is known at both ends"
+  }
+
+  "settled in {outcome.rounds} rounds{on_sides}: {repair}, {remark}"
 }
 
 // A neighbor is written as PEER@GENERATION, and a spare that's a suspect as PEER?.

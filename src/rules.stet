@@ -5,7 +5,9 @@ import ./view { Generation, Peer, View }
 
 pub spec fn is_live(hosts: [Host], peer: Peer) -> Bool { hosts.get(peer) is some(:up(_)) }
 
-pub spec fn any_is_live(hosts: [Host]) -> Bool { any host in hosts { host is :up(_) } }
+pub spec fn any_is_live(hosts: [Host]) -> Bool {
+  any host in hosts { host is :up(_) }
+}
 
 // The lists that a crashed node has saved.
 pub spec fn last_view_of(hosts: [Host], peer: Peer) -> View? {

@@ -13,9 +13,10 @@ import ./wire { Faults }
 
 const max_waits = 40  // for a repair, counting the first
 
-// A network is repaired when it's in one piece, no node lacks more than one neighbor, and neighbors
-// go by the same piece id. During a partition, that's asked of each side. It isn't certain to
-// happen, since the survivors of a crash or a cut may know nothing of each other.
+// A network is repaired when it has a live node, it's in one piece, no node lacks more than one
+// neighbor, and neighbors go by the same piece id. During a partition, that's asked of each side
+// that has live nodes. It isn't certain to happen, since the survivors of a crash or a cut may know
+// nothing of each other.
 pub data Outcome { rounds: Size, is_repaired: Bool }
 
 spec fn has_enough_neighbors(network: Network) -> Bool {
@@ -82,6 +83,7 @@ pub fn settle(edit network: Network) -> Outcome {
   wait = piece.ticks_to_rename + rounds_to_ask_every_spare(network)
   var deadline = network.wire.round + wait
   last_deadline = network.wire.round + max_waits * wait
+  is_outage = network.live_peers().is_empty()
   loop {
     invariant network.wire.is_calm() and network.wire.is_empty()
     invariant dead_links_end_within(network, 0)
@@ -95,7 +97,7 @@ pub fn settle(edit network: Network) -> Outcome {
       deadline += wait
     }
 
-    if is_repaired or network.wire.round == deadline {
+    if is_repaired or is_outage or network.wire.round == deadline {
       network.set_faults(faults)
       return Outcome { rounds: network.wire.round - first_round, is_repaired }
     }
@@ -109,7 +111,8 @@ fn inspect(network: Network) -> Bool {
   claim succeeds == are_links_mutual(network.hosts)
   claim if succeeds {
     result
-      == (has_enough_neighbors(network)
+      == (any_is_live(network.hosts)
+        and has_enough_neighbors(network)
         and neighbors_share_ids(network.hosts)
         and census.of(network).pieces.size <= census.of(network).sides)
   }
@@ -118,7 +121,10 @@ fn inspect(network: Network) -> Bool {
   if state.one_sided > 0 { fail Violation.one_sided_links(state.one_sided) }
 
   // The links across a partition have run out by now, so each side has at least one piece.
-  state.pieces.size <= state.sides and state.wanting == 0 and not census.neighbors_disagree(network)
+  state.live > 0
+    and state.pieces.size <= state.sides
+    and state.wanting == 0
+    and not census.neighbors_disagree(network)
 }
 
 // This is how long a node takes if none of its spares answers.
