@@ -291,6 +291,79 @@ test "contacts for restarts are spread over the side, and over all sides after h
   expect contacts.keys().sorted() == expected
 }
 
+// The live nodes in order of id, found without the network's help.
+fn Network.plain_live(self) -> List<Peer> {
+  List.filled_by(@hosts.size, peer => Peer(peer)).filter(peer => @hosts[peer] is :up(_))
+}
+
+// Adds newcomers, and expects the contacts that a plain list of the live nodes gives. Each node
+// draws its own seed first.
+fn Network.join_checked(edit self, count: Size) {
+  var rng = copy @rng, members = @plain_live()
+  first = @hosts.size
+  @join(count)
+  contacts = @contacts()
+  for peer in first..first + count {
+    _ = rng.next()
+    expect contacts.get(peer) == rng.choice(members)
+    members.push(peer)
+  }
+}
+
+// The same for a restart, where a node's own side comes first, and a warm node may need no contact.
+fn Network.restart_checked(edit self, peers: [Peer], is_warm: Bool) {
+  var rng = copy @rng, members = @plain_live()
+  before = copy @hosts
+  @restart(peers, is_warm)
+  contacts = @contacts()
+  for peer in peers {
+    _ = rng.next()
+    own = members.filter(other => not @partition.separates(peer, other))
+    if is_warm and before[peer] is :down(_, some(view)) and not view.is_empty() {
+      expect not contacts.has(peer)
+    } else {
+      expect contacts.get(peer) == rng.choice(if own.is_empty() { members } else { own })
+    }
+
+    members.push(peer)
+  }
+}
+
+type Turnover =
+  | join(Few)
+  | crash(Set<Few>)
+  | crash_all
+  | restart(Set<Few>, is_warm: Bool)
+  | restart_all(is_warm: Bool)
+  | split_off(Set<Few>)
+  | heal
+
+type Turnovers = List<Turnover> where it.size <= 30
+
+test "contacts are drawn from the live nodes in order of id, and then those that have just started" (
+  steps: Turnovers,
+  seed: Int,
+) {
+  var network = network_of(8, seed)
+  for step in steps {
+    match step {
+      :join(count) => network.join_checked(count)
+      :crash(peers) =>
+        network.crash(peers.map(peer => Peer(peer)).filter(peer => network.is_up(peer)))
+      :crash_all => network.crash(network.plain_live())
+      :restart(peers, is_warm) => network.restart_checked(
+        peers.map(peer => Peer(peer)).filter(peer => not network.is_up(peer)),
+        is_warm,
+      )
+      :restart_all(is_warm) => network.restart_checked(network.crashed_peers().reversed(), is_warm)
+      :split_off(peers) => network.partition.split_off(peers.map(peer => Peer(peer)))
+      :heal => network.partition.heal()
+    }
+
+    expect network.live_peers() == network.plain_live()
+  }
+}
+
 fn Network.view_of(self, peer: Peer) -> View {
   :up(member) = @hosts[peer] else panic("the node is down")
   member.view

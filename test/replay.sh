@@ -3,17 +3,28 @@
 # would take minutes if a line's time grew with the network.
 set -e
 
-# Runs the first lines, then the second for each node with its id for &, and then a report.
+# Runs the first lines, then the second for each node with its id for &, and then a report. The
+# last argument is how many nodes should be live by then.
 replay() {
   { printf '%b\n' "$1"; seq 0 99999 | sed "s/.*/$2/"; echo report; } > script.txt
   if ! timeout 15 "$PROGRAM" script.txt > printed.txt; then
     printf 'failed, or took too long: %s, and then for each node %s\n' "$1" "$2"
     exit 1
   fi
+
+  test "$(awk '$1 == 0 { print $2 }' printed.txt)" = "$3"
 }
 
-replay 'join 100000' 'crash node &\nrestart node & warm'
-test "$(awk '$1 == 0 { print $2, $3, $6 }' printed.txt)" = "100000 0 100000"
+replay 'join 1' 'join 1 via node &' 100001
 
-replay 'join 100000' 'crash node &\nrestart node &'
-replay 'join 1' 'join 1 via node &'
+# These are all the commands that take one node, on a network that's whole, cut in two, and healed.
+for cut in '' 'partition 50%' 'partition 50%\nheal'; do
+  start="join 100000\n$cut"
+  replay "$start" 'crash node &\nrestart node & warm' 100000
+  replay "$start" 'crash node &\nrestart node &' 100000
+  replay "$start" 'join 1 via node &\ncrash node &' 100000
+  replay "$start" 'join 1\nshow node &' 200000
+  replay "$start\ncrash 100%" 'restart node &' 100000
+  replay "$start" 'partition node &\ncrash node &\nrestart node &' 100000
+  replay "$start" 'partition node &\ncrash node &\nrestart node &\nheal' 100000
+done
