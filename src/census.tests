@@ -228,8 +228,8 @@ test "the census of sides agrees with a plain one, as the network is cut and hea
       } else {
         network.restart([peer])
       }
-      :split_off(peers) => network.partition.split_off(peers.map(peer => Peer(peer)))
-      :heal => network.partition.heal()
+      :split_off(peers) => network.split_off(peers.map(peer => Peer(peer)))
+      :heal => network.heal()
     }
 
     for _ in 0..3 {

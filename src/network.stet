@@ -12,6 +12,7 @@ import ./messages { Envelope }
 import ./monitor { Monitor, ends_of }
 import ./node { Event, Node, Patience }
 import ./partition { Partition, Side }
+import ./roster { Roster }
 import ./rules {
   has_started_warm, is_live, last_view_of, live_nodes_agree, others_are_untouched, stage,
 }
@@ -29,14 +30,23 @@ pub type Host = up(Node) | down(saved: Generation, last_view: View?)
 // was given, which shows whether it has crashed since.
 data Check { round: Int, contact_crashes: Size = 0 }
 
+// The random choices for a node that restarts: its own generator's seed, and its contact.
+data Draw { peer: Peer, seed: u64, contact: Peer? = none }
+
 pub type Network {
   pub readonly settings: Settings,
   pub readonly hosts: List<Host> = [],  // A node's id is its position here.
   pub readonly wire: Wire,
   pub readonly monitor: Monitor = Monitor.new(),
-  pub partition: Partition = Partition.new(),
+  pub readonly partition: Partition = Partition.new(),
   pub readonly blocked: Size = 0,  // the packets that partitions have stopped
   pub tracing: trace.Level = :off,
+  live: Roster = Roster.new(),
+
+  // The live nodes of each side that's in force. Keeping these takes time, so it only begins when a
+  // node restarts during a partition.
+  live_by_side: List<Roster>? = none,
+
   crashes: List<Size> = [],  // how many times each node has crashed
   checks: Map<Peer, Check> = Map(),
   rng: Rng,
@@ -95,16 +105,17 @@ fn Network.peers(self) -> List<Peer> { List.filled_by(@hosts.size, peer => Peer(
 // Adds newcomers. Without a `contact`, each joins through a random live node of any side, which may
 // be one that has only just started. If there's none, it founds the network.
 pub fn Network.join(edit self, count: Size, contact: Peer? = none) {
-  var members = @live_peers()
   first: Peer = @hosts.size
+  newcomers = List.filled_by(count, offset => Peer(first + offset))
+  members = @live.size
   @hosts.grow_by(count, :down(0, none))
   @crashes.grow_by(count, 0)
-  for peer in first..first + count {
-    @start(peer, is_warm: false)
-    chosen = contact else @rng.choice(members)
+  for at, peer in newcomers {
+    seed = @rng.next()
+    chosen = contact else choose(edit @rng, @live, members, newcomers[..at])
     if chosen is some(member) { @partition.admit(peer, member) }
+    @start(peer, seed, is_warm: false)
     @introduce(peer, chosen)
-    members.push(peer)
   }
 }
 
@@ -117,37 +128,76 @@ pub fn Network.restart(edit self, peers: [Peer], is_warm: Bool = false) {
     every peer in peers { has_started_warm(old @hosts, @hosts, peer) }
   }
 
-  var members = @live_peers(), members_by_side = Map<Side, List<Peer>>()
-  if @partition.is_in_force {
-    members_by_side = members.group_by(peer => @partition.side_of(peer))
-  }
-
-  for at, peer in peers {
+  // With the draws made, any order gives the same network, and that of id is much the quickest.
+  var draws = @draw_restarts(peers, is_warm)
+  draws.sort_by_int(draw => draw.peer)
+  for at, draw in draws {
     invariant @hosts.size == old @hosts.size
     invariant every id, host in @hosts { host is :up(_) or identical(host, (old @hosts)[id]) }
-    invariant every done in peers[..at] {
-      is_live(@hosts, done) and if is_warm { has_started_warm(old @hosts, @hosts, done) }
+    invariant every done in draws[..at] {
+      is_live(@hosts, done.peer) and if is_warm { has_started_warm(old @hosts, @hosts, done.peer) }
     }
 
-    @start(peer, is_warm)
-    side = @partition.side_of(peer)
-    if @knows_no_one(peer) {
-      contact = @rng.choice(members_by_side.get(side) else members)
-      @introduce(peer, contact)
-    }
-
-    members.push(peer)
-    if @partition.is_in_force { members_by_side.get_or_insert(side, []).push(peer) }
+    is_newcomer = @will_know_no_one(draw.peer, is_warm)
+    @start(draw.peer, draw.seed, is_warm)
+    if is_newcomer { @introduce(draw.peer, draw.contact) }
   }
 }
 
-fn Network.start(edit self, peer: Peer, is_warm: Bool) {
+// Nodes that restart together can join through each other. They count after those that were already
+// live, and not in order of id, so the draws are made before any of them is on a roster.
+fn Network.draw_restarts(edit self, peers: [Peer], is_warm: Bool) -> List<Draw> {
+  if @partition.is_in_force and @live_by_side is none { @live_by_side = @group_by_side() }
+
+  var draws = List<Draw>(), earlier_by_side = Map<Side, List<Peer>>()
+  for at, peer in peers {
+    var draw = Draw { peer, seed: @rng.next() }
+    needs_contact = @will_know_no_one(peer, is_warm)
+    if @partition.is_in_force and @live_by_side is some(sides) {
+      side = @partition.side_of(peer)
+      edit earlier = earlier_by_side.get_or_insert(side, [])
+      if needs_contact {
+        draw.contact = choose(edit @rng, sides[side], sides[side].size, earlier)
+      }
+
+      earlier.push(peer)
+    }
+
+    if needs_contact and draw.contact is none {
+      draw.contact = choose(edit @rng, @live, @live.size, peers[..at])
+    }
+
+    draws.push(draw)
+  }
+
+  draws
+}
+
+fn Network.group_by_side(self) -> List<Roster> {
+  var sides = List.filled(@partition.newest_side + 1, Roster.new())
+  for peer in @live.list() { sides[@partition.side_in_force(peer)].add(peer) }
+  sides
+}
+
+// Picks any one of a roster's first `count` members, or of the `others`.
+fn choose(edit rng: Rng, roster: Roster, count: Size, others: [Peer]) -> Peer? {
+  if count + others.size == 0 { return none }
+  at = rng.below(count + others.size)
+  if at < count { roster.at(at) } else { others[at - count] }
+}
+
+// Whether a node that's down would start with empty lists.
+fn Network.will_know_no_one(self, peer: Peer, is_warm: Bool) -> Bool {
+  not (is_warm and @hosts[peer] is :down(_, some(view)) and not view.is_empty())
+}
+
+fn Network.start(edit self, peer: Peer, seed: u64, is_warm: Bool) {
   claim not is_live(old @hosts, peer) and is_live(@hosts, peer)
   claim if is_warm { has_started_warm(old @hosts, @hosts, peer) }
   claim others_are_untouched(old @hosts, @hosts, peer)
 
   :down(saved, last_view) = @hosts[peer] else panic("only a node that's down can be started")
-  rng = random.new(@rng.next())
+  rng = random.new(seed)
   started = if is_warm and last_view is some(view) {
     Node.start_warm(view, @settings.patience, saved, rng)
   } else {
@@ -155,10 +205,8 @@ fn Network.start(edit self, peer: Peer, is_warm: Bool) {
   }
 
   @hosts[peer] = :up(started)
-}
-
-fn Network.knows_no_one(self, peer: Peer) -> Bool {
-  @hosts[peer] is :up(member) and member.view.is_empty()
+  @live.add(peer)
+  if edit @live_by_side is some(sides) { sides[@partition.side_in_force(peer)].add(peer) }
 }
 
 // Gives a node a contact to join through, or none if it's a founder, and sets the time of its
@@ -192,9 +240,37 @@ pub fn Network.crash(edit self, peers: [Peer]) {
     host = replace(edit @hosts[peer], :down(0, none))
     :up(crashed) = take host else panic("only a live node can crash")
     @hosts[peer] = :down(crashed.counter, crashed.view)
+    @live.remove(peer)
+    if edit @live_by_side is some(sides) { sides[@partition.side_in_force(peer)].remove(peer) }
     @crashes[peer] += 1
     _ = @checks.swap_remove(peer)
   }
+}
+
+// Moves these nodes to a new side of a partition.
+pub fn Network.split_off(edit self, peers: [Peer]) {
+  if edit @live_by_side is some(sides) {
+    var moved = Roster.new()
+    for peer in peers {
+      if @hosts[peer] is not :up(_) { continue }
+      sides[@partition.side_in_force(peer)].remove(peer)
+      moved.add(peer)
+    }
+
+    sides.push(moved)
+  }
+
+  @partition.split_off(peers)
+}
+
+pub fn Network.heal(edit self) {
+  if edit @live_by_side is some(sides) {
+    for side in sides.split_off(1) {
+      for peer in side.list() { sides[0].add(peer) }
+    }
+  }
+
+  @partition.heal()
 }
 
 pub fn Network.run_round(edit self) {

@@ -67,6 +67,7 @@ test "when both ends restart, their next link still has a later generation" {
 test "the monitor notices if the saved counters are lost" {
   var network = network_of(2)
   network.run(1)
+  network.crash([0, 1])
   network.hosts = [:down(0, none), :down(0, none)]
   network.restart([0, 1])
   expect network.run_round() fails :generation_fell(0, 1, 2, 2)
@@ -195,8 +196,8 @@ test "a node gets a new contact exactly when its check calls for one" (
       }
       :restart_all(is_warm) => watched.restart(watched.network.crashed_peers().reversed(), is_warm)
       :outage(is_on) => watched.network.set_faults(Faults { loss: if is_on { 100 } else { 0 } })
-      :split_off(peers) => watched.network.partition.split_off(peers.map(peer => Peer(peer)))
-      :heal => watched.network.partition.heal()
+      :split_off(peers) => watched.network.split_off(peers.map(peer => Peer(peer)))
+      :heal => watched.network.heal()
       :round => watched.run_round()
       :two_rounds => for _ in 0..2 { watched.run_round() }
     }
@@ -235,9 +236,9 @@ test "a newcomer picks its contact as ever, and takes its side, also after heali
   seed: Int,
 ) {
   var network = network_of(6, seed), whole = network_of(6, seed)
-  network.partition.split_off([0, 1])
-  network.partition.split_off([2, 3])
-  if is_healed { network.partition.heal() }
+  network.split_off([0, 1])
+  network.split_off([2, 3])
+  if is_healed { network.heal() }
   network.join(20)
   whole.join(20)
   expect network.contacts() == whole.contacts()
@@ -248,7 +249,7 @@ test "a newcomer picks its contact as ever, and takes its side, also after heali
 
 test "a founder is on side 0, even if every node before it is on another" {
   var network = network_of(2)
-  network.partition.split_off([0, 1])
+  network.split_off([0, 1])
   network.crash([0, 1])
   network.join(2)
   expect network.partition.side_of(2) == 0 and network.partition.side_of(3) == 0
@@ -260,7 +261,7 @@ test "during a partition, a node restarts through its own side if that has a liv
   seed: Int,
 ) {
   var network = network_of(8, seed)
-  network.partition.split_off(moved.map(peer => Peer(peer)))
+  network.split_off(moved.map(peer => Peer(peer)))
   network.crash(victims.map(peer => Peer(peer)))
   var live = network.live_peers()
   network.restart(victims.map(peer => Peer(peer)))
@@ -280,8 +281,8 @@ test "during a partition, a node restarts through its own side if that has a liv
 test "contacts for restarts are spread over the side, and over all sides after healing" {
   (is_healed, expected): (Bool, List<Peer>) = each((false, [2, 3]), (true, [0, 1, 2, 3]))
   var network = network_of(5), contacts = Set<Peer>()
-  network.partition.split_off([2, 3, 4])
-  if is_healed { network.partition.heal() }
+  network.split_off([2, 3, 4])
+  if is_healed { network.heal() }
   for _ in 0..40 {
     network.crash([4])
     network.restart([4])
@@ -356,8 +357,8 @@ test "contacts are drawn from the live nodes in order of id, and then those that
         is_warm,
       )
       :restart_all(is_warm) => network.restart_checked(network.crashed_peers().reversed(), is_warm)
-      :split_off(peers) => network.partition.split_off(peers.map(peer => Peer(peer)))
-      :heal => network.partition.heal()
+      :split_off(peers) => network.split_off(peers.map(peer => Peer(peer)))
+      :heal => network.heal()
     }
 
     expect network.live_peers() == network.plain_live()
@@ -420,7 +421,7 @@ test "a warm restart brings back the peers of the latest crash, whatever has hap
         network.restart([peer])
       }
       :outage(is_on) => network.set_faults(Faults { loss: if is_on { 100 } else { 0 } })
-      :split_off(peers) => network.partition.split_off(peers.map(peer => Peer(peer)))
+      :split_off(peers) => network.split_off(peers.map(peer => Peer(peer)))
       :run(rounds) => network.run(rounds)
     }
   }
@@ -432,7 +433,7 @@ test "a warm restart brings back the peers of the latest crash, whatever has hap
 test "a node that knew no one can join through one that has just come back warm" (seed: Int) {
   var network = network_of(1, seed)
   network.join(3, contact: 0)
-  network.partition.split_off([0, 1])
+  network.split_off([0, 1])
   network.crash([0, 1])
   network.restart([1, 0], is_warm: true)
   expect network.contacts() == Map.of_pairs([(0, 1), (2, 0), (3, 0)])

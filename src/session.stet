@@ -15,6 +15,9 @@ type Session {
   has_heading: Bool = false,
 }
 
+// The nodes that a command applies to.
+type State = live | crashed
+
 // A command names a node that it can't apply to.
 data WrongNode { message: Text }
 
@@ -43,15 +46,14 @@ fn Session.perform(edit self, command: Command) {
   faults = @network.wire.faults
   match command {
     :join(count, contact) => {
-      if contact is some(peer) { @check_among(peer, @network.live_peers(), "has crashed") }
+      if contact is some(peer) { @check_state(peer, :live, "has crashed") }
       @network.join(count, contact)
     }
-    :crash(selection) =>
-      @network.crash(@select(selection, @network.live_peers(), "has already crashed"))
+    :crash(selection) => @network.crash(@select(selection, :live, "has already crashed"))
     :restart(selection, is_warm) =>
-      @network.restart(@select(selection, @network.crashed_peers(), "hasn't crashed"), is_warm)
-    :partition(group) => @network.partition.split_off(@members_of(group))
-    :heal => @network.partition.heal()
+      @network.restart(@select(selection, :crashed, "hasn't crashed"), is_warm)
+    :partition(group) => @network.split_off(@members_of(group))
+    :heal => @network.heal()
     :loss(loss) => @network.set_faults(Faults { ..faults, loss })
     :repeat(repeat) => @network.set_faults(Faults { ..faults, repeat })
     :delay(delay, max_delay) => @network.set_faults(Faults { ..faults, delay, max_delay })
@@ -77,19 +79,14 @@ fn Session.perform(edit self, command: Command) {
   }
 }
 
-// `otherwise` says what's wrong with a node that isn't a candidate.
-fn Session.select(
-  edit self,
-  selection: Selection,
-  candidates: [Peer],
-  otherwise: Str,
-) -> List<Peer> {
+// `otherwise` says what's wrong with a node that's in the other state.
+fn Session.select(edit self, selection: Selection, state: State, otherwise: Str) -> List<Peer> {
   match selection {
     :node(peer) => {
-      @check_among(peer, candidates, otherwise)
+      @check_state(peer, state, otherwise)
       [peer]
     }
-    :share(percent) => @pick_share(candidates, percent)
+    :share(percent) => @pick_share(state, percent)
   }
 }
 
@@ -100,18 +97,25 @@ fn Session.members_of(edit self, group: Group) -> List<Peer> {
       @check_exists(last)
       List.filled_by(last - first + 1, offset => Peer(first + offset))
     }
-    :share(percent) => @pick_share(@network.live_peers(), percent)
+    :share(percent) => @pick_share(:live, percent)
   }
 }
 
 // A share is rounded down.
-fn Session.pick_share(edit self, candidates: [Peer], percent: Percent) -> List<Peer> {
+fn Session.pick_share(edit self, state: State, percent: Percent) -> List<Peer> {
+  candidates = match state {
+    :live => @network.live_peers()
+    :crashed => @network.crashed_peers()
+  }
+
   @rng.sample(candidates, candidates.size * percent / 100)
 }
 
-fn Session.check_among(self, peer: Peer, candidates: [Peer], otherwise: Str) {
+fn Session.check_state(self, peer: Peer, state: State, otherwise: Str) {
   @check_exists(peer)
-  if not candidates.has(peer) { fail WrongNode { message: "node {peer} {otherwise}" } }
+  if @network.is_up(peer) != (state is :live) {
+    fail WrongNode { message: "node {peer} {otherwise}" }
+  }
 }
 
 fn Session.check_exists(self, peer: Peer) {

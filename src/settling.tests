@@ -232,8 +232,8 @@ test "whatever happens, connections get later generations, and settle with both 
       }
       :faults(loss, repeat, delay, rounds) =>
         network.set_faults(Faults { loss, repeat, delay, max_delay: u32(1 + 3 * rounds) })
-      :split_off(peers) => network.partition.split_off(peers.map(peer => Peer(peer)))
-      :heal => network.partition.heal()
+      :split_off(peers) => network.split_off(peers.map(peer => Peer(peer)))
+      :heal => network.heal()
     }
   }
 
@@ -336,13 +336,13 @@ test "settle waits for each side of a partition, and for the whole once it's hea
   var network = Network.new(Settings { limits, patience: 1, seed })
   network.join(16)
   run(edit network, 10)
-  for cut in [first_cut, second_cut] { network.partition.split_off(cut.map(peer => Peer(peer))) }
+  for cut in [first_cut, second_cut] { network.split_off(cut.map(peer => Peer(peer))) }
   network.crash(victims.map(peer => Peer(peer)))
   var twin = copy network
   expect settle(edit network) == plain_settle(edit twin)
 
-  network.partition.heal()
-  twin.partition.heal()
+  network.heal()
+  twin.heal()
   expect settle(edit network) == plain_settle(edit twin)
 }
 
