@@ -1,10 +1,34 @@
 #!/bin/sh
-# Runs three nodes for a long time, after many others have crashed.
+# Runs a few nodes for a long time, after many others have crashed. Each script takes about a second,
+# and would take minutes if the time of a round or a command grew with the crashed nodes.
 set -e
 
-printf 'join 100000\ncrash 100%%\njoin 3\nrun 100000\nreport\n' | timeout 10 "$PROGRAM" > printed.txt
+printf 'join 100000\ncrash 100%%\njoin 3\nrun 100000\nreport\n' | timeout 15 "$PROGRAM" > printed.txt
 diff - printed.txt <<'END'
  round    live  crashed   links  one-sided  pieces  largest  spares  dead-spares
 100000       3   100000       3          0       1        3       0            0
 messages: 789917 sent, 0 lost, 0 repeated, 0 delayed; stale disconnects ignored: 0
 END
+
+# Repeats some lines 50,000 times. Node 0 stays live, so the crashed nodes lie between live ones.
+repeat() {
+  {
+    printf 'join 300000\ncrash 100%%\nrestart node 0\njoin 2\n'
+    seq 50000 | sed "s/.*/$1/"
+  } > script.txt
+
+  if ! timeout 15 "$PROGRAM" --patience 1 script.txt > printed.txt; then
+    printf 'failed, or took too long: %s\n' "$1"
+    exit 1
+  fi
+}
+
+repeat 'run 1'
+repeat 'report'
+repeat 'sides'
+repeat 'settle'
+repeat 'partition 50%\nsettle\nheal\nrun 2'
+repeat 'crash node 0\nrestart node 0\nrun 1'
+
+# Here contacts keep crashing, so that checks have to find the largest piece.
+repeat 'join 3\ncrash 50%\nrun 1'
