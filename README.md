@@ -57,7 +57,9 @@ A `#` starts a comment. The options are `--active` (5) and `--passive` (30) for 
 65535, since with two links each, even a network without faults keeps splitting itself.
 The program exits with 2 for a mistake in the options or the script, with 1 if a run breaks a rule that
 it checks, and with 102 if it's refused memory. Nothing but memory limits the number of nodes.
-A run of 100,000 nodes takes about 160 MB, and a fifth of a second for each round.
+A run of 100,000 nodes takes about 160 MB, and a fifth of a second for each round. Crashed nodes keep
+their memory, but don't slow rounds or reports down. Nor does a large network slow down a line that
+names one node, so a long log of failures can be replayed.
 
 **Stranded newcomers.** A node is checked once, when as many rounds as the patience have run since
 `join` or `restart` gave it a contact. If at the end of that round its contact is down and it's outside

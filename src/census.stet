@@ -1,6 +1,9 @@
-// Measures the whole network from outside, as no node could.
+// Measures the whole network from outside, as no node could. It only goes through the live nodes,
+// since a long study can leave far more that have crashed.
+import bitset { BitSet }
 import ./network { Host, Network }
 import ./partition { Partition, Side }
+import ./roster { Roster }
 import ./rules {
   are_links_mutual, are_links_returned, holds_link, lacks_neighbors, live_on_side,
   neighbors_share_ids,
@@ -40,14 +43,15 @@ pub fn of(network: Network) -> Census {
   live = side_sizes.sum()
   sides = max(side_sizes.count(size => size > 0), 1)
   var census = Census { live, crashed: network.hosts.size - live, sides }
-  for owner, host in network.hosts {
+  owners = network.live_peers()
+  for at, owner in owners {
     invariant (census.one_sided == 0)
-      == every done in 0..owner { are_links_returned(network.hosts, done) }
+      == every done in owners[..at] { are_links_returned(network.hosts, done) }
     invariant if census.one_sided == 0 {
-      (census.wanting == 0) == every done in 0..owner { not lacks_neighbors(network, done) }
+      (census.wanting == 0) == every done in owners[..at] { not lacks_neighbors(network, done) }
     }
 
-    :up(member) = host else continue
+    :up(member) = network.hosts[owner] else panic("the roster has only live nodes")
     var neighbors: Size = 0
     spec earlier = census.one_sided
     for peer, link in member.view.active {
@@ -72,7 +76,7 @@ pub fn of(network: Network) -> Census {
     census.dead_spares += member.view.passive.count(spare => not network.is_up(spare.peer))
   }
 
-  census.pieces = pieces(network.hosts).map(members => members.size)
+  census.pieces = pieces(network).map(members => members.size)
   census
 }
 
@@ -81,10 +85,13 @@ fn live_by_side(network: Network) -> List<Size> {
   claim every side, count in result { count == live_on_side(network, side, network.hosts.size) }
 
   var counts = List.filled(network.partition.newest_side + 1, Size(0))
-  for peer, host in network.hosts {
-    invariant every side, count in counts { count == live_on_side(network, side, peer) }
+  live = network.live_peers()
+  for at, peer in live {
+    invariant every side, count in counts {
+      count == live[..at].count(done => network.partition.side_in_force(done) == side)
+    }
 
-    if host is :up(_) { counts[network.partition.side_in_force(peer)] += 1 }
+    counts[network.partition.side_in_force(peer)] += 1
   }
 
   counts
@@ -94,7 +101,7 @@ fn live_by_side(network: Network) -> List<Size> {
 pub fn of_sides(network: Network) -> List<SideCensus> {
   partition = network.partition
   var found = Map<Side, SideCensus>()
-  for members in pieces_within(network.hosts, peer => partition.side_of(peer)) {
+  for members in pieces_within(network.hosts, network.live, peer => partition.side_of(peer)) {
     side = partition.side_of(members[0])
     edit census = found.get_or_insert(side, SideCensus { side })
     census.live += members.size
@@ -120,22 +127,24 @@ fn holds(hosts: [Host], owner: Peer, peer: Peer, generation: Generation) -> Bool
 
 // The live nodes of each part that links connect, largest first. Of equal pieces, the one with the
 // lowest id comes first.
-pub fn pieces(hosts: [Host]) -> List<List<Peer>> { pieces_within(hosts, _ => 0) }
+pub fn pieces(network: Network) -> List<List<Peer>> {
+  pieces_within(network.hosts, network.live, _ => 0)
+}
 
 // The same, but without the links that lead from one side to another.
-pub fn pieces_within(hosts: [Host], side_of: fn(Peer) -> Side) -> List<List<Peer>> {
-  var found = List<List<Peer>>(), is_seen = List.filled(hosts.size, false)
-  for start in 0..hosts.size {
-    if is_seen[start] { continue }
-    is_seen[start] = true
+pub fn pieces_within(hosts: [Host], live: Roster, side_of: fn(Peer) -> Side) -> List<List<Peer>> {
+  // A bit for each crashed node is too little to notice, and a Set would slow a large report down.
+  var found = List<List<Peer>>(), seen = BitSet.new()
+  for start in live.list() {
+    if not seen.add(start) { continue }
     var members = List<Peer>(), frontier: List<Peer> = [start]
     while frontier.pop() is some(owner) {
       :up(member) = hosts[owner] else continue
       members.push(owner)
       for peer, link in member.view.active {
-        if is_seen[peer] or side_of(peer) != side_of(start) { continue }
+        if seen.has(peer) or side_of(peer) != side_of(start) { continue }
         if not holds(hosts, peer, owner, link.generation) { continue }
-        is_seen[peer] = true
+        seen.add(peer)
         frontier.push(peer)
       }
     }
@@ -149,9 +158,10 @@ pub fn pieces_within(hosts: [Host], side_of: fn(Peer) -> Side) -> List<List<Peer
 
 // The largest piece of each side that has live nodes, in order of id. Unless a partition is in
 // force, the whole network is side 0.
-pub fn largest_pieces(hosts: [Host], partition: Partition) -> Map<Side, List<Peer>> {
+pub fn largest_pieces(network: Network) -> Map<Side, List<Peer>> {
+  partition = network.partition
   var largest = Map<Side, List<Peer>>()
-  for members in pieces_within(hosts, peer => partition.side_in_force(peer)) {
+  for members in pieces_within(network.hosts, network.live, peer => partition.side_in_force(peer)) {
     side = partition.side_in_force(members[0])
     if not largest.has(side) { largest[side] = members.sorted() }
   }
@@ -164,8 +174,8 @@ pub fn largest_pieces(hosts: [Host], partition: Partition) -> Map<Side, List<Pee
 pub fn neighbors_disagree(network: Network) -> Bool {
   claim result == not neighbors_share_ids(network.hosts)
 
-  network.hosts.any(host => {
-    host is :up(member) and member.view.active.any((peer, _) => {
+  network.live_peers().any(owner => {
+    network.hosts[owner] is :up(member) and member.view.active.any((peer, _) => {
       network.hosts[peer] is :up(neighbor) and neighbor.piece_id() != member.piece_id()
     })
   })
@@ -173,8 +183,8 @@ pub fn neighbors_disagree(network: Network) -> Bool {
 
 // Whether any live node has a live node of another piece as a spare or as its contact, with no
 // partition between them. Its scouts may then still unite the two.
-pub fn one_piece_knows_another(hosts: [Host], partition: Partition) -> Bool {
-  pieces(hosts).any(members => knows_outsider(hosts, partition, members))
+pub fn one_piece_knows_another(hosts: [Host], live: Roster, partition: Partition) -> Bool {
+  pieces_within(hosts, live, _ => 0).any(members => knows_outsider(hosts, partition, members))
 }
 
 fn knows_outsider(hosts: [Host], partition: Partition, members: [Peer]) -> Bool {

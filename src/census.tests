@@ -34,7 +34,7 @@ test "a crashed neighbor ends up as a dead spare" {
 }
 
 fn sorted_pieces(network: Network) -> List<List<Peer>> {
-  pieces(network.hosts).map(members => members.sorted())
+  pieces(network).map(members => members.sorted())
 }
 
 test "pieces are listed largest first, and equal ones by their lowest id" {
@@ -55,6 +55,15 @@ fn node_after(id: Peer, events: [Event]) -> Node {
   member
 }
 
+fn knows_another(hosts: [Host], partition: Partition) -> Bool {
+  var live = Roster.new()
+  for peer, host in hosts {
+    if host is :up(_) { live.add(peer) }
+  }
+
+  one_piece_knows_another(hosts, live, partition)
+}
+
 test "a piece knows another by a spare, a suspect or a contact, if that's live and in reach" {
   (events, spare): (List<Event>, Spare) = each(
     ([:receive(1, :contacts([]))], Spare { peer: 1 }),
@@ -67,18 +76,18 @@ test "a piece knows another by a spare, a suspect or a contact, if that's live a
   pair: List<Host> = [:up(member), :up(node_after(1, [])), :down(0, none)]
   strangers: List<Host> = [:up(member), :down(0, none), :down(0, none), :up(node_after(3, []))]
   var partition = Partition.new()
-  expect one_piece_knows_another(pair, partition)
-  expect not one_piece_knows_another(strangers, partition)
+  expect knows_another(pair, partition)
+  expect not knows_another(strangers, partition)
 
   partition.split_off([0, 1])
-  expect one_piece_knows_another(pair, partition)
+  expect knows_another(pair, partition)
   partition.split_off([1])
-  expect not one_piece_knows_another(pair, partition)
+  expect not knows_another(pair, partition)
   partition.heal()
-  expect one_piece_knows_another(pair, partition)
+  expect knows_another(pair, partition)
 }
 
-expect not one_piece_knows_another(clique().hosts, Partition.new())
+expect not knows_another(clique().hosts, Partition.new())
 
 // A link as one end holds it.
 data Held { owner: Peer, peer: Peer, generation: Generation }

@@ -41,7 +41,7 @@ pub type Network {
   pub readonly partition: Partition = Partition.new(),
   pub readonly blocked: Size = 0,  // the packets that partitions have stopped
   pub tracing: trace.Level = :off,
-  live: Roster = Roster.new(),
+  pub readonly live: Roster = Roster.new(),  // so that nothing has to go through the crashed nodes
 
   // The live nodes of each side that's in force. Keeping these takes time, so it only begins when a
   // node restarts during a partition.
@@ -63,6 +63,8 @@ pub type Network {
   claim every id, host in @hosts {
     if host is :down(_, some(view)) { view.owner == id and view.limits == @settings.limits }
   }
+
+  claim every peer: Peer { @live.has(peer) == is_live(@hosts, peer) }
 
   // A node's saved lists stay as they are for as long as it's down.
   claim every method {
@@ -95,12 +97,12 @@ pub fn Network.can_reach(self, from: Peer, to: Peer) -> Bool {
 pub fn Network.live_peers(self) -> List<Peer> {
   claim result.size == @hosts.count(host => host is :up(_))
 
-  @peers().filter(peer => @is_up(peer))
+  @live.list()
 }
 
-pub fn Network.crashed_peers(self) -> List<Peer> { @peers().filter(peer => not @is_up(peer)) }
-
-fn Network.peers(self) -> List<Peer> { List.filled_by(@hosts.size, peer => Peer(peer)) }
+pub fn Network.crashed_peers(self) -> List<Peer> {
+  List.filled_by(@hosts.size, peer => Peer(peer)).filter(peer => not @is_up(peer))
+}
 
 // Adds newcomers. Without a `contact`, each joins through a random live node of any side, which may
 // be one that has only just started. If there's none, it founds the network.
@@ -175,7 +177,7 @@ fn Network.draw_restarts(edit self, peers: [Peer], is_warm: Bool) -> List<Draw> 
 
 fn Network.group_by_side(self) -> List<Roster> {
   var sides = List.filled(@partition.newest_side + 1, Roster.new())
-  for peer in @live.list() { sides[@partition.side_in_force(peer)].add(peer) }
+  for peer in @live_peers() { sides[@partition.side_in_force(peer)].add(peer) }
   sides
 }
 
@@ -298,11 +300,15 @@ pub fn Network.run_round(edit self) {
   claim if succeeds and is_quiet { dead_links_fade(old @hosts, @hosts, @partition, @hosts.size) }
 
   @wire.start_round()
-  for peer in 0..@hosts.size {
+  live = @live_peers()
+  for at, peer in live {
     invariant @hosts.size == old @hosts.size
-    invariant if is_quiet { @wire.is_calm() and have_ticked(@hosts, @wire.due, peer) }
+    invariant if is_quiet {
+      @wire.is_calm() and have_ticked(@hosts, @wire.due, live.get(at) else @hosts.size)
+    }
+
     invariant same_are_live(old @hosts, @hosts)
-      and dead_links_fade(old @hosts, @hosts, @partition, peer)
+      and dead_links_fade(old @hosts, @hosts, @partition, live.get(at) else @hosts.size)
     invariant if is_quiet { senders_are_live(@hosts, @wire.due) }
 
     @dispatch(peer, :tick)
@@ -398,7 +404,7 @@ fn Network.check_newcomers(edit self) {
   @checks.retain((_, check) => check.round != now)
   if orphans.is_empty() { return }
 
-  largest = census.largest_pieces(@hosts, @partition)
+  largest = census.largest_pieces(self)
   in_largest = Set.of(largest.values().flatten())
   for peer in orphans.sorted() {
     if in_largest.has(peer) { continue }

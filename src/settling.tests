@@ -248,7 +248,7 @@ test "whatever happens, connections get later generations, and settle with both 
 
 // Whether some live node has a live node of its side but another piece as a spare or contact.
 fn has_acquainted_pieces(network: Network) -> Bool {
-  for members in census.pieces(network.hosts) {
+  for members in census.pieces(network) {
     for owner in members {
       :up(member) = network.hosts[owner] else panic("a piece has only live nodes")
       var known = member.view.passive.map(spare => spare.peer)
@@ -280,7 +280,7 @@ fn has_disagreeing_neighbors(network: Network) -> Bool {
 // Whether each side is in one piece, no node lacks two neighbors that its side could give it, and
 // neighbors go by the same piece id.
 fn plain_is_repaired(network: Network) -> Bool {
-  pieces = census.pieces(network.hosts).map(members => members.sorted())
+  pieces = census.pieces(network).map(members => members.sorted())
   has_grown = live_views(network).all((owner, view) => {
     side = own_side(network, owner)
     pieces.has(side) and view.active.size + 2 > min(view.limits.active, side.size - 1)
