@@ -233,6 +233,8 @@ They're in src/node.stet, and the messages are in src/messages.stet.
   is a suspect exactly if it was one. Their order, which are left out, and the restart of a node whose
   lists were empty, are only tested.
 - Every node runs with its own id, and with the network's limits and patience.
+- The list of live nodes, which rounds and reports go through, has each of them once, in order of id,
+  and no other. Drawing a random contact from it, or from one side's nodes, is only tested.
 - The count of one-sided links is 0 exactly when there are none.
 - `settle` only says "repaired" if a node is live, every two neighbors go by the same piece id, and no
   node lacks two neighbors that it could have, from its own side during a partition. That the network,

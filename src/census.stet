@@ -5,7 +5,7 @@ import ./network { Host, Network }
 import ./partition { Partition, Side }
 import ./roster { Roster }
 import ./rules {
-  are_links_mutual, are_links_returned, holds_link, lacks_neighbors, live_on_side,
+  any_is_live, are_links_mutual, are_links_returned, holds_link, lacks_neighbors, live_on_side,
   neighbors_share_ids,
 }
 import ./view { Generation, Peer }
@@ -37,13 +37,13 @@ pub fn of(network: Network) -> Census {
       == every owner in 0..network.hosts.size { not lacks_neighbors(network, owner) }
   }
 
+  claim (result.live > 0) == any_is_live(network.hosts)
   claim network.partition.is_in_force or result.sides == 1
 
   side_sizes = live_by_side(network)
-  live = side_sizes.sum()
-  sides = max(side_sizes.count(size => size > 0), 1)
-  var census = Census { live, crashed: network.hosts.size - live, sides }
   owners = network.live_peers()
+  sides = max(side_sizes.count(size => size > 0), 1)
+  var census = Census { live: owners.size, crashed: network.hosts.size - owners.size, sides }
   for at, owner in owners {
     invariant (census.one_sided == 0)
       == every done in owners[..at] { are_links_returned(network.hosts, done) }

@@ -14,7 +14,8 @@ import ./node { Event, Node, Patience }
 import ./partition { Partition, Side }
 import ./roster { Roster }
 import ./rules {
-  has_started_warm, is_live, last_view_of, live_nodes_agree, others_are_untouched, stage,
+  has_started_warm, is_live, live_below, last_view_of, live_nodes_agree, others_are_untouched,
+  stage,
 }
 import ./trace
 import ./view { Generation, Limits, Peer, View }
@@ -96,8 +97,11 @@ pub fn Network.can_reach(self, from: Peer, to: Peer) -> Bool {
 
 pub fn Network.live_peers(self) -> List<Peer> {
   claim result.size == @hosts.count(host => host is :up(_))
+  claim result == live_below(@hosts, @hosts.size)
 
-  @live.list()
+  peers = @live.list()
+  proof same_members_sorted(peers, live_below(@hosts, @hosts.size), (a, b) => a < b)
+  peers
 }
 
 pub fn Network.crashed_peers(self) -> List<Peer> {
@@ -149,10 +153,15 @@ pub fn Network.restart(edit self, peers: [Peer], is_warm: Bool = false) {
 // Nodes that restart together can join through each other. They count after those that were already
 // live, and not in order of id, so the draws are made before any of them is on a roster.
 fn Network.draw_restarts(edit self, peers: [Peer], is_warm: Bool) -> List<Draw> {
+  claim result.map(draw => draw.peer) == peers
+  claim identical(@hosts, old @hosts) and @settings == old @settings
+
   if @partition.is_in_force and @live_by_side is none { @live_by_side = @group_by_side() }
 
   var draws = List<Draw>(), earlier_by_side = Map<Side, List<Peer>>()
   for at, peer in peers {
+    invariant draws.map(draw => draw.peer) == peers[..at]
+
     var draw = Draw { peer, seed: @rng.next() }
     needs_contact = @will_know_no_one(peer, is_warm)
     if @partition.is_in_force and @live_by_side is some(sides) {

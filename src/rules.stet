@@ -1,12 +1,24 @@
 // The terms in which the rules about a whole network are claimed. Nothing in this file runs.
 import ./network { Host, Network }
 import ./partition { Partition }
+import ./roster { is_rising }
 import ./view { Generation, Peer, View }
 
 pub spec fn is_live(hosts: [Host], peer: Peer) -> Bool { hosts.get(peer) is some(:up(_)) }
 
 pub spec fn any_is_live(hosts: [Host]) -> Bool {
   any host in hosts { host is :up(_) }
+}
+
+// The live nodes below `count`, in order of id.
+pub spec fn live_below(hosts: [Host], count: Int) -> [Peer] {
+  claim is_rising(result)
+  claim every peer: Peer { result.has(peer) == (peer < count and is_live(hosts, peer)) }
+  claim if 0 <= count <= hosts.size { result.size == hosts[..count].count(host => host is :up(_)) }
+
+  if count <= 0 { return [] }
+  earlier = live_below(hosts, count - 1)
+  if is_live(hosts, count - 1) { earlier + [count - 1] } else { earlier }
 }
 
 // The lists that a crashed node has saved.
@@ -87,9 +99,7 @@ pub spec fn neighbors_share_ids(hosts: [Host]) -> Bool {
 
 // How many of the nodes below `count` are live on this side.
 pub spec fn live_on_side(network: Network, side: Int, count: Int) -> Int {
-  range_list(0, count).count(peer => {
-    is_live(network.hosts, peer) and network.partition.side_in_force(peer) == side
-  })
+  live_below(network.hosts, count).count(peer => network.partition.side_in_force(peer) == side)
 }
 
 // Whether `owner` is live, and its side could give it at least two more neighbors than it has.
