@@ -296,13 +296,16 @@ test "a founder that's outside the largest piece gets a contact" with scenarios 
 
 test "a founder whose check has passed can be left behind" with scenarios {
   input = "join 1\nrun 1\njoin 1 via node 0\njoin 1 via node 1\njoin 1 via node 2\n"
-    + "crash node 1\nsettle\nshow node 0"
-  with_tool(() => {
-    expect run_command("--patience 1", input: input).stdout.lines()[2..4] == [
-      "settled in 56 rounds: NOT fully repaired, and every link is known at both ends",
-      "node 0: active [] passive []",
-    ]
-  })
+    + "crash node 1\nsettle\nshow node 0\n"
+  expected = """
+     round    live  crashed   links  one-sided  pieces  largest  spares  dead-spares
+        57       3        1       1          0       2        2       2            2
+    settled in 56 rounds: NOT fully repaired, and every link is known at both ends
+    node 0: active [] passive []
+    messages: 286 sent, 0 lost, 0 repeated, 0 delayed; stale disconnects ignored: 0
+
+    """
+  expect_output("--patience 1", input, expected)
 }
 
 // Nodes 3, 2 and 1 restart in that order, and with this seed all their contacts then crash.
@@ -665,4 +668,70 @@ test "another word in place of warm is found before anything runs" with scenario
     expect run_command("", input: "join 2\nshow\ncrash node 1\nrestart node 1 hot\n")
       == mistake("line 4: expected restart node ID [warm], or restart PERCENT% [warm]")
   })
+}
+
+test "a script may have comments, blank lines, tabs and CR LF" with scenarios {
+  study = "# Two nodes\r\n\r\n  join 2\t# a founder and a newcomer\r\nrun 1\r\nshow\r\n"
+  expected = """
+    node 0: active [1@2] passive []
+    node 1: active [0@2] passive []
+    messages: 5 sent, 0 lost, 0 repeated, 0 delayed; stale disconnects ignored: 0
+
+    """
+  scenarios.run(main, autostart: false, files: [("study.txt", study)], () => {
+    expect run_command("study.txt") == CommandResult { stdout: expected }
+  })
+}
+
+test "only a partition takes a range of nodes" with scenarios {
+  range = each("nodes 1 to 2", "nodes 1 to 1")
+  with_tool(() => {
+    expect run_command("", input: "join 3\nreport\ncrash {range}\n")
+      == mistake("line 3: expected crash node ID, or crash PERCENT%")
+    expect run_command("", input: "join 3\ncrash 100%\nrestart {range} warm\n")
+      == mistake("line 3: expected restart node ID [warm], or restart PERCENT% [warm]")
+  })
+}
+
+test "a trace shows each copy of a repeated message" with scenarios {
+  input = "join 2\nrun 1\nrepeat 100%\ntrace messages\nrun 1\ntrace off\nrun 1\n"
+  expected = """
+    round 2: 0 -> 1 delivered: linked @2, piece 0
+    round 2: 1 -> 0 delivered: linked @2, piece 0
+    round 2: 1 -> 0 delivered: linked @2, piece 0
+    round 2: 0 -> 1 delivered: linked @2, piece 0
+    messages: 9 sent, 0 lost, 4 repeated, 0 delayed; stale disconnects ignored: 0
+
+    """
+  expect_output("", input, expected)
+}
+
+test "a restarted node's contact follows the sides as they're cut, healed and cut again"
+    with scenarios {
+  input = "join 1\njoin 3 via node 0\n"
+    + "partition nodes 2 to 3\ncrash node 3\nrestart node 3\nshow node 3\n"
+    + "heal\ncrash node 0\ncrash node 2\ncrash node 3\nrestart node 3\nshow node 3\n"
+    + "join 1 via node 3\npartition nodes 3 to 4\ncrash node 3\nrestart node 3\nshow node 3\nsides\n"
+  expected = """
+    node 3 (side 1): active [] passive [2]
+    node 3 (side 1): active [] passive [1]
+    node 3 (side 1): active [] passive [4]
+    side 0: live 1, pieces 1, links out 0, spares out 0
+    side 1: live 2, pieces 2, links out 0, spares out 0
+    messages: 0 sent, 0 lost, 0 repeated, 0 delayed, 0 blocked; stale disconnects ignored: 0
+
+    """
+  expect_output("", input, expected)
+}
+
+test "a total outage ends a settle that began with a cut and late messages" with scenarios {
+  input = "join 3\nrun 5\npartition node 1\ndelay 100% up to 1\nrun 1\ncrash 100%\nsettle\nsides\n"
+  expected = """
+     round    live  crashed   links  one-sided  pieces  largest  spares  dead-spares
+        10       0        3       0          0       0        0       0            0
+    settled in 4 rounds: NOT fully repaired, since no node is live
+    messages: 49 sent, 0 lost, 0 repeated, 7 delayed, 0 blocked; stale disconnects ignored: 0
+
+    """
+  expect_output("--patience 2", input, expected)
 }

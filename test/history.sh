@@ -32,3 +32,28 @@ repeat 'crash node 0\nrestart node 0\nrun 1'
 
 # Here contacts keep crashing, so that checks have to find the largest piece.
 repeat 'join 3\ncrash 50%\nrun 1'
+
+# The few live nodes find each other among the crashed ones. The last line names a missing node.
+status=0
+"$PROGRAM" > printed.txt 2> error.txt <<'END' || status=$?
+join 10000
+crash 100%
+restart node 9999
+restart node 4096
+show node 4096
+crash node 9999
+join 1
+show node 10000
+run 1
+report
+show node 10001
+END
+
+test "$status" = 2
+grep -q "line 11: there's no node 10001" error.txt
+diff - printed.txt <<'END'
+node 4096: active [] passive [9999]
+node 10000: active [] passive [4096]
+ round    live  crashed   links  one-sided  pieces  largest  spares  dead-spares
+     1       2     9999       1          0       1        2       2            2
+END

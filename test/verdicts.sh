@@ -44,3 +44,12 @@ END
 printf 'join 200\nsettle\nrun 100 report every 1\n' | "$PROGRAM" --active 3 --seed 334 > later.txt
 grep -q 'rounds: repaired' later.txt
 test -n "$(awk '$1 ~ /^[0-9]+$/ && $6 > 1' later.txt)"
+
+# This network is in one piece and has had no fault, but some node is still two neighbors short.
+printf 'join 100\nsettle\n' | "$PROGRAM" --active 99 --seed 2 > printed.txt
+diff - printed.txt <<'END'
+ round    live  crashed   links  one-sided  pieces  largest  spares  dead-spares
+   206     100        0    4946          0       1      100       0            0
+settled in 206 rounds: NOT fully repaired, and every link is known at both ends
+messages: 1784848 sent, 0 lost, 0 repeated, 0 delayed; stale disconnects ignored: 0
+END
