@@ -101,7 +101,7 @@ fn live_by_side(network: Network) -> List<Size> {
 pub fn of_sides(network: Network) -> List<SideCensus> {
   partition = network.partition
   var found = Map<Side, SideCensus>()
-  for members in pieces_within(network.hosts, network.live, peer => partition.side_of(peer)) {
+  for members in pieces_within(network.hosts, network.live.all, peer => partition.side_of(peer)) {
     side = partition.side_of(members[0])
     edit census = found.get_or_insert(side, SideCensus { side })
     census.live += members.size
@@ -128,7 +128,7 @@ fn holds(hosts: [Host], owner: Peer, peer: Peer, generation: Generation) -> Bool
 // The live nodes of each part that links connect, largest first. Of equal pieces, the one with the
 // lowest id comes first.
 pub fn pieces(network: Network) -> List<List<Peer>> {
-  pieces_within(network.hosts, network.live, _ => 0)
+  pieces_within(network.hosts, network.live.all, _ => 0)
 }
 
 // The same, but without the links that lead from one side to another.
@@ -161,7 +161,11 @@ pub fn pieces_within(hosts: [Host], live: Roster, side_of: fn(Peer) -> Side) -> 
 pub fn largest_pieces(network: Network) -> Map<Side, List<Peer>> {
   partition = network.partition
   var largest = Map<Side, List<Peer>>()
-  for members in pieces_within(network.hosts, network.live, peer => partition.side_in_force(peer)) {
+  for members in pieces_within(
+    network.hosts,
+    network.live.all,
+    peer => partition.side_in_force(peer),
+  ) {
     side = partition.side_in_force(members[0])
     if not largest.has(side) { largest[side] = members.sorted() }
   }

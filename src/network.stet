@@ -8,11 +8,11 @@ import ./agreement {
   order_is_ignored, same_are_live, senders_are_live, ticks_to_drop,
 }
 import ./census
+import ./live_nodes { LiveNodes }
 import ./messages { Envelope }
 import ./monitor { Monitor, ends_of }
 import ./node { Event, Node, Patience }
-import ./partition { Partition, Side }
-import ./roster { Roster }
+import ./partition { Partition }
 import ./rules {
   has_started_warm, is_live, live_below, last_view_of, live_nodes_agree, others_are_untouched,
   stage,
@@ -31,9 +31,6 @@ pub type Host = up(Node) | down(saved: Generation, last_view: View?)
 // was given, which shows whether it has crashed since.
 data Check { round: Int, contact_crashes: Size = 0 }
 
-// The random choices for a node that restarts: its own generator's seed, and its contact.
-data Draw { peer: Peer, seed: u64, contact: Peer? = none }
-
 pub type Network {
   pub readonly settings: Settings,
   pub readonly hosts: List<Host> = [],  // A node's id is its position here.
@@ -42,12 +39,7 @@ pub type Network {
   pub readonly partition: Partition = Partition.new(),
   pub readonly blocked: Size = 0,  // the packets that partitions have stopped
   pub tracing: trace.Level = :off,
-  pub readonly live: Roster = Roster.new(),  // so that nothing has to go through the crashed nodes
-
-  // The live nodes of each side that's in force. Keeping these takes time, so it only begins when a
-  // node restarts during a partition.
-  live_by_side: List<Roster>? = none,
-
+  pub readonly live: LiveNodes = LiveNodes.new(),
   crashes: List<Size> = [],  // how many times each node has crashed
   checks: Map<Peer, Check> = Map(),
   rng: Rng,
@@ -65,7 +57,7 @@ pub type Network {
     if host is :down(_, some(view)) { view.owner == id and view.limits == @settings.limits }
   }
 
-  claim every peer: Peer { @live.has(peer) == is_live(@hosts, peer) }
+  claim every peer: Peer { @live.all.has(peer) == is_live(@hosts, peer) }
 
   // A node's saved lists stay as they are for as long as it's down.
   claim every method {
@@ -99,7 +91,7 @@ pub fn Network.live_peers(self) -> List<Peer> {
   claim result.size == @hosts.count(host => host is :up(_))
   claim result == live_below(@hosts, @hosts.size)
 
-  peers = @live.list()
+  peers = @live.all.list()
   proof same_members_sorted(peers, live_below(@hosts, @hosts.size), (a, b) => a < b)
   peers
 }
@@ -113,12 +105,11 @@ pub fn Network.crashed_peers(self) -> List<Peer> {
 pub fn Network.join(edit self, count: Size, contact: Peer? = none) {
   first: Peer = @hosts.size
   newcomers = List.filled_by(count, offset => Peer(first + offset))
-  members = @live.size
   @hosts.grow_by(count, :down(0, none))
   @crashes.grow_by(count, 0)
   for at, peer in newcomers {
     seed = @rng.next()
-    chosen = contact else choose(edit @rng, @live, members, newcomers[..at])
+    chosen = contact else @live.draw_for_join(newcomers[..at], edit @rng)
     if chosen is some(member) { @partition.admit(peer, member) }
     @start(peer, seed, is_warm: false)
     @introduce(peer, chosen)
@@ -134,8 +125,12 @@ pub fn Network.restart(edit self, peers: [Peer], is_warm: Bool = false) {
     every peer in peers { has_started_warm(old @hosts, @hosts, peer) }
   }
 
+  if @partition.is_in_force { @live.track_sides(@partition) }
+  var draws = @live.draw_for_restart(peers, @partition, edit @rng, peer => {
+    will_know_no_one(@hosts[peer], is_warm)
+  })
+
   // With the draws made, any order gives the same network, and that of id is much the quickest.
-  var draws = @draw_restarts(peers, is_warm)
   draws.sort_by_int(draw => draw.peer)
   for at, draw in draws {
     invariant @hosts.size == old @hosts.size
@@ -144,62 +139,15 @@ pub fn Network.restart(edit self, peers: [Peer], is_warm: Bool = false) {
       is_live(@hosts, done.peer) and if is_warm { has_started_warm(old @hosts, @hosts, done.peer) }
     }
 
-    is_newcomer = @will_know_no_one(draw.peer, is_warm)
+    is_newcomer = will_know_no_one(@hosts[draw.peer], is_warm)
     @start(draw.peer, draw.seed, is_warm)
     if is_newcomer { @introduce(draw.peer, draw.contact) }
   }
 }
 
-// Nodes that restart together can join through each other. They count after those that were already
-// live, and not in order of id, so the draws are made before any of them is on a roster.
-fn Network.draw_restarts(edit self, peers: [Peer], is_warm: Bool) -> List<Draw> {
-  claim result.map(draw => draw.peer) == peers
-  claim identical(@hosts, old @hosts) and @settings == old @settings
-
-  if @partition.is_in_force and @live_by_side is none { @live_by_side = @group_by_side() }
-
-  var draws = List<Draw>(), earlier_by_side = Map<Side, List<Peer>>()
-  for at, peer in peers {
-    invariant draws.map(draw => draw.peer) == peers[..at]
-
-    var draw = Draw { peer, seed: @rng.next() }
-    needs_contact = @will_know_no_one(peer, is_warm)
-    if @partition.is_in_force and @live_by_side is some(sides) {
-      side = @partition.side_of(peer)
-      edit earlier = earlier_by_side.get_or_insert(side, [])
-      if needs_contact {
-        draw.contact = choose(edit @rng, sides[side], sides[side].size, earlier)
-      }
-
-      earlier.push(peer)
-    }
-
-    if needs_contact and draw.contact is none {
-      draw.contact = choose(edit @rng, @live, @live.size, peers[..at])
-    }
-
-    draws.push(draw)
-  }
-
-  draws
-}
-
-fn Network.group_by_side(self) -> List<Roster> {
-  var sides = List.filled(@partition.newest_side + 1, Roster.new())
-  for peer in @live_peers() { sides[@partition.side_in_force(peer)].add(peer) }
-  sides
-}
-
-// Picks any one of a roster's first `count` members, or of the `others`.
-fn choose(edit rng: Rng, roster: Roster, count: Size, others: [Peer]) -> Peer? {
-  if count + others.size == 0 { return none }
-  at = rng.below(count + others.size)
-  if at < count { roster.at(at) } else { others[at - count] }
-}
-
 // Whether a node that's down would start with empty lists.
-fn Network.will_know_no_one(self, peer: Peer, is_warm: Bool) -> Bool {
-  not (is_warm and @hosts[peer] is :down(_, some(view)) and not view.is_empty())
+fn will_know_no_one(host: Host, is_warm: Bool) -> Bool {
+  not (is_warm and host is :down(_, some(view)) and not view.is_empty())
 }
 
 fn Network.start(edit self, peer: Peer, seed: u64, is_warm: Bool) {
@@ -216,8 +164,7 @@ fn Network.start(edit self, peer: Peer, seed: u64, is_warm: Bool) {
   }
 
   @hosts[peer] = :up(started)
-  @live.add(peer)
-  if edit @live_by_side is some(sides) { sides[@partition.side_in_force(peer)].add(peer) }
+  @live.add(peer, @partition)
 }
 
 // Gives a node a contact to join through, or none if it's a founder, and sets the time of its
@@ -251,8 +198,7 @@ pub fn Network.crash(edit self, peers: [Peer]) {
     host = replace(edit @hosts[peer], :down(0, none))
     :up(crashed) = take host else panic("only a live node can crash")
     @hosts[peer] = :down(crashed.counter, crashed.view)
-    @live.remove(peer)
-    if edit @live_by_side is some(sides) { sides[@partition.side_in_force(peer)].remove(peer) }
+    @live.remove(peer, @partition)
     @crashes[peer] += 1
     _ = @checks.swap_remove(peer)
   }
@@ -260,27 +206,12 @@ pub fn Network.crash(edit self, peers: [Peer]) {
 
 // Moves these nodes to a new side of a partition.
 pub fn Network.split_off(edit self, peers: [Peer]) {
-  if edit @live_by_side is some(sides) {
-    var moved = Roster.new()
-    for peer in peers {
-      if @hosts[peer] is not :up(_) { continue }
-      sides[@partition.side_in_force(peer)].remove(peer)
-      moved.add(peer)
-    }
-
-    sides.push(moved)
-  }
-
+  @live.split_off(peers, @partition, peer => @hosts[peer] is :up(_))
   @partition.split_off(peers)
 }
 
 pub fn Network.heal(edit self) {
-  if edit @live_by_side is some(sides) {
-    for side in sides.split_off(1) {
-      for peer in side.list() { sides[0].add(peer) }
-    }
-  }
-
+  @live.heal()
   @partition.heal()
 }
 

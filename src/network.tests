@@ -140,7 +140,7 @@ fn Watched.run_round(edit self) {
 
   for peer in @network.live_peers() {
     hosts = @network.hosts_seen_by(peer)
-    largest = census.pieces_within(hosts, @network.live, _ => 0)[0]
+    largest = census.pieces_within(hosts, @network.live.all, _ => 0)[0]
     is_cut_off = before.get(peer) is some(contact) and hosts[contact] is :down(_, _)
     var needs_help = false
     if @unchecked.swap_remove(peer) is some(node) {
