@@ -1,7 +1,9 @@
 // A simulated network of nodes, which runs in rounds. In each, every live node's timer fires once,
 // and then the messages that are due are delivered, along with the replies that they cause. Last,
 // the newcomers and founders whose time has come are checked, and get a contact if they're
-// stranded.
+// stranded, which is all in newcomers.stet.
+part newcomers
+
 import random { Rng }
 import ./agreement {
   all_converge, dead_links_fade, have_ticked, highest_sent, is_posted, links_stand_still,
@@ -27,10 +29,6 @@ pub data Settings { limits: Limits, patience: Patience, seed: Int }
 // a warm restart reads the lists, and a node that has yet to start has none.
 pub type Host = up(Node) | down(saved: Generation, last_view: View?)
 
-// A node is checked at the end of `round`. Its contact had crashed `contact_crashes` times when it
-// was given, which shows whether it has crashed since.
-data Check { round: Int, contact_crashes: Size = 0 }
-
 pub type Network {
   pub readonly settings: Settings,
   pub readonly hosts: List<Host> = [],  // A node's id is its position here.
@@ -40,8 +38,7 @@ pub type Network {
   pub readonly blocked: Size = 0,  // the packets that partitions have stopped
   pub tracing: trace.Level = :off,
   pub readonly live: LiveNodes = LiveNodes.new(),
-  crashes: List<Size> = [],  // how many times each node has crashed
-  checks: Map<Peer, Check> = Map(),
+  checks: Checks = Checks {},
   rng: Rng,
 }
   // Each node has its own id, and the limits and the patience that the network was given.
@@ -82,11 +79,6 @@ pub fn Network.set_faults(edit self, faults: Faults) { @wire.faults = faults }
 
 pub fn Network.is_up(self, peer: Peer) -> Bool { @hosts[peer] is :up(_) }
 
-// Whether `to` is live, and no partition lies between the two.
-pub fn Network.can_reach(self, from: Peer, to: Peer) -> Bool {
-  @is_up(to) and not @partition.separates(from, to)
-}
-
 pub fn Network.live_peers(self) -> List<Peer> {
   claim result.size == @hosts.count(host => host is :up(_))
   claim result == live_below(@hosts, @hosts.size)
@@ -106,7 +98,6 @@ pub fn Network.join(edit self, count: Size, contact: Peer? = none) {
   first: Peer = @hosts.size
   newcomers = List.filled_by(count, offset => Peer(first + offset))
   @hosts.grow_by(count, :down(0, none))
-  @crashes.grow_by(count, 0)
   for at, peer in newcomers {
     seed = @rng.next()
     chosen = contact else @live.draw_for_join(newcomers[..at], edit @rng)
@@ -167,23 +158,6 @@ fn Network.start(edit self, peer: Peer, seed: u64, is_warm: Bool) {
   @live.add(peer, @partition)
 }
 
-// Gives a node a contact to join through, or none if it's a founder, and sets the time of its
-// check.
-fn Network.introduce(edit self, peer: Peer, contact: Peer?) {
-  claim fails or Network.dispatch never failed
-  claim links_stand_still(old @hosts, @hosts) and identical(@wire, old @wire)
-  claim @settings == old @settings and identical(@partition, old @partition)
-  claim others_are_untouched(old @hosts, @hosts, peer)
-
-  var check = Check { round: @wire.round + @settings.patience }
-  if contact is some(member) {
-    @dispatch(peer, :introduce(member))
-    check.contact_crashes = @crashes[member]
-  }
-
-  @checks[peer] = check
-}
-
 // What a node has already sent stays on the wire, and may arrive after it restarts.
 pub fn Network.crash(edit self, peers: [Peer]) {
   // Each node saves the lists that it has now.
@@ -199,8 +173,7 @@ pub fn Network.crash(edit self, peers: [Peer]) {
     :up(crashed) = take host else panic("only a live node can crash")
     @hosts[peer] = :down(crashed.counter, crashed.view)
     @live.remove(peer, @partition)
-    @crashes[peer] += 1
-    _ = @checks.swap_remove(peer)
+    @checks.note_crash(peer)
   }
 }
 
@@ -327,40 +300,6 @@ fn Network.deliver(edit self, packet: Packet) {
   } else {
     @dispatch(packet.to, :receive(packet.from, packet.message))
   }
-}
-
-// A real newcomer would try another member if its contact crashed, so each stranded one is given
-// a new contact, and so is a stranded founder. No other node is, since whether survivors find each
-// other is what's being studied.
-fn Network.check_newcomers(edit self) {
-  claim fails or Network.dispatch never failed
-
-  // A new contact changes no link and sends nothing, so the nodes agree as well as they did.
-  claim links_stand_still(old @hosts, @hosts) and identical(@wire, old @wire)
-  claim @settings == old @settings and identical(@partition, old @partition)
-
-  now = @wire.round
-  orphans = @checks.keys().filter(peer => @checks[peer].round == now and @has_lost_contact(peer))
-  @checks.retain((_, check) => check.round != now)
-  if orphans.is_empty() { return }
-
-  largest = census.largest_pieces(self)
-  in_largest = Set.of(largest.values().flatten())
-  for peer in orphans.sorted() {
-    if in_largest.has(peer) { continue }
-    members = largest[@partition.side_in_force(peer)]
-    contact = members[@rng.below(members.size)]
-    trace.print_introduction(@tracing, now, peer, contact)
-    @introduce(peer, contact)
-  }
-}
-
-// A contact that has crashed counts as lost even if it's back, since it may have rejoined through
-// this very node. A founder has none, which counts the same.
-fn Network.has_lost_contact(self, peer: Peer) -> Bool {
-  :up(member) = @hosts[peer] else panic("a crash cancels a node's check")
-  contact = member.contact else return true
-  not @can_reach(peer, contact) or @crashes[contact] > @checks[peer].contact_crashes
 }
 
 // A node that's down misses the event.

@@ -393,7 +393,7 @@ fn Network.restart_with(edit self, peer: Peer, book: [Spare]) {
     expect @checks == cold.checks and @rng.next() == cold.rng.next()
   } else {
     expect @view_of(peer).active.is_empty() and @view_of(peer).passive == book
-    expect not @contacts().has(peer) and not @checks.has(peer)
+    expect not @contacts().has(peer) and not @checks.pending.has(peer)
     expect @partition == cold.partition
   }
 }
@@ -437,7 +437,7 @@ test "a node that knew no one can join through one that has just come back warm"
   network.crash([0, 1])
   network.restart([1, 0], is_warm: true)
   expect network.contacts() == Map.of_pairs([(0, 1), (2, 0), (3, 0)])
-  expect network.checks.has(0) and not network.checks.has(1)
+  expect network.checks.pending.has(0) and not network.checks.pending.has(1)
 }
 
 test "a warm restart doesn't bring back the check that a crash canceled" {
