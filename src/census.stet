@@ -1,9 +1,9 @@
 // Measures the whole network from outside, as no node could. It only goes through the live nodes,
 // since a long study can leave far more that have crashed.
 import bitset { BitSet }
-import ./network { Host, Network }
-import ./partition { Partition, Side }
-import ./roster { Roster }
+import ./network { Network }
+import ./node { Node }
+import ./partition { Side }
 import ./rules {
   any_is_live, are_links_mutual, are_links_returned, holds_link, lacks_neighbors, live_on_side,
   neighbors_share_ids,
@@ -40,7 +40,7 @@ pub fn of(network: Network) -> Census {
   claim (result.live > 0) == any_is_live(network.hosts)
   claim network.partition.is_in_force or result.sides == 1
 
-  side_sizes = live_by_side(network)
+  side_sizes = count_by_side(network)
   owners = network.live_peers()
   sides = max(side_sizes.count(size => size > 0), 1)
   var census = Census { live: owners.size, crashed: network.hosts.size - owners.size, sides }
@@ -51,7 +51,7 @@ pub fn of(network: Network) -> Census {
       (census.wanting == 0) == every done in owners[..at] { not lacks_neighbors(network, done) }
     }
 
-    :up(member) = network.hosts[owner] else panic("the roster has only live nodes")
+    member = live_node(network, owner)
     var neighbors: Size = 0
     spec earlier = census.one_sided
     for peer, link in member.view.active {
@@ -61,7 +61,7 @@ pub fn of(network: Network) -> Census {
 
       invariant if census.one_sided == 0 { neighbors + _rest.size() == member.view.active.size }
 
-      if holds(network.hosts, peer, owner, link.generation) {
+      if holds(network, peer, owner, link.generation) {
         neighbors += 1
         if owner < peer { census.links += 1 }
       } else {
@@ -81,7 +81,7 @@ pub fn of(network: Network) -> Census {
 }
 
 // How many live nodes each side has. Unless a partition is in force, they're all on side 0.
-fn live_by_side(network: Network) -> List<Size> {
+fn count_by_side(network: Network) -> List<Size> {
   claim every side, count in result { count == live_on_side(network, side, network.hosts.size) }
 
   var counts = List.filled(network.partition.newest_side + 1, Size(0))
@@ -101,15 +101,15 @@ fn live_by_side(network: Network) -> List<Size> {
 pub fn of_sides(network: Network) -> List<SideCensus> {
   partition = network.partition
   var found = Map<Side, SideCensus>()
-  for members in pieces_within(network.hosts, network.live.all, peer => partition.side_of(peer)) {
+  for members in pieces_within(network, peer => partition.side_of(peer)) {
     side = partition.side_of(members[0])
     edit census = found.get_or_insert(side, SideCensus { side })
     census.live += members.size
     census.pieces += 1
     for owner in members {
-      :up(member) = network.hosts[owner] else panic("a piece has only live nodes")
+      member = live_node(network, owner)
       census.links_out += member.view.active.count((peer, link) => {
-        partition.side_of(peer) != side and holds(network.hosts, peer, owner, link.generation)
+        partition.side_of(peer) != side and holds(network, peer, owner, link.generation)
       })
 
       census.spares_out += member.view.passive.count(spare => {
@@ -121,35 +121,37 @@ pub fn of_sides(network: Network) -> List<SideCensus> {
   found.values().sorted_by(census => census.side)
 }
 
-fn holds(hosts: [Host], owner: Peer, peer: Peer, generation: Generation) -> Bool {
-  hosts[owner] is :up(member) and member.view.active.get(peer)?.generation == generation
+inline fn live_node(network: Network, peer: Peer) -> read Node {
+  :up(member) = network.hosts[peer] else panic("the roster and the pieces have only live nodes")
+  member
+}
+
+fn holds(network: Network, owner: Peer, peer: Peer, generation: Generation) -> Bool {
+  network.hosts[owner] is :up(member) and member.view.active.get(peer)?.generation == generation
 }
 
 // The live nodes of each part that links connect, largest first. Of equal pieces, the one with the
 // lowest id comes first.
-pub fn pieces(network: Network) -> List<List<Peer>> {
-  pieces_within(network.hosts, network.live.all, _ => 0)
-}
+pub fn pieces(network: Network) -> List<List<Peer>> { pieces_within(network, _ => 0) }
 
 // The same, but without the links that lead from one side to another.
-pub fn pieces_within(hosts: [Host], live: Roster, side_of: fn(Peer) -> Side) -> List<List<Peer>> {
+fn pieces_within(network: Network, side_of: fn(Peer) -> Side) -> List<List<Peer>> {
   // A bit for each crashed node is too little to notice, and a Set would slow a large report down.
   var found = List<List<Peer>>(), seen = BitSet.new()
-  for start in live.list() {
+  for start in network.live_peers() {
     if not seen.add(start) { continue }
     var members = List<Peer>(), frontier: List<Peer> = [start]
     while frontier.pop() is some(owner) {
-      :up(member) = hosts[owner] else continue
       members.push(owner)
-      for peer, link in member.view.active {
+      for peer, link in live_node(network, owner).view.active {
         if seen.has(peer) or side_of(peer) != side_of(start) { continue }
-        if not holds(hosts, peer, owner, link.generation) { continue }
+        if not holds(network, peer, owner, link.generation) { continue }
         seen.add(peer)
         frontier.push(peer)
       }
     }
 
-    if members.size > 0 { found.push(members) }
+    found.push(members)
   }
 
   found.sort_by(members => -members.size)
@@ -161,11 +163,7 @@ pub fn pieces_within(hosts: [Host], live: Roster, side_of: fn(Peer) -> Side) -> 
 pub fn largest_pieces(network: Network) -> Map<Side, List<Peer>> {
   partition = network.partition
   var largest = Map<Side, List<Peer>>()
-  for members in pieces_within(
-    network.hosts,
-    network.live.all,
-    peer => partition.side_in_force(peer),
-  ) {
+  for members in pieces_within(network, peer => partition.side_in_force(peer)) {
     side = partition.side_in_force(members[0])
     if not largest.has(side) { largest[side] = members.sorted() }
   }
@@ -187,20 +185,15 @@ pub fn neighbors_disagree(network: Network) -> Bool {
 
 // Whether any live node has a live node of another piece as a spare or as its contact, with no
 // partition between them. Its scouts may then still unite the two.
-pub fn one_piece_knows_another(hosts: [Host], live: Roster, partition: Partition) -> Bool {
-  pieces_within(hosts, live, _ => 0).any(members => knows_outsider(hosts, partition, members))
+pub fn one_piece_knows_another(network: Network) -> Bool {
+  pieces(network).any(members => knows_outsider(network, members))
 }
 
-fn knows_outsider(hosts: [Host], partition: Partition, members: [Peer]) -> Bool {
+fn knows_outsider(network: Network, members: [Peer]) -> Bool {
   inside = Set.of(members)
-  for owner in members {
-    :up(member) = hosts[owner] else continue
-    for peer in member.acquaintances() {
-      if hosts[peer] is :up(_) and not inside.has(peer) and not partition.separates(owner, peer) {
-        return true
-      }
-    }
-  }
-
-  false
+  members.any(owner => {
+    live_node(network, owner).acquaintances().any(peer => {
+      network.is_up(peer) and not inside.has(peer) and not network.partition.separates(owner, peer)
+    })
+  })
 }

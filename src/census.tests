@@ -1,6 +1,6 @@
 import random
-import ./network { Settings }
-import ./node { Event, Node }
+import ./network { Settings, network_with }
+import ./node { Event }
 import ./view { Limits, Spare }
 import ./wire { Faults }
 
@@ -55,15 +55,6 @@ fn node_after(id: Peer, events: [Event]) -> Node {
   member
 }
 
-fn knows_another(hosts: [Host], partition: Partition) -> Bool {
-  var live = Roster.new()
-  for peer, host in hosts {
-    if host is :up(_) { live.add(peer) }
-  }
-
-  one_piece_knows_another(hosts, live, partition)
-}
-
 test "a piece knows another by a spare, a suspect or a contact, if that's live and in reach" {
   (events, spare): (List<Event>, Spare) = each(
     ([:receive(1, :contacts([]))], Spare { peer: 1 }),
@@ -73,21 +64,22 @@ test "a piece knows another by a spare, a suspect or a contact, if that's live a
 
   member = node_after(0, events)
   expect member.view.passive == [spare]
-  pair: List<Host> = [:up(member), :up(node_after(1, [])), :down(0, none)]
-  strangers: List<Host> = [:up(member), :down(0, none), :down(0, none), :up(node_after(3, []))]
-  var partition = Partition.new()
-  expect knows_another(pair, partition)
-  expect not knows_another(strangers, partition)
+  settings = Settings { limits: member.view.limits, patience: 1, seed: 1 }
+  var pair = network_with(settings, [:up(member), :up(node_after(1, [])), :down(0, none)])
+  strangers =
+    network_with(settings, [:up(member), :down(0, none), :down(0, none), :up(node_after(3, []))])
+  expect one_piece_knows_another(pair)
+  expect not one_piece_knows_another(strangers)
 
-  partition.split_off([0, 1])
-  expect knows_another(pair, partition)
-  partition.split_off([1])
-  expect not knows_another(pair, partition)
-  partition.heal()
-  expect knows_another(pair, partition)
+  pair.split_off([0, 1])
+  expect one_piece_knows_another(pair)
+  pair.split_off([1])
+  expect not one_piece_knows_another(pair)
+  pair.heal()
+  expect one_piece_knows_another(pair)
 }
 
-expect not knows_another(clique().hosts, Partition.new())
+expect not one_piece_knows_another(clique())
 
 // A link as one end holds it.
 data Held { owner: Peer, peer: Peer, generation: Generation }
@@ -110,10 +102,13 @@ fn mutual_links(network: Network) -> List<Held> {
 }
 
 fn plain_pieces(network: Network) -> List<List<Peer>> {
-  pieces_among(network.live_peers(), mutual_links(network))
+  plain_pieces_among(network, network.live_peers())
 }
 
-fn pieces_among(live: [Peer], mutual: [Held]) -> List<List<Peer>> {
+// The pieces that these live nodes make by their links with each other, largest first.
+pub fn plain_pieces_among(network: Network, live: [Peer]) -> List<List<Peer>> {
+  mutual = mutual_links(network).filter(end => live.has(end.owner) and live.has(end.peer))
+
   // Each node ends up labeled with the lowest id that it can reach.
   var labels = Map.of(live, peer => (peer, peer))
   for _ in live {
@@ -216,7 +211,7 @@ fn plain_side(network: Network, side: Side) -> SideCensus {
   SideCensus {
     side,
     live: inside.size,
-    pieces: pieces_among(inside, links.filter(end => inside.has(end.peer))).size,
+    pieces: plain_pieces_among(network, inside).size,
     links_out: links.count(end => outside.has(end.peer)),
     spares_out: spares.count(spare => outside.has(spare.peer)),
   }

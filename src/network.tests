@@ -8,6 +8,17 @@ fn network_of(count: Size, seed: Int = 1) -> Network {
   network
 }
 
+// A network of nodes that a test has prepared by hand.
+pub fn network_with(settings: Settings, hosts: [Host]) -> Network {
+  fresh = Network.new(settings)
+  var live = LiveNodes.new()
+  for peer, host in hosts {
+    if host is :up(_) { live.add(peer, fresh.partition) }
+  }
+
+  Network { ..fresh, hosts, live }
+}
+
 fn Network.run(edit self, rounds: Int) {
   for _ in 0..rounds { @run_round() }
 }
@@ -83,16 +94,12 @@ fn Network.contacts(self) -> Map<Peer, Peer> {
   contacts
 }
 
-// The hosts as a node's check sees them: during a partition, those of other sides count as down.
-fn Network.hosts_seen_by(self, peer: Peer) -> List<Host> {
-  var hosts = copy @hosts
-  for other in 0..hosts.size {
-    if @partition.is_in_force and @partition.side_of(other) != @partition.side_of(peer) {
-      hosts[other] = :down(0, none)
-    }
-  }
-
-  hosts
+// The live nodes as a node's check sees them: during a partition, those of other sides count as
+// down.
+fn Network.live_seen_by(self, peer: Peer) -> List<Peer> {
+  @plain_live().filter(other => {
+    not @partition.is_in_force or @partition.side_of(other) == @partition.side_of(peer)
+  })
 }
 
 // A newcomer or a founder that has yet to be checked. `age` counts the rounds since it started or
@@ -139,20 +146,21 @@ fn Watched.run_round(edit self) {
   expect @network.partition == sides
 
   for peer in @network.live_peers() {
-    hosts = @network.hosts_seen_by(peer)
-    largest = census.pieces_within(hosts, @network.live.all, _ => 0)[0]
-    is_cut_off = before.get(peer) is some(contact) and hosts[contact] is :down(_, _)
+    seen = @network.live_seen_by(peer)
+    is_cut_off = before.get(peer) is some(contact) and not seen.has(contact)
     var needs_help = false
     if @unchecked.swap_remove(peer) is some(node) {
       if node.age + 1 < @network.settings.patience {
         @unchecked[peer] = Unchecked { ..node, age: node.age + 1 }
       } else {
-        needs_help = (node.is_contact_lost or is_cut_off) and not largest.has(peer)
+        needs_help = (node.is_contact_lost or is_cut_off)
+          and not census.plain_pieces_among(@network, seen)[0].has(peer)
       }
     }
 
     if needs_help {
-      expect after.get(peer) is some(contact) and largest.has(contact)
+      expect after.get(peer) is some(contact)
+        and census.plain_pieces_among(@network, seen)[0].has(contact)
       @unchecked[peer] = Unchecked {}
     } else {
       expect after.get(peer) == before.get(peer)

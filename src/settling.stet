@@ -52,8 +52,7 @@ pub fn settle(edit network: Network) -> Outcome {
   // run for longer than 40 waits.
   claim if succeeds
       and not result.is_repaired
-      and (census.one_piece_knows_another(network.hosts, network.live.all, network.partition)
-        or not neighbors_share_ids(network.hosts)) {
+      and (census.one_piece_knows_another(network) or not neighbors_share_ids(network.hosts)) {
     result.rounds > 40 * (50 + rounds_to_ask_every_spare(network))
   }
 
@@ -92,8 +91,7 @@ pub fn settle(edit network: Network) -> Outcome {
     is_repaired = inspect(network)
     if network.wire.round == deadline
         and deadline < last_deadline
-        and (census.one_piece_knows_another(network.hosts, network.live.all, network.partition)
-          or census.neighbors_disagree(network)) {
+        and (census.one_piece_knows_another(network) or census.neighbors_disagree(network)) {
       deadline += wait
     }
 
