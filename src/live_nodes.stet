@@ -18,12 +18,12 @@ pub data Draw { peer: Peer, seed: u64, contact: Peer? = none }
 
 pub fn LiveNodes.new() -> LiveNodes { LiveNodes {} }
 
-pub fn LiveNodes.add(edit self, peer: Peer, partition: Partition) {
+pub inline fn LiveNodes.add(edit self, peer: Peer, partition: Partition) {
   @all.add(peer)
   if edit @by_side is some(sides) { sides[partition.side_in_force(peer)].add(peer) }
 }
 
-pub fn LiveNodes.remove(edit self, peer: Peer, partition: Partition) {
+pub inline fn LiveNodes.remove(edit self, peer: Peer, partition: Partition) {
   @all.remove(peer)
   if edit @by_side is some(sides) { sides[partition.side_in_force(peer)].remove(peer) }
 }
@@ -66,7 +66,7 @@ pub fn LiveNodes.track_sides(edit self, partition: Partition) {
 
 // Draws a newcomer's contact from all the live nodes. `newest` are those with the highest ids, in
 // order. Naming them changes no pick, but saves a large join a search of the roster for each one.
-pub fn LiveNodes.draw_for_join(self, newest: [Peer], edit rng: Rng) -> Peer? {
+pub inline fn LiveNodes.draw_for_join(self, newest: [Peer], edit rng: Rng) -> Peer? {
   if @all.size == 0 { return none }
   at = rng.below(@all.size)
   older = @all.size - newest.size

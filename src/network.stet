@@ -98,6 +98,7 @@ pub fn Network.join(edit self, count: Size, contact: Peer? = none) {
   first: Peer = @hosts.size
   newcomers = List.filled_by(count, offset => Peer(first + offset))
   @hosts.grow_by(count, :down(0, none))
+  @checks.add_nodes(count)
   for at, peer in newcomers {
     seed = @rng.next()
     chosen = contact else @live.draw_for_join(newcomers[..at], edit @rng)

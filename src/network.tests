@@ -10,7 +10,8 @@ fn network_of(count: Size, seed: Int = 1) -> Network {
 
 // A network of nodes that a test has prepared by hand.
 pub fn network_with(settings: Settings, hosts: [Host]) -> Network {
-  fresh = Network.new(settings)
+  var fresh = Network.new(settings)
+  fresh.checks.add_nodes(hosts.size)
   var live = LiveNodes.new()
   for peer, host in hosts {
     if host is :up(_) { live.add(peer, fresh.partition) }

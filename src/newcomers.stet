@@ -12,8 +12,9 @@ type Checks {
   crashes: List<Size> = [],  // how many times each node has crashed
 }
 
-fn Checks.schedule(edit self, peer: Peer, contact: Peer?, round: Int) {
-  @crashes.grow_to(peer + 1, 0)  // Every node comes here as it joins.
+fn Checks.add_nodes(edit self, count: Size) { @crashes.grow_by(count, 0) }
+
+inline fn Checks.schedule(edit self, peer: Peer, contact: Peer?, round: Int) {
   contact_crashes = if contact is some(member) { @crashes[member] } else { 0 }
   @pending[peer] = Check { round, contact_crashes }
 }
