@@ -39,17 +39,19 @@ pub fn side_line(state: SideCensus) -> Text {
     + "links out {state.links_out}, spares out {state.spares_out}"
 }
 
-pub fn settled(network: Network, outcome: Outcome) -> Text {
-  state = census.of(network)
-  on_sides = if state.sides > 1 { " on {state.sides} sides" } else { "" }
-  repair = if outcome.is_repaired { "repaired" } else { "NOT fully repaired" }
-  remark = if state.live == 0 {
-    "since no node is live"
-  } else {
-    "and every link is known at both ends"
+pub fn settled(outcome: Outcome) -> Text {
+  links = "and every link is known at both ends"
+  verdict = match outcome.verdict {
+    :repaired(sides) => "{on_sides(sides)}: repaired, {links}"
+    :unrepaired(sides) => "{on_sides(sides)}: NOT fully repaired, {links}"
+    :outage => ": NOT fully repaired, since no node is live"
   }
 
-  "settled in {outcome.rounds} rounds{on_sides}: {repair}, {remark}"
+  "settled in {outcome.rounds} rounds{verdict}"
+}
+
+fn on_sides(sides: Size) -> Text {
+  if sides > 1 { " on {sides} sides" } else { "" }
 }
 
 // A neighbor is written as PEER@GENERATION, and a spare that's a suspect as PEER?.

@@ -64,7 +64,7 @@ fn Session.perform(edit self, command: Command) {
     :settle => {
       outcome = settling.settle(edit @network)
       @print_row()
-      Console.print(report.settled(@network, outcome))
+      Console.print(report.settled(outcome))
     }
     :report => @print_row()
     :sides => for state in census.of_sides(@network) { Console.print(report.side_line(state)) }

@@ -17,7 +17,11 @@ const max_waits = 40  // for a repair, counting the first
 // neighbor, and neighbors go by the same piece id. During a partition, that's asked of each side
 // that has live nodes. It isn't certain to happen, since the survivors of a crash or a cut may know
 // nothing of each other.
-pub data Outcome { rounds: Size, is_repaired: Bool }
+pub type Verdict = repaired(sides: Size) | unrepaired(sides: Size) | outage  // No node is live.
+
+pub data Outcome { rounds: Size, verdict: Verdict }
+
+pub fn Outcome.is_repaired(self) -> Bool { @verdict is :repaired(_) }
 
 spec fn has_enough_neighbors(network: Network) -> Bool {
   every owner in 0..network.hosts.size { not lacks_neighbors(network, owner) }
@@ -37,21 +41,24 @@ spec fn dead_links_end_within(network: Network, ticks: Int) -> Bool {
 // as they were before.
 pub fn settle(edit network: Network) -> Outcome {
   // Whatever came before, the wait is long enough, so the check for one-sided links always passes.
-  claim inspect never failed
+  claim verdict_on never failed
   claim if succeeds { are_links_mutual(network.hosts) }
   claim if succeeds { no_link_crosses(network.hosts, network.partition) }
   claim identical(network.partition, old network.partition)
-  claim if succeeds and result.is_repaired { any_is_live(network.hosts) }
-  claim if succeeds and result.is_repaired { has_enough_neighbors(network) }
-  claim if succeeds and result.is_repaired { neighbors_share_ids(network.hosts) }
   claim if succeeds {
-    last inspect returned verdict and verdict == result.is_repaired
+    (result.verdict is :outage) == not any_is_live(network.hosts)
+  }
+
+  claim if succeeds and result.is_repaired() { has_enough_neighbors(network) }
+  claim if succeeds and result.is_repaired() { neighbors_share_ids(network.hosts) }
+  claim if succeeds {
+    last verdict_on returned verdict and verdict == result.verdict
   }
 
   // It only gives up on pieces that know of each other, or on neighbors that disagree, once it has
   // run for longer than 40 waits.
   claim if succeeds
-      and not result.is_repaired
+      and not result.is_repaired()
       and (census.one_piece_knows_another(network) or not neighbors_share_ids(network.hosts)) {
     result.rounds > 40 * (50 + rounds_to_ask_every_spare(network))
   }
@@ -82,33 +89,33 @@ pub fn settle(edit network: Network) -> Outcome {
   wait = piece.ticks_to_rename + rounds_to_ask_every_spare(network)
   var deadline = network.wire.round + wait
   last_deadline = network.wire.round + max_waits * wait
-  is_outage = network.live_peers().is_empty()
   loop {
     invariant network.wire.is_calm() and network.wire.is_empty()
     invariant dead_links_end_within(network, 0)
       and live_nodes_agree(network.hosts, network.partition)
 
-    is_repaired = inspect(network)
+    verdict = verdict_on(network)
     if network.wire.round == deadline
         and deadline < last_deadline
         and (census.one_piece_knows_another(network) or census.neighbors_disagree(network)) {
       deadline += wait
     }
 
-    if is_repaired or is_outage or network.wire.round == deadline {
+    if verdict is not :unrepaired(_) or network.wire.round == deadline {
       network.set_faults(faults)
-      return Outcome { rounds: network.wire.round - first_round, is_repaired }
+      return Outcome { rounds: network.wire.round - first_round, verdict }
     }
 
     network.run_round()
   }
 }
 
-// Returns whether the network is repaired, and fails if a link is one-sided.
-fn inspect(network: Network) -> Bool {
+// Fails if a link is one-sided.
+fn verdict_on(network: Network) -> Verdict {
   claim succeeds == are_links_mutual(network.hosts)
+  claim if succeeds { (result is :outage) == not any_is_live(network.hosts) }
   claim if succeeds {
-    result
+    (result is :repaired(_))
       == (any_is_live(network.hosts)
         and has_enough_neighbors(network)
         and neighbors_share_ids(network.hosts)
@@ -117,12 +124,13 @@ fn inspect(network: Network) -> Bool {
 
   state = census.of(network)
   if state.one_sided > 0 { fail Violation.one_sided_links(state.one_sided) }
+  if state.live == 0 { return :outage }
 
   // The links across a partition have run out by now, so each side has at least one piece.
-  state.live > 0
-    and state.pieces.size <= state.sides
+  is_repaired = state.pieces.size <= state.sides
     and state.wanting == 0
     and not census.neighbors_disagree(network)
+  if is_repaired { :repaired(state.sides) } else { :unrepaired(state.sides) }
 }
 
 // This is how long a node takes if none of its spares answers.

@@ -20,12 +20,12 @@ test "a network repairs itself after half of it crashes, and again when that hal
   network.set_faults(bad_weather)
   run(edit network, 30)
   network.crash(network.live_peers().filter(peer => peer % 2 == 0))
-  expect settle(edit network).is_repaired and census.of(network).pieces == [30]
+  expect settle(edit network).is_repaired() and census.of(network).pieces == [30]
   expect network.wire.faults == bad_weather
 
   network.restart(network.crashed_peers())
   run(edit network, 10)
-  expect settle(edit network).is_repaired and census.of(network).pieces == [60]
+  expect settle(edit network).is_repaired() and census.of(network).pieces == [60]
   expect network.monitor.stale_disconnects > 0
 }
 
@@ -35,7 +35,7 @@ test "a network comes back from an outage that cut every link" {
   network.set_faults(Faults { loss: 100 })
   run(edit network, 200)
   expect census.of(network).links == 0
-  expect settle(edit network).is_repaired and census.of(network).pieces == [30]
+  expect settle(edit network).is_repaired() and census.of(network).pieces == [30]
 }
 
 test "a network comes back by itself when all of it crashes and restarts warm" {
@@ -45,7 +45,7 @@ test "a network comes back by itself when all of it crashes and restarts warm" {
   network.crash(network.live_peers())
   network.restart(network.crashed_peers(), is_warm: true)
   expect census.of(network).links == 0
-  expect settle(edit network).is_repaired and census.of(network).pieces == [60]
+  expect settle(edit network).is_repaired() and census.of(network).pieces == [60]
 }
 
 // Newcomers that join through each other form pieces that fill up before they've met.
@@ -59,7 +59,7 @@ test "a crowd that joins at once ends up in one piece, and then leaves its links
   network.join(100)
   network.set_faults(Faults { delay: 30, max_delay: 4 })
   run(edit network, 20)
-  expect settle(edit network).is_repaired
+  expect settle(edit network).is_repaired()
 
   network.set_faults(Faults {})
   run(edit network, 10)
@@ -78,7 +78,7 @@ test "full pieces unite even with the least patience" {
   network.join(12)
   run(edit network, 10)
   expect census.of(network).pieces.size == 2 and census.of(network).links == 12 * 3 / 2
-  expect settle(edit network).is_repaired
+  expect settle(edit network).is_repaired()
 }
 
 test "a newcomer whose contact crashes after its check is reported as cut off" {
@@ -89,7 +89,7 @@ test "a newcomer whose contact crashes after its check is reported as cut off" {
   run(edit network, 5)
   network.crash([0])
   outcome = settle(edit network)
-  expect not outcome.is_repaired and census.of(network).pieces == [2, 1]
+  expect not outcome.is_repaired() and census.of(network).pieces == [2, 1]
   expect outcome.rounds == 6 + 50 + 4 * 5  // the patience and a round, 50 more, and every spare
 }
 
@@ -103,7 +103,7 @@ test "no newcomer is lost, whichever members crash before they can answer" (
   run(edit network, 20)
   network.join(newcomers)
   network.crash(victims.map(peer => Peer(peer)))
-  expect settle(edit network).is_repaired
+  expect settle(edit network).is_repaired()
 }
 
 test "no node is left apart, whichever crash or restart before a round has run" (
@@ -121,9 +121,9 @@ test "no node is left apart, whichever crash or restart before a round has run" 
 test "even one link that's only known at one end is a violation" {
   var network = usual_network(2, 1)
   run(edit network, 1)
-  expect inspect(network)
+  expect verdict_on(network) == :repaired(1)
   network.crash([1])
-  expect inspect(network) fails :one_sided_links(1)
+  expect verdict_on(network) fails :one_sided_links(1)
 }
 
 test "a network in one piece isn't repaired until its nodes have enough neighbors" {
@@ -131,9 +131,9 @@ test "a network in one piece isn't repaired until its nodes have enough neighbor
   network.join(3, contact: 0)
   run(edit network, 1)
   expect census.of(network).pieces == [4] and census.of(network).links == 3
-  expect not inspect(network)
+  expect verdict_on(network) == :unrepaired(1)
 
-  expect settle(edit network).is_repaired
+  expect settle(edit network).is_repaired()
   for _, view in live_views(network) { expect view.active.size >= 2 }
 }
 
@@ -143,7 +143,7 @@ test "settling goes on until no node lacks two neighbors" {
   var network = Network.new(Settings { limits, patience: 1, seed: each(1..=4) })
   network.join(1)
   network.join(8, contact: 0)
-  expect settle(edit network).is_repaired
+  expect settle(edit network).is_repaired()
   for _, view in live_views(network) { expect view.active.size >= 7 }
 }
 
@@ -289,16 +289,21 @@ fn plain_is_repaired(network: Network) -> Bool {
   has_grown and not has_disagreeing_neighbors(network)
 }
 
+fn plain_verdict(network: Network) -> Verdict {
+  sides = Set.of(network.live_peers().map(peer => own_side(network, peer))).size
+  if plain_is_repaired(network) { :repaired(sides) } else { :unrepaired(sides) }
+}
+
 // A slow `settle`, which follows README.md's words. The network must have had no faults.
 fn plain_settle(edit network: Network) -> Outcome {
   patience = network.settings.patience
   wait = 50 + patience * min(network.settings.limits.passive, network.hosts.size)
   var rounds: Size = patience + 1
   run(edit network, rounds)
-  if live_views(network).is_empty() { return Outcome { rounds, is_repaired: false } }
+  if live_views(network).is_empty() { return Outcome { rounds, verdict: :outage } }
   for _ in 0..40 {
     for _ in 0..wait {
-      if plain_is_repaired(network) { return Outcome { rounds, is_repaired: true } }
+      if plain_is_repaired(network) { return Outcome { rounds, verdict: plain_verdict(network) } }
       network.run_round()
       rounds += 1
     }
@@ -306,7 +311,7 @@ fn plain_settle(edit network: Network) -> Outcome {
     if not has_acquainted_pieces(network) and not has_disagreeing_neighbors(network) { break }
   }
 
-  Outcome { rounds, is_repaired: plain_is_repaired(network) }
+  Outcome { rounds, verdict: plain_verdict(network) }
 }
 
 type Sixteen = Int where 0 <= it < 16
@@ -363,6 +368,6 @@ test "settle gives up after 40 waits, even if one piece still knows of another" 
   limits = Limits { active: 2, passive: 2 }
   var network = Network.new(Settings { limits, patience: 1, seed: 1 })
   network.join(90)
-  expect settle(edit network) == Outcome { rounds: 2 + 40 * (50 + 2), is_repaired: false }
+  expect settle(edit network) == Outcome { rounds: 2 + 40 * (50 + 2), verdict: :unrepaired(1) }
   expect has_acquainted_pieces(network)
 }
