@@ -69,14 +69,26 @@ pub fn settle(edit network: Network) -> Outcome {
   faults = network.wire.faults
   first_round = network.wire.round
   network.set_faults(Faults {})
+  wait_for_late_messages(edit network)
+  wait_for_dead_links(edit network)
+  verdict = wait_for_repair(edit network)
+  network.set_faults(faults)
+  Outcome { rounds: network.wire.round - first_round, verdict }
+}
 
-  // A late heartbeat renews a link to a crashed node, so the wait starts once the last has arrived.
+// A late heartbeat renews a link to a crashed node, so the other waits start once the last has
+// arrived.
+fn wait_for_late_messages(edit network: Network) {
+  spec first_round = network.wire.round
   while not network.wire.is_empty() {
     invariant network.wire.faults == Faults {} and network.wire.round >= first_round
 
     network.run_round()
   }
+}
 
+// Gives each link to a node that's down, or across a partition, the time to run out.
+fn wait_for_dead_links(edit network: Network) {
   patience = network.settings.patience
   for waited in 0..patience + 1 {
     invariant network.wire.is_calm() and network.wire.is_empty()
@@ -85,7 +97,10 @@ pub fn settle(edit network: Network) -> Outcome {
 
     network.run_round()
   }
+}
 
+// Stops as soon as the network is repaired, and at once if no node is live.
+fn wait_for_repair(edit network: Network) -> Verdict {
   wait = piece.ticks_to_rename + rounds_to_ask_every_spare(network)
   var deadline = network.wire.round + wait
   last_deadline = network.wire.round + max_waits * wait
@@ -95,19 +110,19 @@ pub fn settle(edit network: Network) -> Outcome {
       and live_nodes_agree(network.hosts, network.partition)
 
     verdict = verdict_on(network)
-    if network.wire.round == deadline
-        and deadline < last_deadline
-        and (census.one_piece_knows_another(network) or census.neighbors_disagree(network)) {
+    if verdict is not :unrepaired(_) { return verdict }
+    if network.wire.round == deadline {
+      if deadline >= last_deadline or not earns_another_wait(network) { return verdict }
       deadline += wait
-    }
-
-    if verdict is not :unrepaired(_) or network.wire.round == deadline {
-      network.set_faults(faults)
-      return Outcome { rounds: network.wire.round - first_round, verdict }
     }
 
     network.run_round()
   }
+}
+
+// Whether scouts may still unite two pieces, or a piece's id is still spreading.
+fn earns_another_wait(network: Network) -> Bool {
+  census.one_piece_knows_another(network) or census.neighbors_disagree(network)
 }
 
 // Fails if a link is one-sided.
