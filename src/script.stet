@@ -6,17 +6,15 @@ import ./wire { Delay, Percent }
 
 pub type Interval = u32 where it >= 1
 
-// One node, or a random share of those that the command applies to.
-pub type Selection = node(Peer) | share(Percent)
-
-// The nodes that a partition moves: a range that includes both ends, or a share of the live ones.
-pub type Group = range(first: Peer, last: Peer) | share(Percent)
+// A range of nodes that includes both ends, or a random share of those that the command applies to.
+// One node is a range too, and only `partition` can be given a longer one.
+pub type Selection = range(first: Peer, last: Peer) | share(Percent)
 
 pub type Command =
   | join(count: u32, contact: Peer?)
   | crash(Selection)
   | restart(Selection, is_warm: Bool)
-  | partition(Group)
+  | partition(Selection)
   | heal
   | loss(Percent)
   | repeat(Percent)
@@ -77,7 +75,8 @@ fn parse_command(verb: Verb, operands: [Str]) -> Command? {
     (:crash, _) => :crash(try parse_selection(operands))
     (:restart, [.., "warm"]) => :restart(try parse_selection(operands[..operands.size - 1]), true)
     (:restart, _) => :restart(try parse_selection(operands), false)
-    (:partition, _) => :partition(try parse_group(operands))
+    (:partition, ["nodes", low, "to", high]) => :partition(try parse_range(low, high))
+    (:partition, _) => :partition(try parse_selection(operands))
     (:heal, []) => :heal
     (:loss, [chance]) => :loss(try parse_percent(chance))
     (:repeat, [chance]) => :repeat(try parse_percent(chance))
@@ -98,22 +97,13 @@ fn parse_command(verb: Verb, operands: [Str]) -> Command? {
 
 fn parse_selection(words: [Str]) -> Selection? {
   match words {
-    ["node", id] => :node(try parse_peer(id))
-    [share] => :share(try parse_percent(share))
-    else => none
-  }
-}
-
-fn parse_group(words: [Str]) -> Group? {
-  match words {
     ["node", id] => parse_range(id, id)
-    ["nodes", low, "to", high] => parse_range(low, high)
     [share] => :share(try parse_percent(share))
     else => none
   }
 }
 
-fn parse_range(low: Str, high: Str) -> Group? {
+fn parse_range(low: Str, high: Str) -> Selection? {
   (first, last) = (try parse_peer(low), try parse_peer(high))
   if first <= last { :range(first, last) } else { none }
 }

@@ -4,7 +4,7 @@ import ./census
 import ./monitor { Violation }
 import ./network { Network, Settings }
 import ./report
-import ./script { Command, Group, Line, Mistake, Selection }
+import ./script { Command, Line, Mistake, Selection }
 import ./settling
 import ./view { Peer }
 import ./wire { Faults, Percent }
@@ -52,7 +52,7 @@ fn Session.perform(edit self, command: Command) {
     :crash(selection) => @network.crash(@select(selection, :live, "has already crashed"))
     :restart(selection, is_warm) =>
       @network.restart(@select(selection, :crashed, "hasn't crashed"), is_warm)
-    :partition(group) => @network.split_off(@members_of(group))
+    :partition(selection) => @network.split_off(@select(selection, :live, none))
     :heal => @network.heal()
     :loss(loss) => @network.set_faults(Faults { ..faults, loss })
     :repeat(repeat) => @network.set_faults(Faults { ..faults, repeat })
@@ -79,25 +79,20 @@ fn Session.perform(edit self, command: Command) {
   }
 }
 
-// `otherwise` says what's wrong with a node that's in the other state.
-fn Session.select(edit self, selection: Selection, state: State, otherwise: Str) -> List<Peer> {
+// A share is taken from the nodes in this state. `otherwise` says what's wrong with a named node
+// that's in the other state, and is none if the command takes that too.
+fn Session.select(edit self, selection: Selection, state: State, otherwise: Str?) -> List<Peer> {
   match selection {
-    :node(peer) => {
-      @check_state(peer, state, otherwise)
-      [peer]
-    }
-    :share(percent) => @pick_share(state, percent)
-  }
-}
-
-fn Session.members_of(edit self, group: Group) -> List<Peer> {
-  match group {
     :range(first, last) => {
       @check_exists(first)
       @check_exists(last)
+      if otherwise is some(problem) {
+        for peer in first..=last { @check_state(peer, state, problem) }
+      }
+
       List.filled_by(last - first + 1, offset => Peer(first + offset))
     }
-    :share(percent) => @pick_share(:live, percent)
+    :share(percent) => @pick_share(state, percent)
   }
 }
 
