@@ -25,6 +25,6 @@ pub type Message =
   // Gives a sample of the sender's contacts, in return for a shuffle or to welcome a newcomer.
   | contacts(sample: List<Peer>)
   // Tells a spare, or the contact, which piece of the network the sender is in.
-  | scout(piece: Peer)
+  | scout(piece_id: Peer)
 
 pub data Envelope { to: Peer, message: Message }

@@ -165,8 +165,9 @@ pub fn Node.start_warm(last_view: View, patience: Patience, saved: Generation, r
   Node { view, counter: saved, patience, piece: Piece.new(view.owner), rng }
 }
 
-// The id of the piece that the node takes itself to be in, which its heartbeats carry.
-pub fn Node.piece_id(self) -> Peer { @piece.beacon.source }
+// The id of the piece that the node takes itself to be in, which its heartbeats carry. It may have
+// only just changed, whereas scouts go by `Piece.steady_id`, which is this id once it has lasted.
+pub fn Node.piece_id(self) -> Peer { @piece.beacon.piece_id }
 
 // The peers that the node sends scouts to: its spares, suspect or not, and its contact.
 pub fn Node.acquaintances(self) -> List<Peer> {
@@ -372,7 +373,7 @@ fn Node.on_message(edit self, from: Peer, message: Message, edit outbox: List<En
     :disconnect(generation, newcomer) => @on_disconnect(from, generation, newcomer)
     :shuffle(origin, sample, hops) => @on_shuffle(from, origin, sample, hops, edit outbox)
     :contacts(sample) => @learn(from, sample)
-    :scout(name) => @on_scout(from, name)
+    :scout(piece_id) => @on_scout(from, piece_id)
   }
 }
 
@@ -661,20 +662,20 @@ fn Node.learn(edit self, sender: Peer, sample: [Peer]) {
 fn Node.send_scout(edit self, edit outbox: List<Envelope>) {
   claim adds_only_gossip(old outbox, outbox)
 
-  name = @piece.name() else return
+  piece_id = @piece.steady_id() else return
   target = if @rng.below(scouts_per_contact_visit) == 0 {
     @contact
   } else {
     @rng.choice(@view.passive)?.peer
   }
 
-  if target is some(to) { outbox.push(Envelope { to, message: :scout(name) }) }
+  if target is some(to) { outbox.push(Envelope { to, message: :scout(piece_id) }) }
 }
 
 // Asks a scout from another piece for a link, even if both ends have to make room for it.
-fn Node.on_scout(edit self, from: Peer, name: Peer) {
+fn Node.on_scout(edit self, from: Peer, piece_id: Peer) {
   if @request is some(request) and request.is_bridge { return }
-  if @piece.name() is some(own) and own != name and not @view.active.has(from) {
+  if @piece.steady_id() is some(own) and own != piece_id and not @view.active.has(from) {
     @begin_request(from, is_bridge: true)
   }
 }

@@ -7,8 +7,8 @@ fn new_node(id: Peer, saved: Generation = 0) -> Node {
   Node.start(id, limits, patience, saved, random.new(id))
 }
 
-// A grant or a heartbeat in the piece that node 0 names.
-fn linked(generation: Generation) -> Message { :linked(generation, Beacon { source: 0, age: 0 }) }
+// A grant or a heartbeat in the piece whose id is 0.
+fn linked(generation: Generation) -> Message { :linked(generation, Beacon { piece_id: 0, age: 0 }) }
 
 fn Node.hear(edit self, from: Peer, message: Message) -> List<Envelope> {
   @handle(:receive(from, message))
@@ -279,7 +279,7 @@ fn Node.tick_in_company(edit self, ticks: Int) -> List<Envelope> {
   sent
 }
 
-test "once its piece's name is steady, a node tells it to a spare" {
+test "once its piece's id is steady, a node tells it to a spare" {
   var node = full_node()
   _ = node.handle(:introduce(5))
   expect not node.tick_in_company(9).any(sent => sent.message is :scout(_))
@@ -307,12 +307,12 @@ test "a node still scouts its first contact after that has left its spares" {
   expect node.tick_in_company(200).has(Envelope { to: 5, message: :scout(0) })
 }
 
-test "a node takes its piece's name only from its neighbors" {
+test "a node takes its piece's id only from its neighbors" {
   var node = new_node(5)
   _ = node.hear(1, linked(2))
-  expect node.piece.beacon.source == 5
+  expect node.piece_id() == 5
 
   _ = node.hear(2, :request(1, :polite))
   _ = node.hear(2, linked(3))
-  expect node.piece.beacon.source == 0
+  expect node.piece_id() == 0
 }

@@ -101,7 +101,7 @@ fn wait_for_dead_links(edit network: Network) {
 
 // Stops as soon as the network is repaired, and at once if no node is live.
 fn wait_for_repair(edit network: Network) -> Verdict {
-  wait = piece.ticks_to_rename + rounds_to_ask_every_spare(network)
+  wait = piece.ticks_to_change_id + rounds_to_ask_every_spare(network)
   var deadline = network.wire.round + wait
   last_deadline = network.wire.round + max_waits * wait
   loop {

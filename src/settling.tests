@@ -268,7 +268,7 @@ fn id_told(network: Network, owner: Peer, neighbor: Peer) -> Peer {
   var asked = copy member
   :linked(_, beacon) = asked.handle(:receive(neighbor, :request(0, :polite)))[0].message
     else panic("a neighbor is told of its link")
-  beacon.source
+  beacon.piece_id
 }
 
 fn has_disagreeing_neighbors(network: Network) -> Bool {

@@ -61,11 +61,11 @@ fn describe(message: Message) -> Text {
   match message {
     :request(after, need) => "request after {after}, {need.name}"
     :refuse(after) => "refuse after {after}"
-    :linked(generation, beacon) => "linked @{generation}, piece {beacon.source}"
+    :linked(generation, beacon) => "linked @{generation}, piece {beacon.piece_id}"
     :disconnect(generation, none) => "disconnect @{generation}"
     :disconnect(generation, some(newcomer)) => "disconnect @{generation}, try {newcomer}"
     :shuffle(origin, sample, hops) => "shuffle {sample} for {origin}, hops left {hops}"
     :contacts(sample) => "contacts {sample}"
-    :scout(piece) => "scout from piece {piece}"
+    :scout(piece_id) => "scout from piece {piece_id}"
   }
 }

@@ -8,7 +8,8 @@ const sampled_spares = 4
 pub type Peer = Int where it >= 0
 pub type Generation = Int where it >= 0
 
-// With only one link each, no more than two nodes could be connected.
+// With only one link each, no more than two nodes could be connected. The rules work with two,
+// which tests use, but the command refuses that limit too (see ActiveOption in main.stet).
 pub type ActiveLimit = Int where 2 <= it <= 65_535
 pub type PassiveLimit = Int where 1 <= it <= 65_535
 pub data Limits { active: ActiveLimit, passive: PassiveLimit }
