@@ -21,8 +21,6 @@ pub type Verdict = repaired(sides: Size) | unrepaired(sides: Size) | outage  // 
 
 pub data Outcome { rounds: Size, verdict: Verdict }
 
-pub fn Outcome.is_repaired(self) -> Bool { @verdict is :repaired(_) }
-
 spec fn has_enough_neighbors(network: Network) -> Bool {
   every owner in 0..network.hosts.size { not lacks_neighbors(network, owner) }
 }
@@ -37,6 +35,16 @@ spec fn dead_links_end_within(network: Network, ticks: Int) -> Bool {
   }
 }
 
+// Whether there are no faults, and no message is on its way.
+spec fn is_quiet(network: Network) -> Bool { network.wire.is_calm() and network.wire.is_empty() }
+
+// Whether it's quiet, no link leads out of reach, and both ends agree on each of the others.
+spec fn links_have_settled(network: Network) -> Bool {
+  is_quiet(network)
+    and dead_links_end_within(network, 0)
+    and live_nodes_agree(network.hosts, network.partition)
+}
+
 // Fails if a link is one-sided when every node has had time to find out. Afterwards the faults are
 // as they were before.
 pub fn settle(edit network: Network) -> Outcome {
@@ -49,8 +57,8 @@ pub fn settle(edit network: Network) -> Outcome {
     (result.verdict is :outage) == not any_is_live(network.hosts)
   }
 
-  claim if succeeds and result.is_repaired() { has_enough_neighbors(network) }
-  claim if succeeds and result.is_repaired() { neighbors_share_ids(network.hosts) }
+  claim if succeeds and result.verdict is :repaired(_) { has_enough_neighbors(network) }
+  claim if succeeds and result.verdict is :repaired(_) { neighbors_share_ids(network.hosts) }
   claim if succeeds {
     last verdict_on returned verdict and verdict == result.verdict
   }
@@ -58,7 +66,7 @@ pub fn settle(edit network: Network) -> Outcome {
   // It only gives up on pieces that know of each other, or on neighbors that disagree, once it has
   // run for longer than 40 waits.
   claim if succeeds
-      and not result.is_repaired()
+      and result.verdict is not :repaired(_)
       and (census.one_piece_knows_another(network) or not neighbors_share_ids(network.hosts)) {
     result.rounds > 40 * (50 + rounds_to_ask_every_spare(network))
   }
@@ -79,9 +87,11 @@ pub fn settle(edit network: Network) -> Outcome {
 // A late heartbeat renews a link to a crashed node, so the other waits start once the last has
 // arrived.
 fn wait_for_late_messages(edit network: Network) {
-  spec first_round = network.wire.round
+  proved require network.wire.faults == Faults {}
+  claim if succeeds { is_quiet(network) }
+
   while not network.wire.is_empty() {
-    invariant network.wire.faults == Faults {} and network.wire.round >= first_round
+    invariant network.wire.faults == Faults {} and network.wire.round >= old network.wire.round
 
     network.run_round()
   }
@@ -89,9 +99,12 @@ fn wait_for_late_messages(edit network: Network) {
 
 // Gives each link to a node that's down, or across a partition, the time to run out.
 fn wait_for_dead_links(edit network: Network) {
+  proved require is_quiet(network)
+  claim if succeeds { links_have_settled(network) }
+
   patience = network.settings.patience
   for waited in 0..patience + 1 {
-    invariant network.wire.is_calm() and network.wire.is_empty()
+    invariant is_quiet(network)
     invariant dead_links_end_within(network, patience + 1 - waited)
     invariant waited == 0 or live_nodes_agree(network.hosts, network.partition)
 
@@ -101,13 +114,16 @@ fn wait_for_dead_links(edit network: Network) {
 
 // Stops as soon as the network is repaired, and at once if no node is live.
 fn wait_for_repair(edit network: Network) -> Verdict {
+  proved require links_have_settled(network)
+  claim if succeeds and result is :unrepaired(_) and earns_another_wait(network) {
+    network.wire.round >= old network.wire.round + 40 * (50 + rounds_to_ask_every_spare(network))
+  }
+
   wait = piece.ticks_to_change_id + rounds_to_ask_every_spare(network)
   var deadline = network.wire.round + wait
   last_deadline = network.wire.round + max_waits * wait
   loop {
-    invariant network.wire.is_calm() and network.wire.is_empty()
-    invariant dead_links_end_within(network, 0)
-      and live_nodes_agree(network.hosts, network.partition)
+    invariant links_have_settled(network)
 
     verdict = verdict_on(network)
     if verdict is not :unrepaired(_) { return verdict }

@@ -4,6 +4,8 @@ import ./wire { Percent }
 
 const bad_weather = Faults { loss: 20, repeat: 20, delay: 30, max_delay: 12 }
 
+fn Outcome.is_repaired(self) -> Bool { @verdict is :repaired(_) }
+
 fn usual_network(count: Size, seed: Int) -> Network {
   var network =
     Network.new(Settings { limits: Limits { active: 5, passive: 30 }, patience: 5, seed })
