@@ -1,4 +1,5 @@
 import random
+import ./helpers { Few, as_peers, network_of, run_rounds }
 import ./network { Settings, network_with }
 import ./node { Event }
 import ./view { Limits, Spare }
@@ -6,10 +7,8 @@ import ./wire { Faults }
 
 // Four nodes that are all linked to each other.
 fn clique() -> Network {
-  var network =
-    Network.new(Settings { limits: Limits { active: 3, passive: 5 }, patience: 3, seed: 1 })
-  network.join(4)
-  for _ in 0..20 { network.run_round() }
+  var network = network_of(4, active: 3, passive: 5, patience: 3)
+  run_rounds(edit network, 20)
   network
 }
 
@@ -28,7 +27,7 @@ test "a link to a node that has crashed, or restarted and forgotten it, is one-s
 test "a crashed neighbor ends up as a dead spare" {
   var network = clique()
   network.crash([3])
-  for _ in 0..4 { network.run_round() }
+  run_rounds(edit network, 4)
   expect of(network)
     == Census { live: 3, crashed: 1, links: 3, spares: 3, dead_spares: 3, pieces: [3] }
 }
@@ -38,9 +37,7 @@ fn sorted_pieces(network: Network) -> List<List<Peer>> {
 }
 
 test "pieces are listed largest first, and equal ones by their lowest id" {
-  var network =
-    Network.new(Settings { limits: Limits { active: 3, passive: 5 }, patience: 3, seed: 1 })
-  network.join(1)
+  var network = network_of(1, active: 3, passive: 5, patience: 3)
   network.join(5, contact: 0)
   for contact in [4, 1, 4, 2] { network.join(1, contact: contact) }
   network.crash([0, 5])
@@ -154,15 +151,12 @@ fn plain_census(network: Network) -> Census {
 
 // Short patience and long delays make requests cross, and links come and go.
 fn stormy_network(seed: Int) -> Network {
-  var network =
-    Network.new(Settings { limits: Limits { active: 3, passive: 4 }, patience: 3, seed })
+  var network = network_of(8, seed, active: 3, passive: 4, patience: 3)
   network.set_faults(Faults { loss: 20, repeat: 20, delay: 50, max_delay: 4 })
-  network.join(8)
   network
 }
 
-type StormyPeer = Int where 0 <= it < 8
-type Victims = List<StormyPeer> where it.size <= 20
+type Victims = List<Few> where it.size <= 20
 
 test "the census agrees with a plain one, as nodes crash and restart" (
   seed: Int,
@@ -217,7 +211,7 @@ fn plain_side(network: Network, side: Side) -> SideCensus {
   }
 }
 
-type Upheaval = crash_or_restart(StormyPeer) | split_off(Set<StormyPeer>) | heal
+type Upheaval = crash_or_restart(Few) | split_off(Set<Few>) | heal
 type Upheavals = List<Upheaval> where it.size <= 20
 
 test "the census of sides agrees with a plain one, as the network is cut and healed" (
@@ -232,7 +226,7 @@ test "the census of sides agrees with a plain one, as the network is cut and hea
       } else {
         network.restart([peer])
       }
-      :split_off(peers) => network.split_off(peers.map(peer => Peer(peer)))
+      :split_off(peers) => network.split_off(as_peers(peers))
       :heal => network.heal()
     }
 

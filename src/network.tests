@@ -1,11 +1,9 @@
 import ./census
+import ./helpers { Few, as_peers, network_of, own_side, plain_live, run_rounds }
 import ./view { Spare }
 
-fn network_of(count: Size, seed: Int = 1) -> Network {
-  var network =
-    Network.new(Settings { limits: Limits { active: 4, passive: 12 }, patience: 3, seed })
-  network.join(count)
-  network
+fn small_network(count: Size, seed: Int = 1) -> Network {
+  network_of(count, seed, active: 4, passive: 12, patience: 3)
 }
 
 // A network of nodes that a test has prepared by hand.
@@ -20,30 +18,30 @@ pub fn network_with(settings: Settings, hosts: [Host]) -> Network {
   Network { ..fresh, hosts, live }
 }
 
-fn Network.run(edit self, rounds: Int) {
-  for _ in 0..rounds { @run_round() }
+fn Network.view_of(self, peer: Peer) -> View {
+  :up(member) = @hosts[peer] else panic("the node is down")
+  member.view
 }
 
 fn Network.generations_of(self, peer: Peer) -> Map<Peer, Generation> {
-  :up(member) = @hosts[peer] else panic("the node is down")
-  Map.of(member.view.active.entry_list(), entry => (entry.key, entry.value.generation))
+  Map.of(@view_of(peer).active.entry_list(), entry => (entry.key, entry.value.generation))
 }
 
 test "in a network that's small enough, everyone links to everyone" (seed: Int) {
-  var network = network_of(5, seed)
-  network.run(30)
+  var network = small_network(5, seed)
+  run_rounds(edit network, 30)
   for peer in 0..5 { expect network.generations_of(peer).size == 4 }
 }
 
 test "newcomers can all join through one member" {
-  var network = network_of(1)
+  var network = small_network(1)
   network.join(4, contact: 0)
-  network.run(1)
+  run_rounds(edit network, 1)
   expect network.generations_of(0).keys().sorted() == [1, 2, 3, 4]
 }
 
 test "newcomers that start together may join through each other" {
-  network = network_of(20)
+  network = small_network(20)
   contacts = network.hosts.filter_map(host => if host is :up(member) {
     member.view.passive.first()?.peer
   } else {
@@ -54,31 +52,31 @@ test "newcomers that start together may join through each other" {
 }
 
 test "a crashed node is dropped when its neighbors' patience runs out" {
-  var network = network_of(3)
-  network.run(10)
+  var network = small_network(3)
+  run_rounds(edit network, 10)
   network.crash([2])
   expect network.live_peers() == [0, 1] and network.crashed_peers() == [2]
-  network.run(3)
+  run_rounds(edit network, 3)
   expect network.generations_of(0).has(2)
-  network.run(1)
+  run_rounds(edit network, 1)
   expect network.generations_of(0).keys() == [1] and network.generations_of(1).keys() == [0]
 }
 
 test "when both ends restart, their next link still has a later generation" {
-  var network = network_of(2)
-  network.run(1)
+  var network = small_network(2)
+  run_rounds(edit network, 1)
   first = network.generations_of(0)[1]
   network.crash([0, 1])
   network.restart([0, 1], is_warm: each(false, true))
   expect network.generations_of(0).is_empty()
-  network.run(1)
+  run_rounds(edit network, 1)
   expect network.generations_of(0)[1] > first
   expect network.generations_of(0)[1] == network.generations_of(1)[0]
 }
 
 test "the monitor notices if the saved counters are lost" {
-  var network = network_of(2)
-  network.run(1)
+  var network = small_network(2)
+  run_rounds(edit network, 1)
   network.crash([0, 1])
   network.hosts = [:down(0, none), :down(0, none)]
   network.restart([0, 1])
@@ -93,14 +91,6 @@ fn Network.contacts(self) -> Map<Peer, Peer> {
   }
 
   contacts
-}
-
-// The live nodes as a node's check sees them: during a partition, those of other sides count as
-// down.
-fn Network.live_seen_by(self, peer: Peer) -> List<Peer> {
-  @plain_live().filter(other => {
-    not @partition.is_in_force or @partition.side_of(other) == @partition.side_of(peer)
-  })
 }
 
 // A newcomer or a founder that has yet to be checked. `age` counts the rounds since it started or
@@ -147,7 +137,7 @@ fn Watched.run_round(edit self) {
   expect @network.partition == sides
 
   for peer in @network.live_peers() {
-    seen = @network.live_seen_by(peer)
+    seen = own_side(@network, peer)
     is_cut_off = before.get(peer) is some(contact) and not seen.has(contact)
     var needs_help = false
     if @unchecked.swap_remove(peer) is some(node) {
@@ -169,7 +159,6 @@ fn Watched.run_round(edit self) {
   }
 }
 
-type Few = Int where 0 <= it <= 7
 type ShortPatience = Int where 1 <= it <= 3
 
 type Churn =
@@ -191,8 +180,7 @@ test "a node gets a new contact exactly when its check calls for one" (
   patience: ShortPatience,
   seed: Int,
 ) {
-  settings = Settings { limits: Limits { active: 3, passive: 2 }, patience, seed }
-  var watched = Watched { network: Network.new(settings) }
+  var watched = Watched { network: network_of(0, seed, active: 3, passive: 2, patience: patience) }
   for _ in 0..8 { watched.join() }
   for step in steps {
     match step {
@@ -205,7 +193,7 @@ test "a node gets a new contact exactly when its check calls for one" (
       }
       :restart_all(is_warm) => watched.restart(watched.network.crashed_peers().reversed(), is_warm)
       :outage(is_on) => watched.network.set_faults(Faults { loss: if is_on { 100 } else { 0 } })
-      :split_off(peers) => watched.network.split_off(peers.map(peer => Peer(peer)))
+      :split_off(peers) => watched.network.split_off(as_peers(peers))
       :heal => watched.network.heal()
       :round => watched.run_round()
       :two_rounds => for _ in 0..2 { watched.run_round() }
@@ -216,27 +204,27 @@ test "a node gets a new contact exactly when its check calls for one" (
 }
 
 test "new contacts are spread over the largest piece" {
-  var network = network_of(5)
-  network.run(30)
+  var network = small_network(5)
+  run_rounds(edit network, 30)
   network.join(40, contact: 0)
   network.crash([0])
-  network.run(3)
+  run_rounds(edit network, 3)
   contacts = network.contacts().filter((peer, _) => peer >= 5).values()
   expect Set.of(contacts).keys().sorted() == [1, 2, 3, 4]
 }
 
 test "a stranded newcomer keeps the links that it has, and brings its piece along" {
-  var network = network_of(5)
-  network.run(30)
+  var network = small_network(5)
+  run_rounds(edit network, 30)
   network.join(1, contact: 0)
   network.join(1, contact: 5)
   network.crash([0])
-  network.run(2)
+  run_rounds(edit network, 2)
   links = network.generations_of(5)
-  network.run(1)
+  run_rounds(edit network, 1)
   expect network.contacts()[5] != 0 and network.contacts()[6] == 5
   expect links.has(6) and network.generations_of(5) == links
-  network.run(1)
+  run_rounds(edit network, 1)
   expect census.of(network).pieces == [6]
 }
 
@@ -244,7 +232,7 @@ test "a newcomer picks its contact as ever, and takes its side, also after heali
   is_healed: Bool,
   seed: Int,
 ) {
-  var network = network_of(6, seed), whole = network_of(6, seed)
+  var network = small_network(6, seed), whole = small_network(6, seed)
   network.split_off([0, 1])
   network.split_off([2, 3])
   if is_healed { network.heal() }
@@ -257,7 +245,7 @@ test "a newcomer picks its contact as ever, and takes its side, also after heali
 }
 
 test "a founder is on side 0, even if every node before it is on another" {
-  var network = network_of(2)
+  var network = small_network(2)
   network.split_off([0, 1])
   network.crash([0, 1])
   network.join(2)
@@ -269,11 +257,11 @@ test "during a partition, a node restarts through its own side if that has a liv
   victims: Set<Few>,
   seed: Int,
 ) {
-  var network = network_of(8, seed)
-  network.split_off(moved.map(peer => Peer(peer)))
-  network.crash(victims.map(peer => Peer(peer)))
+  var network = small_network(8, seed)
+  network.split_off(as_peers(moved))
+  network.crash(as_peers(victims))
   var live = network.live_peers()
-  network.restart(victims.map(peer => Peer(peer)))
+  network.restart(as_peers(victims))
   for peer in victims {
     expect network.partition.side_of(peer) == if moved.has(peer) { 1 } else { 0 }
     own = live.filter(other => network.partition.side_of(other) == network.partition.side_of(peer))
@@ -289,7 +277,7 @@ test "during a partition, a node restarts through its own side if that has a liv
 
 test "contacts for restarts are spread over the side, and over all sides after healing" {
   (is_healed, expected): (Bool, List<Peer>) = each((false, [2, 3]), (true, [0, 1, 2, 3]))
-  var network = network_of(5), contacts = Set<Peer>()
+  var network = small_network(5), contacts = Set<Peer>()
   network.split_off([2, 3, 4])
   if is_healed { network.heal() }
   for _ in 0..40 {
@@ -301,15 +289,10 @@ test "contacts for restarts are spread over the side, and over all sides after h
   expect contacts.keys().sorted() == expected
 }
 
-// The live nodes in order of id, found without the network's help.
-fn Network.plain_live(self) -> List<Peer> {
-  List.filled_by(@hosts.size, peer => Peer(peer)).filter(peer => @hosts[peer] is :up(_))
-}
-
 // Adds newcomers, and expects the contacts that a plain list of the live nodes gives. Each node
 // draws its own seed first.
 fn Network.join_checked(edit self, count: Size) {
-  var rng = copy @rng, members = @plain_live()
+  var rng = copy @rng, members = plain_live(self)
   first = @hosts.size
   @join(count)
   contacts = @contacts()
@@ -322,7 +305,7 @@ fn Network.join_checked(edit self, count: Size) {
 
 // The same for a restart, where a node's own side comes first, and a warm node may need no contact.
 fn Network.restart_checked(edit self, peers: [Peer], is_warm: Bool) {
-  var rng = copy @rng, members = @plain_live()
+  var rng = copy @rng, members = plain_live(self)
   before = copy @hosts
   @restart(peers, is_warm)
   contacts = @contacts()
@@ -354,29 +337,21 @@ test "contacts are drawn from the live nodes in order of id, and then those that
   steps: Turnovers,
   seed: Int,
 ) {
-  var network = network_of(8, seed)
+  var network = small_network(8, seed)
   for step in steps {
     match step {
       :join(count) => network.join_checked(count)
-      :crash(peers) =>
-        network.crash(peers.map(peer => Peer(peer)).filter(peer => network.is_up(peer)))
-      :crash_all => network.crash(network.plain_live())
-      :restart(peers, is_warm) => network.restart_checked(
-        peers.map(peer => Peer(peer)).filter(peer => not network.is_up(peer)),
-        is_warm,
-      )
+      :crash(peers) => network.crash(as_peers(peers).filter(peer => network.is_up(peer)))
+      :crash_all => network.crash(plain_live(network))
+      :restart(peers, is_warm) =>
+        network.restart_checked(as_peers(peers).filter(peer => not network.is_up(peer)), is_warm)
       :restart_all(is_warm) => network.restart_checked(network.crashed_peers().reversed(), is_warm)
-      :split_off(peers) => network.split_off(peers.map(peer => Peer(peer)))
+      :split_off(peers) => network.split_off(as_peers(peers))
       :heal => network.heal()
     }
 
-    expect network.live_peers() == network.plain_live()
+    expect network.live_peers() == plain_live(network)
   }
-}
-
-fn Network.view_of(self, peer: Peer) -> View {
-  :up(member) = @hosts[peer] else panic("the node is down")
-  member.view
 }
 
 // The spares that a warm restart would give a live node, by README.md's words.
@@ -415,10 +390,8 @@ test "a warm restart brings back the peers of the latest crash, whatever has hap
   passive: Few,
   seed: Int,
 ) {
-  limits = Limits { active: 3, passive: 1 + passive }
-  var network = Network.new(Settings { limits, patience: 2, seed })
+  var network = network_of(8, seed, active: 3, passive: 1 + passive, patience: 2)
   var books = Map<Peer, List<Spare>>()
-  network.join(8)
   for step in steps {
     match step {
       :crash_or_restart(peer, is_warm) => if network.is_up(peer) {
@@ -430,8 +403,8 @@ test "a warm restart brings back the peers of the latest crash, whatever has hap
         network.restart([peer])
       }
       :outage(is_on) => network.set_faults(Faults { loss: if is_on { 100 } else { 0 } })
-      :split_off(peers) => network.split_off(peers.map(peer => Peer(peer)))
-      :run(rounds) => network.run(rounds)
+      :split_off(peers) => network.split_off(as_peers(peers))
+      :run(rounds) => run_rounds(edit network, rounds)
     }
   }
 
@@ -440,7 +413,7 @@ test "a warm restart brings back the peers of the latest crash, whatever has hap
 
 // Node 0 founded the network, and crashes before it hears of anyone.
 test "a node that knew no one can join through one that has just come back warm" (seed: Int) {
-  var network = network_of(1, seed)
+  var network = small_network(1, seed)
   network.join(3, contact: 0)
   network.split_off([0, 1])
   network.crash([0, 1])
@@ -450,11 +423,11 @@ test "a node that knew no one can join through one that has just come back warm"
 }
 
 test "a warm restart doesn't bring back the check that a crash canceled" {
-  var network = network_of(5)
-  network.run(30)
+  var network = small_network(5)
+  run_rounds(edit network, 30)
   network.join(1, contact: 0)
   network.crash([0, 5])
   network.restart([5], is_warm: true)
-  network.run(20)
+  run_rounds(edit network, 20)
   expect not network.contacts().has(5) and census.of(network).pieces == [4, 1]
 }

@@ -1,4 +1,4 @@
-type Few = Int where 0 <= it <= 7
+import ./helpers { Few }
 
 // Ids at both ends of a leaf and of a word of its bits, in leaves that are near and far apart.
 data Id { leaf: Few, is_far: Bool, place: Few }

@@ -1,49 +1,42 @@
-import ./network { Settings }
-import ./view { Generation, Limits, Peer, View }
+import ./helpers { Few, as_peers, live_views, network_of, own_side, run_rounds }
+import ./view { Generation }
 import ./wire { Percent }
 
 const bad_weather = Faults { loss: 20, repeat: 20, delay: 30, max_delay: 12 }
 
 fn Outcome.is_repaired(self) -> Bool { @verdict is :repaired(_) }
 
-fn usual_network(count: Size, seed: Int) -> Network {
-  var network =
-    Network.new(Settings { limits: Limits { active: 5, passive: 30 }, patience: 5, seed })
-  network.join(count)
-  network
-}
+type Sixteen = Int where 0 <= it < 16
 
-fn run(edit network: Network, rounds: Int) {
-  for _ in 0..rounds { network.run_round() }
-}
+fn among_sixteen(ids: Set<Sixteen>) -> List<Peer> { ids.map(id => Peer(id)) }
 
 test "a network repairs itself after half of it crashes, and again when that half returns" {
-  var network = usual_network(60, each(1..=4))
+  var network = network_of(60, each(1..=4))
   network.set_faults(bad_weather)
-  run(edit network, 30)
+  run_rounds(edit network, 30)
   network.crash(network.live_peers().filter(peer => peer % 2 == 0))
   expect settle(edit network).is_repaired() and census.of(network).pieces == [30]
   expect network.wire.faults == bad_weather
 
   network.restart(network.crashed_peers())
-  run(edit network, 10)
+  run_rounds(edit network, 10)
   expect settle(edit network).is_repaired() and census.of(network).pieces == [60]
   expect network.monitor.stale_disconnects > 0
 }
 
 test "a network comes back from an outage that cut every link" {
-  var network = usual_network(30, each(1..=4))
-  run(edit network, 20)
+  var network = network_of(30, each(1..=4))
+  run_rounds(edit network, 20)
   network.set_faults(Faults { loss: 100 })
-  run(edit network, 200)
+  run_rounds(edit network, 200)
   expect census.of(network).links == 0
   expect settle(edit network).is_repaired() and census.of(network).pieces == [30]
 }
 
 test "a network comes back by itself when all of it crashes and restarts warm" {
-  var network = usual_network(60, each(1..=4))
+  var network = network_of(60, each(1..=4))
   network.set_faults(bad_weather)
-  run(edit network, 30)
+  run_rounds(edit network, 30)
   network.crash(network.live_peers())
   network.restart(network.crashed_peers(), is_warm: true)
   expect census.of(network).links == 0
@@ -52,21 +45,15 @@ test "a network comes back by itself when all of it crashes and restarts warm" {
 
 // Newcomers that join through each other form pieces that fill up before they've met.
 test "a crowd that joins at once ends up in one piece, and then leaves its links alone" {
-  var network = Network.new(Settings {
-    limits: Limits { active: 4, passive: 30 },
-    patience: 5,
-    seed: each(1..=6),
-  })
-
-  network.join(100)
+  var network = network_of(100, each(1..=6), active: 4)
   network.set_faults(Faults { delay: 30, max_delay: 4 })
-  run(edit network, 20)
+  run_rounds(edit network, 20)
   expect settle(edit network).is_repaired()
 
   network.set_faults(Faults {})
-  run(edit network, 10)
+  run_rounds(edit network, 10)
   before = live_views(network)
-  run(edit network, 60)
+  run_rounds(edit network, 60)
   for owner, view in live_views(network) {
     for peer, link in before[owner].active {
       expect view.active.get(peer)?.generation == link.generation
@@ -75,20 +62,18 @@ test "a crowd that joins at once ends up in one piece, and then leaves its links
 }
 
 test "full pieces unite even with the least patience" {
-  limits = Limits { active: 3, passive: 30 }
-  var network = Network.new(Settings { limits, patience: 1, seed: 6 })
-  network.join(12)
-  run(edit network, 10)
+  var network = network_of(12, 6, active: 3, patience: 1)
+  run_rounds(edit network, 10)
   expect census.of(network).pieces.size == 2 and census.of(network).links == 12 * 3 / 2
   expect settle(edit network).is_repaired()
 }
 
 test "a newcomer whose contact crashes after its check is reported as cut off" {
-  var network = usual_network(3, 1)
-  run(edit network, 5)
+  var network = network_of(3)
+  run_rounds(edit network, 5)
   network.set_faults(Faults { loss: 100 })
   network.join(1, contact: 0)
-  run(edit network, 5)
+  run_rounds(edit network, 5)
   network.crash([0])
   outcome = settle(edit network)
   expect not outcome.is_repaired() and census.of(network).pieces == [2, 1]
@@ -101,10 +86,10 @@ test "no newcomer is lost, whichever members crash before they can answer" (
   newcomers: Few,
   seed: Int,
 ) {
-  var network = usual_network(20, seed)
-  run(edit network, 20)
+  var network = network_of(20, seed)
+  run_rounds(edit network, 20)
   network.join(newcomers)
-  network.crash(victims.map(peer => Peer(peer)))
+  network.crash(as_peers(victims))
   expect settle(edit network).is_repaired()
 }
 
@@ -113,25 +98,25 @@ test "no node is left apart, whichever crash or restart before a round has run" 
   returning: Set<Sixteen>,
   seed: Int,
 ) {
-  var network = usual_network(20, seed)
-  network.crash(victims.map(peer => Peer(peer)))
-  network.restart(returning.intersection(victims).map(peer => Peer(peer)))
+  var network = network_of(20, seed)
+  network.crash(among_sixteen(victims))
+  network.restart(among_sixteen(returning.intersection(victims)))
   _ = settle(edit network)
   expect census.of(network).pieces.size == 1
 }
 
 test "even one link that's only known at one end is a violation" {
-  var network = usual_network(2, 1)
-  run(edit network, 1)
+  var network = network_of(2)
+  run_rounds(edit network, 1)
   expect verdict_on(network) == :repaired(1)
   network.crash([1])
   expect verdict_on(network) fails :one_sided_links(1)
 }
 
 test "a network in one piece isn't repaired until its nodes have enough neighbors" {
-  var network = usual_network(1, 1)
+  var network = network_of(1)
   network.join(3, contact: 0)
-  run(edit network, 1)
+  run_rounds(edit network, 1)
   expect census.of(network).pieces == [4] and census.of(network).links == 3
   expect verdict_on(network) == :unrepaired(1)
 
@@ -141,16 +126,11 @@ test "a network in one piece isn't repaired until its nodes have enough neighbor
 
 // With this little patience, the wait for one-sided links ends long before the lists have filled.
 test "settling goes on until no node lacks two neighbors" {
-  limits = Limits { active: 8, passive: 30 }
-  var network = Network.new(Settings { limits, patience: 1, seed: each(1..=4) })
-  network.join(1)
+  var network = network_of(1, each(1..=4), active: 8, patience: 1)
   network.join(8, contact: 0)
   expect settle(edit network).is_repaired()
   for _, view in live_views(network) { expect view.active.size >= 7 }
 }
-
-// Small lists and few nodes make the same pairs link, drop each other and link again.
-type Few = Int where 0 <= it <= 7
 
 type Step =
   | join
@@ -163,23 +143,6 @@ type Step =
   | heal
 
 type Steps = List<Step> where it.size <= 40
-
-fn live_views(network: Network) -> Map<Peer, View> {
-  var views = Map<Peer, View>()
-  for peer, host in network.hosts {
-    if host is :up(member) { views[peer] = member.view }
-  }
-
-  views
-}
-
-// The live nodes on a node's side, or all of them if no partition is in force.
-fn own_side(network: Network, owner: Peer) -> List<Peer> {
-  partition = network.partition
-  network.live_peers().filter(peer => {
-    not partition.is_in_force or partition.side_of(peer) == partition.side_of(owner)
-  })
-}
 
 // Follows the links that both ends hold, without the help of the monitor or the census.
 type History { latest: Map<(Peer, Peer), Generation> = Map(), open: Set<(Peer, Peer)> = Set() }
@@ -208,6 +171,7 @@ fn History.check(edit self, network: Network) -> Bool {
   is_mutual
 }
 
+// Small lists and few nodes make the same pairs link, drop each other and link again.
 test "whatever happens, connections get later generations, and settle with both ends agreed" (
   steps: Steps,
   seed: Int,
@@ -215,10 +179,10 @@ test "whatever happens, connections get later generations, and settle with both 
   passive: Few,
   patience: Few,
 ) {
-  limits = Limits { active: 2 + active / 3, passive: 1 + passive }
-  var network = Network.new(Settings { limits, patience: 1 + patience, seed }), history = History {}
+  var network =
+    network_of(8, seed, active: 2 + active / 3, passive: 1 + passive, patience: 1 + patience)
+  var history = History {}
   network.set_faults(bad_weather)
-  network.join(8)
   for step in steps {
     match step {
       :join => network.join(1)
@@ -234,7 +198,7 @@ test "whatever happens, connections get later generations, and settle with both 
       }
       :faults(loss, repeat, delay, rounds) =>
         network.set_faults(Faults { loss, repeat, delay, max_delay: u32(1 + 3 * rounds) })
-      :split_off(peers) => network.split_off(peers.map(peer => Peer(peer)))
+      :split_off(peers) => network.split_off(as_peers(peers))
       :heal => network.heal()
     }
   }
@@ -301,7 +265,7 @@ fn plain_settle(edit network: Network) -> Outcome {
   patience = network.settings.patience
   wait = 50 + patience * min(network.settings.limits.passive, network.hosts.size)
   var rounds: Size = patience + 1
-  run(edit network, rounds)
+  run_rounds(edit network, rounds)
   if live_views(network).is_empty() { return Outcome { rounds, verdict: :outage } }
   for _ in 0..40 {
     for _ in 0..wait {
@@ -316,19 +280,16 @@ fn plain_settle(edit network: Network) -> Outcome {
   Outcome { rounds, verdict: plain_verdict(network) }
 }
 
-type Sixteen = Int where 0 <= it < 16
-
 // With so few spares, pieces are slow to meet, and a crash can leave them strangers.
 test "settle waits while one piece knows of another or neighbors disagree, and no longer" (
   victims: Set<Sixteen>,
   has_two_spares: Bool,
   seed: Int,
 ) {
-  limits = Limits { active: 3, passive: if has_two_spares { 2 } else { 1 } }
-  var network = Network.new(Settings { limits, patience: 1, seed })
-  network.join(16)
-  run(edit network, 3)
-  network.crash(victims.map(peer => Peer(peer)))
+  passive = if has_two_spares { 2 } else { 1 }
+  var network = network_of(16, seed, active: 3, passive: passive, patience: 1)
+  run_rounds(edit network, 3)
+  network.crash(among_sixteen(victims))
   var twin = copy network
   expect settle(edit network) == plain_settle(edit twin)
 }
@@ -339,12 +300,10 @@ test "settle waits for each side of a partition, and for the whole once it's hea
   victims: Set<Sixteen>,
   seed: Int,
 ) {
-  limits = Limits { active: 3, passive: 3 }
-  var network = Network.new(Settings { limits, patience: 1, seed })
-  network.join(16)
-  run(edit network, 10)
-  for cut in [first_cut, second_cut] { network.split_off(cut.map(peer => Peer(peer))) }
-  network.crash(victims.map(peer => Peer(peer)))
+  var network = network_of(16, seed, active: 3, passive: 3, patience: 1)
+  run_rounds(edit network, 10)
+  for cut in [first_cut, second_cut] { network.split_off(among_sixteen(cut)) }
+  network.crash(among_sixteen(victims))
   var twin = copy network
   expect settle(edit network) == plain_settle(edit twin)
 
@@ -358,8 +317,8 @@ test "a network is only repaired if a node is live, however few there are" (
   survivors: Few,
   seed: Int,
 ) {
-  var network = usual_network(count, seed)
-  run(edit network, 10)
+  var network = network_of(count, seed)
+  run_rounds(edit network, 10)
   network.crash(network.live_peers().filter(peer => peer >= survivors))
   var twin = copy network
   expect settle(edit network) == plain_settle(edit twin)
@@ -367,9 +326,7 @@ test "a network is only repaired if a node is live, however few there are" (
 
 // With two links each, a network of this size keeps splitting itself.
 test "settle gives up after 40 waits, even if one piece still knows of another" {
-  limits = Limits { active: 2, passive: 2 }
-  var network = Network.new(Settings { limits, patience: 1, seed: 1 })
-  network.join(90)
+  var network = network_of(90, 1, active: 2, passive: 2, patience: 1)
   expect settle(edit network) == Outcome { rounds: 2 + 40 * (50 + 2), verdict: :unrepaired(1) }
   expect has_acquainted_pieces(network)
 }
