@@ -1,7 +1,8 @@
 import random
-import ./helpers { Few, as_peers, network_of, run_rounds }
+import ./helpers { network_of, run_rounds }
 import ./network { Settings, network_with }
 import ./node { Event }
+import ./steps { Step, mix, play }
 import ./view { Limits, Spare }
 import ./wire { Faults }
 
@@ -156,21 +157,15 @@ fn stormy_network(seed: Int) -> Network {
   network
 }
 
-type Victims = List<Few> where it.size <= 20
+// Puts three rounds after each step, in which the nodes find out about it.
+fn with_rounds(steps: [Step]) -> List<Step> { steps.flat_map(step => [step, :round, :two_rounds]) }
 
-test "the census agrees with a plain one, as nodes crash and restart" (
-  seed: Int,
-  victims: Victims,
-) {
+test "the census agrees with a plain one, as nodes crash and restart" (seed: Int) {
   var network = stormy_network(seed)
-  for peer in victims {
-    if network.is_up(peer) { network.crash([peer]) } else { network.restart([peer]) }
-    for _ in 0..3 {
-      expect of(network) == plain_census(network)
-      expect sorted_pieces(network) == plain_pieces(network)
-      network.run_round()
-    }
-  }
+  play(edit network, with_rounds(mix([:crash_or_restart], 20)), (_, _, after) => {
+    expect of(after) == plain_census(after)
+    expect sorted_pieces(after) == plain_pieces(after)
+  })
 }
 
 test "a link is one-sided at each end if the two hold different generations" {
@@ -211,30 +206,12 @@ fn plain_side(network: Network, side: Side) -> SideCensus {
   }
 }
 
-type Upheaval = crash_or_restart(Few) | split_off(Set<Few>) | heal
-type Upheavals = List<Upheaval> where it.size <= 20
-
-test "the census of sides agrees with a plain one, as the network is cut and healed" (
-  seed: Int,
-  steps: Upheavals,
-) {
+test "the census of sides agrees with a plain one, as the network is cut and healed" (seed: Int) {
   var network = stormy_network(seed)
-  for step in steps {
-    match step {
-      :crash_or_restart(peer) => if network.is_up(peer) {
-        network.crash([peer])
-      } else {
-        network.restart([peer])
-      }
-      :split_off(peers) => network.split_off(as_peers(peers))
-      :heal => network.heal()
-    }
-
-    for _ in 0..3 {
-      sides = List.filled_by(steps.size + 1, side => plain_side(network, side))
-      expect of_sides(network) == sides.filter(state => state.live > 0)
-      expect of(network) == plain_census(network)
-      network.run_round()
-    }
-  }
+  steps = mix([:crash_or_restart, :split_off, :heal], 20)
+  play(edit network, with_rounds(steps), (_, _, after) => {
+    sides = List.filled_by(steps.size + 1, side => plain_side(after, side))
+    expect of_sides(after) == sides.filter(state => state.live > 0)
+    expect of(after) == plain_census(after)
+  })
 }

@@ -1,5 +1,6 @@
 import ./census
 import ./helpers { Few, as_peers, network_of, own_side, plain_live, run_rounds }
+import ./steps { Call, Step, mix, play }
 import ./view { Spare }
 
 fn small_network(count: Size, seed: Int = 1) -> Network {
@@ -98,109 +99,84 @@ fn Network.contacts(self) -> Map<Peer, Peer> {
 data Unchecked { age: Int = 0, is_contact_lost: Bool = false }
 
 // Follows the checks by README.md's words, without looking at the network's own record of them.
-type Watched { network: Network, unchecked: Map<Peer, Unchecked> = Map() }
+type Watcher { unchecked: Map<Peer, Unchecked> = Map() }
 
-fn Watched.join(edit self) {
-  @network.join(1)
-  @note_start(@network.hosts.size - 1)
-}
-
-fn Watched.restart(edit self, peers: [Peer], is_warm: Bool) {
-  @network.restart(peers, is_warm)
-  for peer in peers { @note_start(peer) }
+fn Watcher.watch(edit self, before: Network, call: Call, after: Network) {
+  match call {
+    :join(_) => for peer in before.hosts.size..after.hosts.size { @note_start(after, peer) }
+    :restart(peers, _) => for peer in peers { @note_start(after, peer) }
+    :crash(peers) => for peer in peers { @note_crash(after, peer) }
+    :run_round => @expect_new_contacts(before, after)
+    :split_off(_) | :heal | :set_faults(_) => {}
+  }
 }
 
 // A node that has come back warm has spares but no contact, and isn't checked.
-fn Watched.note_start(edit self, peer: Peer) {
-  if @network.contacts().has(peer) {
+fn Watcher.note_start(edit self, network: Network, peer: Peer) {
+  if network.contacts().has(peer) {
     @unchecked[peer] = Unchecked {}
-  } else if @network.view_of(peer).passive.is_empty() {
+  } else if network.view_of(peer).passive.is_empty() {
     @unchecked[peer] = Unchecked { is_contact_lost: true }
   }
 }
 
-fn Watched.crash(edit self, peer: Peer) {
-  if not @network.is_up(peer) { return }
-  @network.crash([peer])
+fn Watcher.note_crash(edit self, network: Network, peer: Peer) {
   _ = @unchecked.swap_remove(peer)
-  for other, contact in @network.contacts() {
+  for other, contact in network.contacts() {
     if contact == peer and edit @unchecked.get(other) is some(node) { node.is_contact_lost = true }
   }
 }
 
-// Runs a round, and expects new contacts for just the nodes whose checks call for them.
-fn Watched.run_round(edit self) {
-  before = @network.contacts()
-  sides = copy @network.partition
-  @network.run_round()
-  after = @network.contacts()
-  expect @network.partition == sides
+// Expects a round to have given new contacts to just the nodes whose checks call for them.
+fn Watcher.expect_new_contacts(edit self, before: Network, after: Network) {
+  expect after.partition == before.partition
 
-  for peer in @network.live_peers() {
-    seen = own_side(@network, peer)
-    is_cut_off = before.get(peer) is some(contact) and not seen.has(contact)
+  (earlier, contacts) = (before.contacts(), after.contacts())
+  for peer in plain_live(after) {
+    side = own_side(after, peer)
+    is_cut_off = earlier.get(peer) is some(contact) and not side.has(contact)
     var needs_help = false
     if @unchecked.swap_remove(peer) is some(node) {
-      if node.age + 1 < @network.settings.patience {
+      if node.age + 1 < after.settings.patience {
         @unchecked[peer] = Unchecked { ..node, age: node.age + 1 }
       } else {
         needs_help = (node.is_contact_lost or is_cut_off)
-          and not census.plain_pieces_among(@network, seen)[0].has(peer)
+          and not census.plain_pieces_among(after, side)[0].has(peer)
       }
     }
 
     if needs_help {
-      expect after.get(peer) is some(contact)
-        and census.plain_pieces_among(@network, seen)[0].has(contact)
+      expect contacts.get(peer) is some(contact)
+        and census.plain_pieces_among(after, side)[0].has(contact)
       @unchecked[peer] = Unchecked {}
     } else {
-      expect after.get(peer) == before.get(peer)
+      expect contacts.get(peer) == earlier.get(peer)
     }
   }
 }
 
 type ShortPatience = Int where 1 <= it <= 3
 
-type Churn =
-  | join
-  | crash(Few)
-  | crash_all
-  | reboot(Few, is_warm: Bool)
-  | restart_all(is_warm: Bool)
-  | outage(Bool)
-  | split_off(Set<Few>)
-  | heal
-  | round
-  | two_rounds
-
-type Churns = List<Churn> where it.size <= 40
-
 test "a node gets a new contact exactly when its check calls for one" (
-  steps: Churns,
   patience: ShortPatience,
   seed: Int,
 ) {
-  var watched = Watched { network: network_of(0, seed, active: 3, passive: 2, patience: patience) }
-  for _ in 0..8 { watched.join() }
-  for step in steps {
-    match step {
-      :join => watched.join()
-      :crash(peer) => watched.crash(peer)
-      :crash_all => for peer in watched.network.live_peers() { watched.crash(peer) }
-      :reboot(peer, is_warm) => {
-        watched.crash(peer)
-        watched.restart([peer], is_warm)
-      }
-      :restart_all(is_warm) => watched.restart(watched.network.crashed_peers().reversed(), is_warm)
-      :outage(is_on) => watched.network.set_faults(Faults { loss: if is_on { 100 } else { 0 } })
-      :split_off(peers) => watched.network.split_off(as_peers(peers))
-      :heal => watched.network.heal()
-      :round => watched.run_round()
-      :two_rounds => for _ in 0..2 { watched.run_round() }
-    }
-  }
-
-  for _ in 0..=patience { watched.run_round() }
+  var network = network_of(8, seed, active: 3, passive: 2, patience: patience), watcher = Watcher {}
+  for peer in 0..8 { watcher.note_start(network, peer) }
+  kinds: List<Step> = [
+    :join,
+    :crash,
+    :crash_all,
+    :reboot,
+    :restart_all,
+    :outage,
+    :split_off,
+    :heal,
+    :round,
+    :two_rounds,
+  ]
+  steps = mix(kinds, 40) + List.filled(patience + 1, Step.round)
+  play(edit network, steps, (before, call, after) => watcher.watch(before, call, after))
 }
 
 test "new contacts are spread over the largest piece" {
@@ -289,14 +265,12 @@ test "contacts for restarts are spread over the side, and over all sides after h
   expect contacts.keys().sorted() == expected
 }
 
-// Adds newcomers, and expects the contacts that a plain list of the live nodes gives. Each node
-// draws its own seed first.
-fn Network.join_checked(edit self, count: Size) {
-  var rng = copy @rng, members = plain_live(self)
-  first = @hosts.size
-  @join(count)
-  contacts = @contacts()
-  for peer in first..first + count {
+// Expects the contacts that a plain list of the live nodes gives newcomers. Each node draws its own
+// seed first.
+fn expect_join_contacts(before: Network, count: Size, after: Network) {
+  var rng = copy before.rng, members = plain_live(before)
+  contacts = after.contacts()
+  for peer in before.hosts.size..before.hosts.size + count {
     _ = rng.next()
     expect contacts.get(peer) == rng.choice(members)
     members.push(peer)
@@ -304,15 +278,13 @@ fn Network.join_checked(edit self, count: Size) {
 }
 
 // The same for a restart, where a node's own side comes first, and a warm node may need no contact.
-fn Network.restart_checked(edit self, peers: [Peer], is_warm: Bool) {
-  var rng = copy @rng, members = plain_live(self)
-  before = copy @hosts
-  @restart(peers, is_warm)
-  contacts = @contacts()
+fn expect_restart_contacts(before: Network, peers: [Peer], is_warm: Bool, after: Network) {
+  var rng = copy before.rng, members = plain_live(before)
+  contacts = after.contacts()
   for peer in peers {
     _ = rng.next()
-    own = members.filter(other => not @partition.separates(peer, other))
-    if is_warm and before[peer] is :down(_, some(view)) and not view.is_empty() {
+    own = members.filter(other => not after.partition.separates(peer, other))
+    if is_warm and before.hosts[peer] is :down(_, some(view)) and not view.is_empty() {
       expect not contacts.has(peer)
     } else {
       expect contacts.get(peer) == rng.choice(if own.is_empty() { members } else { own })
@@ -322,36 +294,17 @@ fn Network.restart_checked(edit self, peers: [Peer], is_warm: Bool) {
   }
 }
 
-type Turnover =
-  | join(Few)
-  | crash(Set<Few>)
-  | crash_all
-  | restart(Set<Few>, is_warm: Bool)
-  | restart_all(is_warm: Bool)
-  | split_off(Set<Few>)
-  | heal
-
-type Turnovers = List<Turnover> where it.size <= 30
-
 test "contacts are drawn from the live nodes in order of id, and then those that have just started" (
-  steps: Turnovers,
   seed: Int,
 ) {
   var network = small_network(8, seed)
-  for step in steps {
-    match step {
-      :join(count) => network.join_checked(count)
-      :crash(peers) => network.crash(as_peers(peers).filter(peer => network.is_up(peer)))
-      :crash_all => network.crash(plain_live(network))
-      :restart(peers, is_warm) =>
-        network.restart_checked(as_peers(peers).filter(peer => not network.is_up(peer)), is_warm)
-      :restart_all(is_warm) => network.restart_checked(network.crashed_peers().reversed(), is_warm)
-      :split_off(peers) => network.split_off(as_peers(peers))
-      :heal => network.heal()
-    }
-
-    expect network.live_peers() == plain_live(network)
-  }
+  steps =
+    mix([:join_some, :crash_some, :crash_all, :restart_some, :restart_all, :split_off, :heal], 30)
+  play(edit network, steps, (before, call, after) => {
+    if call is :join(count) { expect_join_contacts(before, count, after) }
+    if call is :restart(peers, is_warm) { expect_restart_contacts(before, peers, is_warm, after) }
+    expect after.live_peers() == plain_live(after)
+  })
 }
 
 // The spares that a warm restart would give a live node, by README.md's words.
@@ -367,48 +320,38 @@ fn Network.address_book(self, owner: Peer) -> List<Spare> {
   book
 }
 
-// Restarts a node warm, and expects it to have just `book`, or to start cold if that's empty.
-fn Network.restart_with(edit self, peer: Peer, book: [Spare]) {
-  var cold = copy self
+// Expects a node that has restarted warm to have just `book`, or to have started cold if that's
+// empty.
+fn expect_warm_start(before: Network, peer: Peer, book: [Spare], after: Network) {
+  var cold = copy before, rng = copy after.rng
   cold.restart([peer])
-  @restart([peer], is_warm: true)
   if book.is_empty() {
-    expect @view_of(peer) == cold.view_of(peer) and @contacts() == cold.contacts()
-    expect @checks == cold.checks and @rng.next() == cold.rng.next()
+    expect after.view_of(peer) == cold.view_of(peer) and after.contacts() == cold.contacts()
+    expect after.checks == cold.checks and rng.next() == cold.rng.next()
   } else {
-    expect @view_of(peer).active.is_empty() and @view_of(peer).passive == book
-    expect not @contacts().has(peer) and not @checks.pending.has(peer)
-    expect @partition == cold.partition
+    expect after.view_of(peer).active.is_empty() and after.view_of(peer).passive == book
+    expect not after.contacts().has(peer) and not after.checks.pending.has(peer)
+    expect after.partition == cold.partition
   }
 }
 
-type Mishap = crash_or_restart(Few, is_warm: Bool) | outage(Bool) | split_off(Set<Few>) | run(Few)
-type Mishaps = List<Mishap> where it.size <= 40
-
 test "a warm restart brings back the peers of the latest crash, whatever has happened since" (
-  steps: Mishaps,
   passive: Few,
   seed: Int,
 ) {
   var network = network_of(8, seed, active: 3, passive: 1 + passive, patience: 2)
   var books = Map<Peer, List<Spare>>()
-  for step in steps {
-    match step {
-      :crash_or_restart(peer, is_warm) => if network.is_up(peer) {
-        books[peer] = network.address_book(peer)
-        network.crash([peer])
-      } else if is_warm {
-        network.restart_with(peer, books[peer])
-      } else {
-        network.restart([peer])
-      }
-      :outage(is_on) => network.set_faults(Faults { loss: if is_on { 100 } else { 0 } })
-      :split_off(peers) => network.split_off(as_peers(peers))
-      :run(rounds) => run_rounds(edit network, rounds)
-    }
-  }
+  steps = mix([:crash_or_restart, :outage, :split_off, :some_rounds], 40)
+  play(edit network, steps, (before, call, after) => {
+    if call is :crash([peer]) { books[peer] = before.address_book(peer) }
+    if call is :restart([peer], true) { expect_warm_start(before, peer, books[peer], after) }
+  })
 
-  for peer in network.crashed_peers() { network.restart_with(peer, books[peer]) }
+  for peer in network.crashed_peers() {
+    before = copy network
+    network.restart([peer], is_warm: true)
+    expect_warm_start(before, peer, books[peer], network)
+  }
 }
 
 // Node 0 founded the network, and crashes before it hears of anyone.

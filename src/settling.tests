@@ -1,6 +1,6 @@
 import ./helpers { Few, as_peers, live_views, network_of, own_side, run_rounds }
+import ./steps { mix, play }
 import ./view { Generation }
-import ./wire { Percent }
 
 const bad_weather = Faults { loss: 20, repeat: 20, delay: 30, max_delay: 12 }
 
@@ -132,18 +132,6 @@ test "settling goes on until no node lacks two neighbors" {
   for _, view in live_views(network) { expect view.active.size >= 7 }
 }
 
-type Step =
-  | join
-  | crash(Few)
-  | restart(Few, is_warm: Bool)
-  | reboot(Few, is_warm: Bool)
-  | run(Few)
-  | faults(Percent, Percent, Percent, Few)
-  | split_off(Set<Few>)
-  | heal
-
-type Steps = List<Step> where it.size <= 40
-
 // Follows the links that both ends hold, without the help of the monitor or the census.
 type History { latest: Map<(Peer, Peer), Generation> = Map(), open: Set<(Peer, Peer)> = Set() }
 
@@ -173,7 +161,6 @@ fn History.check(edit self, network: Network) -> Bool {
 
 // Small lists and few nodes make the same pairs link, drop each other and link again.
 test "whatever happens, connections get later generations, and settle with both ends agreed" (
-  steps: Steps,
   seed: Int,
   active: Few,
   passive: Few,
@@ -183,25 +170,8 @@ test "whatever happens, connections get later generations, and settle with both 
     network_of(8, seed, active: 2 + active / 3, passive: 1 + passive, patience: 1 + patience)
   var history = History {}
   network.set_faults(bad_weather)
-  for step in steps {
-    match step {
-      :join => network.join(1)
-      :crash(peer) => if network.is_up(peer) { network.crash([peer]) }
-      :restart(peer, is_warm) => if not network.is_up(peer) { network.restart([peer], is_warm) }
-      :reboot(peer, is_warm) => if network.is_up(peer) {
-        network.crash([peer])
-        network.restart([peer], is_warm)
-      }
-      :run(rounds) => for _ in 0..=rounds {
-        network.run_round()
-        _ = history.check(network)
-      }
-      :faults(loss, repeat, delay, rounds) =>
-        network.set_faults(Faults { loss, repeat, delay, max_delay: u32(1 + 3 * rounds) })
-      :split_off(peers) => network.split_off(as_peers(peers))
-      :heal => network.heal()
-    }
-  }
+  steps = mix([:join, :crash, :restart, :reboot, :some_rounds, :faults, :split_off, :heal], 40)
+  play(edit network, steps, (_, call, after) => if call is :run_round { _ = history.check(after) })
 
   network.set_faults(Faults {})
   _ = settle(edit network)
