@@ -28,28 +28,22 @@ fn Network.generations_of(self, peer: Peer) -> Map<Peer, Generation> {
   Map.of(@view_of(peer).active.entry_list(), entry => (entry.key, entry.value.generation))
 }
 
+// The contact of each live node that has one.
+fn Network.contacts(self) -> Map<Peer, Peer> {
+  var contacts = Map<Peer, Peer>()
+  for peer, host in @hosts {
+    if host is :up(member) and member.contact is some(contact) { contacts[peer] = contact }
+  }
+
+  contacts
+}
+
+// ## Rounds, crashes and generations
+
 test "in a network that's small enough, everyone links to everyone" (seed: Int) {
   var network = small_network(5, seed)
   run_rounds(edit network, 30)
   for peer in 0..5 { expect network.generations_of(peer).size == 4 }
-}
-
-test "newcomers can all join through one member" {
-  var network = small_network(1)
-  network.join(4, contact: 0)
-  run_rounds(edit network, 1)
-  expect network.generations_of(0).keys().sorted() == [1, 2, 3, 4]
-}
-
-test "newcomers that start together may join through each other" {
-  network = small_network(20)
-  contacts = network.hosts.filter_map(host => if host is :up(member) {
-    member.view.passive.first()?.peer
-  } else {
-    none
-  })
-
-  expect contacts.size == 19 and Set.of(contacts).size > 5
 }
 
 test "a crashed node is dropped when its neighbors' patience runs out" {
@@ -84,15 +78,130 @@ test "the monitor notices if the saved counters are lost" {
   expect network.run_round() fails :generation_fell(0, 1, 2, 2)
 }
 
-// The contact of each live node that has one.
-fn Network.contacts(self) -> Map<Peer, Peer> {
-  var contacts = Map<Peer, Peer>()
-  for peer, host in @hosts {
-    if host is :up(member) and member.contact is some(contact) { contacts[peer] = contact }
+// ## Drawing contacts
+
+test "newcomers can all join through one member" {
+  var network = small_network(1)
+  network.join(4, contact: 0)
+  run_rounds(edit network, 1)
+  expect network.generations_of(0).keys().sorted() == [1, 2, 3, 4]
+}
+
+test "newcomers that start together may join through each other" {
+  network = small_network(20)
+  contacts = network.hosts.filter_map(host => if host is :up(member) {
+    member.view.passive.first()?.peer
+  } else {
+    none
+  })
+
+  expect contacts.size == 19 and Set.of(contacts).size > 5
+}
+
+test "a newcomer picks its contact as ever, and takes its side, also after healing" (
+  is_healed: Bool,
+  seed: Int,
+) {
+  var network = small_network(6, seed), whole = small_network(6, seed)
+  network.split_off([0, 1])
+  network.split_off([2, 3])
+  if is_healed { network.heal() }
+  network.join(20)
+  whole.join(20)
+  expect network.contacts() == whole.contacts()
+  for peer in 6..26 {
+    expect network.partition.side_of(peer) == network.partition.side_of(network.contacts()[peer])
+  }
+}
+
+test "a founder is on side 0, even if every node before it is on another" {
+  var network = small_network(2)
+  network.split_off([0, 1])
+  network.crash([0, 1])
+  network.join(2)
+  expect network.partition.side_of(2) == 0 and network.partition.side_of(3) == 0
+}
+
+test "during a partition, a node restarts through its own side if that has a live node" (
+  moved: Set<Few>,
+  victims: Set<Few>,
+  seed: Int,
+) {
+  var network = small_network(8, seed)
+  network.split_off(as_peers(moved))
+  network.crash(as_peers(victims))
+  var live = network.live_peers()
+  network.restart(as_peers(victims))
+  for peer in victims {
+    expect network.partition.side_of(peer) == if moved.has(peer) { 1 } else { 0 }
+    own = live.filter(other => network.partition.side_of(other) == network.partition.side_of(peer))
+    if network.contacts().get(peer) is some(contact) {
+      expect if own.is_empty() { live.has(contact) } else { own.has(contact) }
+    } else {
+      expect live.is_empty()
+    }
+
+    live.push(peer)
+  }
+}
+
+test "contacts for restarts are spread over the side, and over all sides after healing" {
+  (is_healed, expected): (Bool, List<Peer>) = each((false, [2, 3]), (true, [0, 1, 2, 3]))
+  var network = small_network(5), contacts = Set<Peer>()
+  network.split_off([2, 3, 4])
+  if is_healed { network.heal() }
+  for _ in 0..40 {
+    network.crash([4])
+    network.restart([4])
+    contacts.add(network.contacts()[4])
   }
 
-  contacts
+  expect contacts.keys().sorted() == expected
 }
+
+// Expects the contacts that a plain list of the live nodes gives newcomers. Each node draws its own
+// seed first.
+fn expect_join_contacts(before: Network, count: Size, after: Network) {
+  var rng = copy before.rng, members = plain_live(before)
+  contacts = after.contacts()
+  for peer in before.hosts.size..before.hosts.size + count {
+    _ = rng.next()
+    expect contacts.get(peer) == rng.choice(members)
+    members.push(peer)
+  }
+}
+
+// The same for a restart, where a node's own side comes first, and a warm node may need no contact.
+fn expect_restart_contacts(before: Network, peers: [Peer], is_warm: Bool, after: Network) {
+  var rng = copy before.rng, members = plain_live(before)
+  contacts = after.contacts()
+  for peer in peers {
+    _ = rng.next()
+    own = members.filter(other => not after.partition.separates(peer, other))
+    if is_warm and before.hosts[peer] is :down(_, some(view)) and not view.is_empty() {
+      expect not contacts.has(peer)
+    } else {
+      expect contacts.get(peer) == rng.choice(if own.is_empty() { members } else { own })
+    }
+
+    members.push(peer)
+  }
+}
+
+test "contacts are drawn from the live nodes in order of id, and then those that have just started" (
+  seed: Int,
+) {
+  var network = small_network(8, seed)
+  steps =
+    mix([:join_some, :crash_some, :crash_all, :restart_some, :restart_all, :split_off, :heal], 30)
+  play(edit network, steps, (before, call, after) => {
+    if call is :join(count) { expect_join_contacts(before, count, after) }
+    if call is :restart(peers, is_warm) { expect_restart_contacts(before, peers, is_warm, after) }
+    expect after.live_peers() == plain_live(after)
+  })
+}
+
+// ## The newcomer's check
 
 // A newcomer or a founder that has yet to be checked. `age` counts the rounds since it started or
 // got its contact, which is lost once it has crashed. A founder's is lost from the start.
@@ -204,108 +313,7 @@ test "a stranded newcomer keeps the links that it has, and brings its piece alon
   expect census.of(network).pieces == [6]
 }
 
-test "a newcomer picks its contact as ever, and takes its side, also after healing" (
-  is_healed: Bool,
-  seed: Int,
-) {
-  var network = small_network(6, seed), whole = small_network(6, seed)
-  network.split_off([0, 1])
-  network.split_off([2, 3])
-  if is_healed { network.heal() }
-  network.join(20)
-  whole.join(20)
-  expect network.contacts() == whole.contacts()
-  for peer in 6..26 {
-    expect network.partition.side_of(peer) == network.partition.side_of(network.contacts()[peer])
-  }
-}
-
-test "a founder is on side 0, even if every node before it is on another" {
-  var network = small_network(2)
-  network.split_off([0, 1])
-  network.crash([0, 1])
-  network.join(2)
-  expect network.partition.side_of(2) == 0 and network.partition.side_of(3) == 0
-}
-
-test "during a partition, a node restarts through its own side if that has a live node" (
-  moved: Set<Few>,
-  victims: Set<Few>,
-  seed: Int,
-) {
-  var network = small_network(8, seed)
-  network.split_off(as_peers(moved))
-  network.crash(as_peers(victims))
-  var live = network.live_peers()
-  network.restart(as_peers(victims))
-  for peer in victims {
-    expect network.partition.side_of(peer) == if moved.has(peer) { 1 } else { 0 }
-    own = live.filter(other => network.partition.side_of(other) == network.partition.side_of(peer))
-    if network.contacts().get(peer) is some(contact) {
-      expect if own.is_empty() { live.has(contact) } else { own.has(contact) }
-    } else {
-      expect live.is_empty()
-    }
-
-    live.push(peer)
-  }
-}
-
-test "contacts for restarts are spread over the side, and over all sides after healing" {
-  (is_healed, expected): (Bool, List<Peer>) = each((false, [2, 3]), (true, [0, 1, 2, 3]))
-  var network = small_network(5), contacts = Set<Peer>()
-  network.split_off([2, 3, 4])
-  if is_healed { network.heal() }
-  for _ in 0..40 {
-    network.crash([4])
-    network.restart([4])
-    contacts.add(network.contacts()[4])
-  }
-
-  expect contacts.keys().sorted() == expected
-}
-
-// Expects the contacts that a plain list of the live nodes gives newcomers. Each node draws its own
-// seed first.
-fn expect_join_contacts(before: Network, count: Size, after: Network) {
-  var rng = copy before.rng, members = plain_live(before)
-  contacts = after.contacts()
-  for peer in before.hosts.size..before.hosts.size + count {
-    _ = rng.next()
-    expect contacts.get(peer) == rng.choice(members)
-    members.push(peer)
-  }
-}
-
-// The same for a restart, where a node's own side comes first, and a warm node may need no contact.
-fn expect_restart_contacts(before: Network, peers: [Peer], is_warm: Bool, after: Network) {
-  var rng = copy before.rng, members = plain_live(before)
-  contacts = after.contacts()
-  for peer in peers {
-    _ = rng.next()
-    own = members.filter(other => not after.partition.separates(peer, other))
-    if is_warm and before.hosts[peer] is :down(_, some(view)) and not view.is_empty() {
-      expect not contacts.has(peer)
-    } else {
-      expect contacts.get(peer) == rng.choice(if own.is_empty() { members } else { own })
-    }
-
-    members.push(peer)
-  }
-}
-
-test "contacts are drawn from the live nodes in order of id, and then those that have just started" (
-  seed: Int,
-) {
-  var network = small_network(8, seed)
-  steps =
-    mix([:join_some, :crash_some, :crash_all, :restart_some, :restart_all, :split_off, :heal], 30)
-  play(edit network, steps, (before, call, after) => {
-    if call is :join(count) { expect_join_contacts(before, count, after) }
-    if call is :restart(peers, is_warm) { expect_restart_contacts(before, peers, is_warm, after) }
-    expect after.live_peers() == plain_live(after)
-  })
-}
+// ## Warm restarts
 
 // The spares that a warm restart would give a live node, by README.md's words.
 fn Network.address_book(self, owner: Peer) -> List<Spare> {
