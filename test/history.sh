@@ -10,8 +10,8 @@ diff - printed.txt <<'END'
 messages: 789917 sent, 0 lost, 0 repeated, 0 delayed; stale disconnects ignored: 0
 END
 
-# Repeats some lines 50,000 times. Node 0 stays live, so the crashed nodes lie between live ones.
-repeat() {
+# Runs some lines 50,000 times. Node 0 stays live, so the crashed nodes lie between live ones.
+run_many_times() {
   {
     printf 'join 300000\ncrash 100%%\nrestart node 0\njoin 2\n'
     seq 50000 | sed "s/.*/$1/"
@@ -23,15 +23,15 @@ repeat() {
   fi
 }
 
-repeat 'run 1'
-repeat 'report'
-repeat 'sides'
-repeat 'settle'
-repeat 'partition 50%\nsettle\nheal\nrun 2'
-repeat 'crash node 0\nrestart node 0\nrun 1'
+run_many_times 'run 1'
+run_many_times 'report'
+run_many_times 'sides'
+run_many_times 'settle'
+run_many_times 'partition 50%\nsettle\nheal\nrun 2'
+run_many_times 'crash node 0\nrestart node 0\nrun 1'
 
 # Here contacts keep crashing, so that checks have to find the largest piece.
-repeat 'join 3\ncrash 50%\nrun 1'
+run_many_times 'join 3\ncrash 50%\nrun 1'
 
 # The few live nodes find each other among the crashed ones. The last line names a missing node.
 status=0

@@ -1,6 +1,10 @@
 #!/bin/sh
 # Runs a large network through faults, a mass crash and a mass restart, in the built program.
 set -e
+. "$(dirname "$0")/helpers.sh"
+
+# Prints three columns of a file's reports, with a semicolon after each row.
+shape() { columns "$1" live one-sided pieces | tr '\n' ';'; }
 
 cat > script.txt <<'END'
 loss 10%
@@ -20,8 +24,7 @@ END
 "$PROGRAM" script.txt > first.txt
 cat first.txt
 
-# The columns are the live nodes, the one-sided links and the pieces.
-test "$(awk '$1 ~ /^[0-9]+$/ { printf "%s %s %s;", $2, $5, $6 }' first.txt)" = "5000 0 1;2000 0 1;5000 0 1;"
+test "$(shape first.txt)" = "5000 0 1;2000 0 1;5000 0 1;"
 test "$(grep -c 'rounds: repaired' first.txt)" = 3
 grep -q 'stale disconnects ignored: [1-9]' first.txt
 
@@ -48,7 +51,7 @@ settle
 END
 
 cat cut.txt
-test "$(awk '$1 ~ /^[0-9]+$/ { printf "%s %s %s;", $2, $5, $6 }' cut.txt)" = "5500 0 3;5500 0 1;"
+test "$(shape cut.txt)" = "5500 0 3;5500 0 1;"
 test "$(grep -c 'pieces 1, links out 0,' cut.txt)" = 3
 grep -q 'rounds on 3 sides: repaired' cut.txt
 grep -q 'rounds: repaired' cut.txt
@@ -68,5 +71,5 @@ settle
 END
 
 cat warm.txt
-test "$(awk '$1 ~ /^[0-9]+$/ { printf "%s %s %s;", $2, $5, $6 }' warm.txt)" = "2500 0 1;5000 0 1;"
+test "$(shape warm.txt)" = "2500 0 1;5000 0 1;"
 test "$(grep -c 'rounds: repaired' warm.txt)" = 2

@@ -2,6 +2,7 @@
 # Names 100,000 nodes one at a time, as a replayed log does. Each script takes under a second, and
 # would take minutes if a line's time grew with the network.
 set -e
+. "$(dirname "$0")/helpers.sh"
 
 # Runs the first lines, then the second for each node with its id for &, and then a report. The
 # last argument is how many nodes should be live by then.
@@ -12,7 +13,7 @@ replay() {
     exit 1
   fi
 
-  test "$(awk '$1 == 0 { print $2 }' printed.txt)" = "$3"
+  test "$(columns printed.txt round live)" = "0 $3"
 }
 
 replay 'join 1' 'join 1 via node &' 100001

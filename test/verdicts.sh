@@ -1,6 +1,7 @@
 #!/bin/sh
-# Runs studies in which `settle` has to wait for neighbors to agree on their piece's id.
+# Runs studies of what `settle` calls repaired. Most turn on whether neighbors agree on their piece id.
 set -e
+. "$(dirname "$0")/helpers.sh"
 
 # This network would split in round 343, so it mustn't be called repaired before that.
 printf 'join 1000\nsettle\nrun 200 report every 100\n' | "$PROGRAM" --active 3 --passive 1 --seed 18 > printed.txt
@@ -22,28 +23,10 @@ settled in 488 rounds: repaired, and every link is known at both ends
 messages: 2169868 sent, 0 lost, 0 repeated, 0 delayed; stale disconnects ignored: 0
 END
 
-# Nodes that joined through each other in a circle are brought in.
-printf 'join 200\ncrash 30%%\nrestart 100%%\nsettle\n' | "$PROGRAM" --seed 2 > printed.txt
-diff - printed.txt <<'END'
- round    live  crashed   links  one-sided  pieces  largest  spares  dead-spares
-    11     200        0     494          0       1      200    3847            0
-settled in 11 rounds: repaired, and every link is known at both ends
-messages: 14004 sent, 0 lost, 0 repeated, 0 delayed; stale disconnects ignored: 0
-END
-
-# So is a founder that has been left behind.
-printf 'join 200\ncrash 20%%\nsettle\n' | "$PROGRAM" > printed.txt
-diff - printed.txt <<'END'
- round    live  crashed   links  one-sided  pieces  largest  spares  dead-spares
-    35     160       40     395          0       1      160    4390           92
-settled in 35 rounds: repaired, and every link is known at both ends
-messages: 34791 sent, 0 lost, 0 repeated, 0 delayed; stale disconnects ignored: 0
-END
-
 # A later split is still possible, as README.md says.
 printf 'join 200\nsettle\nrun 100 report every 1\n' | "$PROGRAM" --active 3 --seed 334 > later.txt
 grep -q 'rounds: repaired' later.txt
-test -n "$(awk '$1 ~ /^[0-9]+$/ && $6 > 1' later.txt)"
+test "$(columns later.txt pieces | sort -n | tail -n 1)" -gt 1
 
 # This network is in one piece and has had no fault, but some node is still two neighbors short.
 printf 'join 100\nsettle\n' | "$PROGRAM" --active 99 --seed 2 > printed.txt

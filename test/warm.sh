@@ -1,6 +1,7 @@
 #!/bin/sh
 # Runs README.md's study of an outage, and shows its limits. If this output changes, change it there too.
 set -e
+. "$(dirname "$0")/helpers.sh"
 
 "$PROGRAM" > printed.txt <<'END'
 join 200
@@ -23,9 +24,11 @@ END
 
 # The few nodes that come back don't all know of each other.
 printf 'join 200\nrun 60\ncrash 100%%\nrestart 5%% warm\nsettle\n' | "$PROGRAM" > few.txt
-test "$(awk '$1 ~ /^[0-9]+$/ { print $2, $6 }' few.txt)" = "10 3"
+test "$(columns few.txt live pieces)" = "10 3"
 grep -q 'rounds: NOT fully repaired' few.txt
 
 # Each node had 30 spares as well as its neighbors, and comes back with 30 in all.
 printf 'join 200\nrun 60\nreport\ncrash 100%%\nrestart 100%% warm\nreport\n' | "$PROGRAM" > full.txt
-test "$(awk '$1 ~ /^[0-9]+$/ { printf "%s %s;", ($4 > 0), $8 }' full.txt)" = "1 6000;0 6000;"
+test "$(columns full.txt spares | tr '\n' ';')" = '6000;6000;'
+test "$(columns full.txt links | head -n 1)" -gt 0
+test "$(columns full.txt links | tail -n 1)" = 0
