@@ -1,5 +1,5 @@
 #!/bin/sh
-# Runs README.md's example with the default options. If this output changes, change it there too.
+# Runs README.md's first study with the default options. If this output changes, change it there too.
 set -e
 
 "$PROGRAM" > printed.txt <<'END'

@@ -1,5 +1,6 @@
 #!/bin/sh
-# Runs README.md's study of a cut, and shows its limits. If this output changes, change it there too.
+# Runs README.md's study of a partition, and shows its limits.
+# If this output changes, change it there too.
 set -e
 
 "$PROGRAM" > printed.txt <<'END'
