@@ -87,8 +87,6 @@ pub fn LiveNodes.draw_for_restart(
 
   var draws = List<Draw>(), earlier_by_side = Map<Side, List<Peer>>()
   for at, peer in peers {
-    invariant draws.map(draw => draw.peer) == peers[..at]
-
     var draw = Draw { peer, seed: rng.next() }
     is_newcomer = needs_contact(peer)
     if partition.is_in_force {

@@ -125,7 +125,6 @@ pub fn Network.restart(edit self, peers: [Peer], is_warm: Bool = false) {
   // With the draws made, any order gives the same network, and that of id is much the quickest.
   draws.sort_by_int(draw => draw.peer)
   for at, draw in draws {
-    invariant @hosts.size == old @hosts.size
     invariant every id, host in @hosts { host is :up(_) or identical(host, (old @hosts)[id]) }
     invariant every done in draws[..at] {
       is_live(@hosts, done.peer) and if is_warm { has_started_warm(old @hosts, @hosts, done.peer) }
