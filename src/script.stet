@@ -6,9 +6,9 @@ import ./wire { Delay, Percent }
 
 pub type Interval = u32 where it >= 1
 
-// A range of nodes that includes both ends, or a random share of those that the command applies to.
-// One node is a range too, and only `partition` can be given a longer one.
-pub type Selection = range(first: Peer, last: Peer) | share(Percent)
+// One node, a range that includes both ends, or a random share of the nodes that the command
+// applies to. Only `partition` can be given a range.
+pub type Selection = node(Peer) | range(first: Peer, last: Peer) | share(Percent)
 
 pub type Command =
   | join(count: u32, contact: Peer?)
@@ -97,7 +97,7 @@ fn parse_command(verb: Verb, operands: [Str]) -> Command? {
 
 fn parse_selection(words: [Str]) -> Selection? {
   match words {
-    ["node", id] => parse_range(id, id)
+    ["node", id] => :node(try parse_peer(id))
     [share] => :share(try parse_percent(share))
     else => none
   }

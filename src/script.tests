@@ -6,12 +6,12 @@ fn command_in(line: Str) -> Command? {
 test command_in {
   "join 20"                 => :join(20, none)
   "join 3 via node 0"       => :join(3, 0)
-  "crash node 7"            => :crash(:range(7, 7))
+  "crash node 7"            => :crash(:node(7))
   "restart 100%"            => :restart(:share(100), false)
-  "restart node 3"          => :restart(:range(3, 3), false)
-  "restart node 3 warm"     => :restart(:range(3, 3), true)
+  "restart node 3"          => :restart(:node(3), false)
+  "restart node 3 warm"     => :restart(:node(3), true)
   "restart 50% warm"        => :restart(:share(50), true)
-  "partition node 3"        => :partition(:range(3, 3))
+  "partition node 3"        => :partition(:node(3))
   "partition nodes 3 to 3"  => :partition(:range(3, 3))
   "partition nodes 9 to 10" => :partition(:range(9, 10))
   "partition 30%"           => :partition(:share(30))

@@ -79,17 +79,22 @@ fn Session.perform(edit self, command: Command) {
   }
 }
 
-// A share is taken from the nodes in this state. `otherwise` says what's wrong with a named node
-// that's in the other state, and is none if the command takes that too.
+// A share is taken from the nodes in this state. `otherwise` says what's wrong with a single node
+// that's in the other state, and is none if the command takes that too. A range may have both.
 fn Session.select(edit self, selection: Selection, state: State, otherwise: Str?) -> List<Peer> {
   match selection {
+    :node(peer) => {
+      if otherwise is some(problem) {
+        @check_state(peer, state, problem)
+      } else {
+        @check_exists(peer)
+      }
+
+      [peer]
+    }
     :range(first, last) => {
       @check_exists(first)
       @check_exists(last)
-      if otherwise is some(problem) {
-        for peer in first..=last { @check_state(peer, state, problem) }
-      }
-
       List.filled_by(last - first + 1, offset => Peer(first + offset))
     }
     :share(percent) => @pick_share(state, percent)
